@@ -1,0 +1,18 @@
+# Notes
+
+## Open questions about the spec
+- **What is a gap?** It's taken to be the distance in x between two consecutive items of the input. Two items that are kept can be further apart than `max_gap`, if the items that were dropped between them had no such gap. Otherwise a million readings, a second apart, could never be reduced under a `max_gap` of five seconds.
+- **What if the breaks alone use up the budget?** The call is refused, and says what budget would do. It could drop short segments instead, but that would hide data without saying so.
+- **Should the line run off the chart's edges?** Only items inside the visible range are returned, and not their nearest neighbors outside it.
+
+## Rules that must always hold
+1. I get back only my own items, each at most once, in the order that I gave them.
+2. I never get more points than my budget.
+3. A budget that's too small is refused, and one that's large enough never is.
+4. In extremes mode, no spike disappears: every bucket's highest and lowest values survive.
+5. No line is drawn across a gap that's longer than I allow, or across a missing reading.
+6. No break is made up, and no stretch of visible data vanishes or is cut short.
+
+## Other rules
+- Of items that tie for lowest, highest or largest triangle, the earliest is kept.
+- An item that's exactly on the boundary between two buckets belongs to the later one.
