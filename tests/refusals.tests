@@ -1,0 +1,33 @@
+import fewerpoints { Options, Problem, select }
+
+const nan = F64.nan()
+const infinity = F64.infinity()
+const roomy = Options { from: 0.0, to: 100.0, budget: 100 }
+
+test "a range that's backward or isn't finite is refused" {
+  (from, to) = each((2.0, 1.0), (nan, 1.0), (0.0, nan), (-infinity, 1.0), (0.0, infinity))
+  expect select([], [], Options { ..roomy, from, to }) fails :bad_range
+}
+
+test "a max_gap that's negative or NaN is refused" {
+  expect select([], [], Options { ..roomy, max_gap: each(-1.0, nan) }) fails :bad_max_gap
+}
+
+test "a bad x is refused, even outside the visible range" {
+  ys = [0.0, 0.0, 0.0]
+  expect select([1.0, 300.0, 200.0], ys, roomy) fails :x_out_of_order(2)
+  expect select([1.0, each(nan, infinity, -infinity), 2.0], ys, roomy) fails :x_not_finite(1)
+}
+
+test "a budget that's too small is refused, with the least that would do" {
+  expect select([1.0, 2.0], [0.0, 0.0], Options { ..roomy, budget: 1 }) fails :budget_too_small(2)
+  expect select([], [], Options { ..roomy, budget: Int.min_value() }) fails :budget_too_small(0)
+}
+
+test "each problem says what's wrong" {
+  expect "{Problem.bad_range}" == "from and to must be finite, and from can't be greater than to"
+  expect "{Problem.bad_max_gap}" == "max_gap can't be negative or NaN"
+  expect "{Problem.x_not_finite(3)}" == "the x of item 3 isn't finite"
+  expect "{Problem.x_out_of_order(3)}" == "the x of item 3 is less than the x of the item before it"
+  expect "{Problem.budget_too_small(8)}" == "the budget is too small: this range needs at least 8"
+}
