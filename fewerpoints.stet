@@ -2,7 +2,11 @@
 
 pub module
 
+import ./buckets
+import ./extremes
 import ./runs
+
+const points_per_bucket = 4
 
 pub data Options {
   // The visible range of x, which includes both ends.
@@ -38,6 +42,9 @@ Problem is Shown {
 pub data Selection {
   // The positions of the items to draw, with one list for each unbroken line.
   segments: List<List<Int>>,
+
+  // The x where each bucket but the first begins. There are none if every item fitted the budget.
+  boundaries: List<F64>,
 }
 
 // Chooses the points to draw from a series whose item i is at (xs[i], ys[i]). The xs must be in
@@ -50,9 +57,17 @@ pub fn select(xs: [F64], ys: [F64], options: Options) -> Selection fails Problem
 
   visible = runs.between(xs, options.from, options.to)
   found = runs.find(xs, ys, visible, options.max_gap)
-  needed = found.sum(run => run.size())
+  if found.sum(run => run.size()) <= options.budget {
+    return Selection { segments: found.map(run => run.positions()), boundaries: [] }
+  }
+
+  // This is what the runs cost in a single bucket. Each further bucket cuts at most one run in two.
+  needed = found.sum(run => min(run.size(), points_per_bucket))
   if options.budget < needed { fail :budget_too_small(needed) }
-  Selection { segments: found.map(run => run.positions()) }
+  bucket_count = 1 + (options.budget - needed) / points_per_bucket
+
+  boundaries = buckets.boundaries(options.from, options.to, bucket_count)
+  Selection { segments: found.map(run => extremes.keep(xs, ys, run, boundaries)), boundaries }
 }
 
 fn check_options(options: Options) fails Problem {

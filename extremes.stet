@@ -1,0 +1,35 @@
+// Keeps each bucket's first, lowest, highest and last items, which is known as M4.
+
+import ./buckets
+import ./span { Span }
+
+// Returns the positions to keep from one run.
+pub fn keep(xs: [F64], ys: [F64], run: Span, boundaries: [F64]) -> List<Int> {
+  var kept = List<Int>()
+  for piece in buckets.pieces(xs, run, boundaries) {
+    (lowest, highest) = lowest_and_highest(ys, piece)
+    kept.push(piece.start)
+    push_if_new(edit kept, min(lowest, highest))
+    push_if_new(edit kept, max(lowest, highest))
+    push_if_new(edit kept, piece.end - 1)
+  }
+
+  kept
+}
+
+fn lowest_and_highest(ys: [F64], piece: Span) -> (Int, Int) {
+  require piece.start < piece.end <= ys.size
+
+  var lowest = piece.start, highest = piece.start
+  for at in piece.start + 1..piece.end {
+    if ys[at] < ys[lowest] { lowest = at }
+    if ys[at] > ys[highest] { highest = at }
+  }
+
+  (lowest, highest)
+}
+
+// One item can have several roles, such as first and lowest.
+fn push_if_new(edit kept: List<Int>, at: Int) {
+  if kept.last() != at { kept.push(at) }
+}
