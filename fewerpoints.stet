@@ -5,8 +5,15 @@ pub module
 import ./buckets
 import ./extremes
 import ./runs
+import ./triangles
 
-const points_per_bucket = 4
+// Says which items a bucket keeps.
+// - extremes keeps its first, last, lowest and highest items, so no spike is lost.
+// - triangles keeps the one that makes the largest triangle with its neighbors.
+pub table Mode | points_per_bucket: Int | points_per_segment: Int {
+  extremes     | 4                      | 4
+  triangles    | 1                      | 3
+}
 
 pub data Options {
   // The visible range of x, which includes both ends.
@@ -15,6 +22,7 @@ pub data Options {
 
   // The most points to return, over all segments.
   budget: Int,
+  mode: Mode = :extremes,
 
   // The line breaks wherever two consecutive items are further apart in x than this.
   max_gap: F64 = F64.infinity(),
@@ -62,12 +70,17 @@ pub fn select(xs: [F64], ys: [F64], options: Options) -> Selection fails Problem
   }
 
   // This is what the runs cost in a single bucket. Each further bucket cuts at most one run in two.
-  needed = found.sum(run => min(run.size(), points_per_bucket))
+  needed = found.sum(run => min(run.size(), options.mode.points_per_segment))
   if options.budget < needed { fail :budget_too_small(needed) }
-  bucket_count = 1 + (options.budget - needed) / points_per_bucket
+  bucket_count = 1 + (options.budget - needed) / options.mode.points_per_bucket
 
   boundaries = buckets.boundaries(options.from, options.to, bucket_count)
-  Selection { segments: found.map(run => extremes.keep(xs, ys, run, boundaries)), boundaries }
+  segments = found.map(run => match options.mode {
+    :extremes => extremes.keep(xs, ys, run, boundaries)
+    :triangles => triangles.keep(xs, ys, run, boundaries)
+  })
+
+  Selection { segments, boundaries }
 }
 
 fn check_options(options: Options) fails Problem {

@@ -1,0 +1,45 @@
+import fewerpoints { Options, select }
+
+const nan = F64.nan()
+
+// The items are at x = start, start + 1 and so on, and the range ends one step after the last.
+fn segments(ys: [F64], budget: Int, start: F64 = 0.0) -> List<List<Int>> {
+  xs = List.filled_by(ys.size, i => start + F64(i))
+  options = Options { from: start, to: start + F64(ys.size), budget, mode: :triangles }
+  select(xs, ys, options).segments
+}
+
+test "a bucket keeps the item that's furthest off the line, and not the highest" {
+  expect segments([0.0, 6.0, 4.0, 6.0, 9.0, 10.0], 3) == [[0, 1, 5]]
+}
+
+test "the third corner is the mean of the next bucket" {
+  // Toward the next bucket's mean of 4, item 3 is furthest off. Toward its first or last item, or
+  // the end of the series, which are all 0, it would be item 1.
+  expect segments([0.0, 2.0, 0.0, -1.0, 0.0, 12.0, 0.0, 0.0], 4) == [[0, 3, 5, 7]]
+}
+
+test "the first corner is the item that was kept before" {
+  // From item 3, item 4 is furthest off. From the start of the series, it would be item 6.
+  expect segments([0.0, 0.0, 0.0, 20.0, 0.0, 0.0, 1.0, 0.0], 4) == [[0, 3, 4, 7]]
+}
+
+test "the earliest of equal triangles is kept" {
+  expect segments([1.0, 2.0, 3.0, 4.0, 5.0], 3) == [[0, 1, 4]]
+}
+
+test "a large offset in x changes nothing" {
+  ys = List.filled_by(1000, i => F64(i * i % 17))
+  expect segments(ys, 12, start: 4e15) == segments(ys, 12)
+}
+
+test "an unbroken, even series uses the whole budget" {
+  budget = each(3, 4, 50)
+  expect segments(List.filled_by(200, i => F64(i % 7)), budget)[0].size == budget
+}
+
+test "a segment needs three points of the budget, or as many as it has" {
+  ys = [1.0, nan, 1.0, 2.0, nan, 1.0, 1.0, 9.0, 1.0, 1.0]
+  expect segments(ys, 5) fails :budget_too_small(6)
+  expect segments(ys, 6) == [[0], [2, 3], [5, 7, 9]]
+}

@@ -1,0 +1,41 @@
+// Keeps the item of each bucket that makes the largest triangle with its neighbors, which is known
+// as LTTB. One neighbor is the item that was kept before it, and the other is the mean of the next
+// bucket that has items.
+
+import ./buckets
+import ./span { Span }
+
+// Returns the positions to keep from one run. Its ends are always kept, and are in no bucket.
+pub fn keep(xs: [F64], ys: [F64], run: Span, boundaries: [F64]) -> List<Int> {
+  if run.size() <= 2 { return run.positions() }
+
+  last = Span { start: run.end - 1, end: run.end }
+  pieces = buckets.pieces(xs, Span { start: run.start + 1, end: last.start }, boundaries)
+  var kept: List<Int> = [run.start]
+  for i, piece in pieces {
+    kept.push(largest_triangle(xs, ys, kept[i], piece, pieces.get(i + 1) else last))
+  }
+
+  kept.push(last.start)
+  kept
+}
+
+fn largest_triangle(xs: [F64], ys: [F64], previous: Int, piece: Span, next: Span) -> Int {
+  // Measuring from the previous item keeps the precision of large values, such as timestamps.
+  (origin_x, origin_y) = (xs[previous], ys[previous])
+
+  // These sums stand for the next bucket's mean. Dividing them would scale every area alike.
+  var next_x = 0.0, next_y = 0.0
+  for at in next.start..next.end {
+    next_x += xs[at] - origin_x
+    next_y += ys[at] - origin_y
+  }
+
+  var best = piece.start, best_area = 0.0
+  for at in piece.start..piece.end {
+    area = ((xs[at] - origin_x) * next_y - (ys[at] - origin_y) * next_x).abs()
+    if area > best_area { (best, best_area) = (at, area) }
+  }
+
+  best
+}
