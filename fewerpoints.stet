@@ -55,8 +55,21 @@ pub data Selection {
   boundaries: List<F64>,
 }
 
-// Chooses the points to draw from a series whose item i is at (xs[i], ys[i]). The xs must be in
-// order. A y that isn't finite is a missing reading, which breaks the line.
+// Returns the items to draw, with one list for each unbroken line. The items must be in order of x.
+// A y that isn't finite is a missing reading, which breaks the line. It calls x and y once for each
+// item.
+pub fn reduce<T: Copy>(
+  items: [T],
+  x: fn(T) -> F64,
+  y: fn(T) -> F64,
+  options: Options,
+) -> List<List<T>> fails Problem {
+  selection = select(items.map(x), items.map(y), options)
+  selection.segments.map(segment => segment.map(at => items[at]))
+}
+
+// Makes the same choice as reduce, for a series whose item i is at (xs[i], ys[i]), and returns
+// positions. It's faster if the same series is drawn many times.
 pub fn select(xs: [F64], ys: [F64], options: Options) -> Selection fails Problem {
   require xs.size == ys.size
 
