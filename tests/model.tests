@@ -1,0 +1,133 @@
+// Compares the package with a slow model, which works in exact integers and shares no code with it.
+import fewerpoints { Mode, Options, reduce }
+import random
+
+data Item { id: Int, x: Int, y: Int? }
+data Point { id: Int, x: Int, y: Int }
+data Request { from: Int, to: Int, budget: Int, mode: Mode, max_gap: Int }
+
+fn unbroken_lines(items: [Item], request: Request) -> List<List<Point>> {
+  var lines = List<List<Point>>()
+  for item in items.filter(item => request.from <= item.x <= request.to) {
+    y = item.y else continue
+    continues = lines.last()?.last() is some(before)
+      and before.id == item.id - 1
+      and item.x - before.x <= request.max_gap
+
+    if not continues { lines.push([]) }
+    lines[lines.size - 1].push(Point { id: item.id, x: item.x, y })
+  }
+
+  lines
+}
+
+fn in_buckets(points: [Point], request: Request, count: Int) -> List<List<Point>> {
+  width = request.to - request.from
+  bucket_of_each = points.group_by(point => {
+    if point.x == request.to { count - 1 } else { (point.x - request.from) * count / width }
+  })
+
+  bucket_of_each.values()
+}
+
+// Sorting is stable, so the earliest of a tie wins.
+fn best(points: [Point], score: fn(Point) -> Int) -> Point {
+  points.sorted_by(point => -score(point))[0]
+}
+
+fn by_extremes(line: [Point], request: Request, count: Int) -> List<Point> {
+  in_buckets(line, request, count).flat_map(bucket => {
+    chosen = [bucket[0], bucket[bucket.size - 1], best(bucket, p => p.y), best(bucket, p => -p.y)]
+    bucket.filter(point => chosen.has(point))
+  })
+}
+
+// The shoelace formula, for a triangle whose third corner is the mean of some points. The result is
+// the area times twice their number.
+fn area(a: Point, b: Point, others: [Point]) -> Int {
+  others.sum(c => a.x * (b.y - c.y) + b.x * (c.y - a.y) + c.x * (a.y - b.y)).abs()
+}
+
+fn by_triangles(line: [Point], request: Request, count: Int) -> List<Point> {
+  if line.size < 3 { return copy line }
+  var groups = in_buckets(line[1..line.size - 1], request, count)
+  groups.push([line[line.size - 1]])
+
+  var kept: List<Point> = [line[0]]
+  for i in 0..groups.size - 1 {
+    kept.push(best(groups[i], point => area(kept[kept.size - 1], point, groups[i + 1])))
+  }
+
+  kept + [line[line.size - 1]]
+}
+
+fn actual_ids(items: [Item], request: Request) -> List<List<Int>> {
+  options = Options {
+    from: F64(request.from),
+    to: F64(request.to),
+    budget: request.budget,
+    mode: request.mode,
+    max_gap: F64(request.max_gap),
+  }
+
+  segments =
+    reduce(items, item => F64(item.x), item => item.y.map(y => F64(y)) else F64.nan(), options)
+  segments.map(segment => segment.map(item => item.id))
+}
+
+fn compare(items: [Item], request: Request) {
+  var lines = unbroken_lines(items, request)
+  needed = lines.sum(line => min(line.size, if request.mode == :extremes { 4 } else { 3 }))
+  if request.budget < needed {
+    expect actual_ids(items, request) fails :budget_too_small(needed)
+    return
+  }
+
+  if lines.flatten().size > request.budget {
+    spare = request.budget - needed
+    lines = lines.map(line => match request.mode {
+      :extremes => by_extremes(line, request, 1 + spare / 4)
+      :triangles => by_triangles(line, request, 1 + spare)
+    })
+  }
+
+  expect actual_ids(items, request) == lines.map(line => line.map(point => point.id))
+}
+
+// Small steps and few values make for many ties, and many items on a boundary.
+fn random_items(edit rng: random.Rng) -> List<Item> {
+  (rarity, values) = (2 + rng.below(100), 1 + rng.below(20))
+  var x = -50
+  List.filled_by(rng.below(200), id => {
+    x += if rng.below(rarity) == 0 { rng.below(30) } else { rng.below(3) }
+    Item { id, x, y: if rng.below(rarity) == 0 { none } else { rng.below(values) - 5 } }
+  })
+}
+
+test "random series agree with the model" (seed: Int, mode: Mode) {
+  var rng = random.new(seed)
+  for _ in 0..10 {
+    items = random_items(edit rng)
+    from = rng.below(80) - 70
+    to = from + rng.below(300)
+    compare(items, Request { from, to, budget: rng.below(90), mode, max_gap: rng.below(12) })
+  }
+}
+
+test "every series of five items agrees with the model, at every budget" {
+  // Each item is one of six kinds: it's 0, 1 or 3 after the one before, and is low or high.
+  for code in 0..6.pow(5) {
+    var x = 0
+    items = List.filled_by(5, id => {
+      kind = code / 6.pow(id) % 6
+      x += [0, 1, 3][kind / 2]
+      Item { id, x, y: kind % 2 }
+    })
+
+    for mode in Mode.all {
+      for budget in 2..=5 {
+        compare(items, Request { from: 0, to: 8, budget, mode, max_gap: 2 })
+      }
+    }
+  }
+}
