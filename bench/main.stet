@@ -1,0 +1,33 @@
+// Times both calls on a million readings.
+import fewerpoints { Mode, Options, reduce, select }
+import random
+import extra/timing
+
+const count = 1_000_000
+
+data Reading { time: F64, value: F64 }
+
+fn main() {
+  var rng = random.new(1)
+  readings = List.filled_by(count, i => Reading { time: F64(i), value: rng.float() })
+  xs = readings.map(reading => reading.time)
+  ys = readings.map(reading => reading.value)
+
+  report = timing.run((edit bench) => {
+    for mode in Mode.all {
+      usual = Options { from: 0.0, to: F64(count), budget: 3200, mode, max_gap: 5.0 }
+      inputs = timing.inputs([usual])
+      bench.time("reduce, {mode.name}", inputs, options => {
+        reduce(readings, reading => reading.time, reading => reading.value, options)
+      })
+
+      bench.time("select, {mode.name}", inputs, options => select(xs, ys, options))
+
+      // This makes as many buckets as there can be.
+      largest = timing.inputs([Options { ..usual, budget: count - 1 }])
+      bench.time("select, {mode.name}, huge budget", largest, options => select(xs, ys, options))
+    }
+  })
+
+  Console.print(report.comparison_text("reduce, extremes"))
+}
