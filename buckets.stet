@@ -18,14 +18,29 @@ pub fn boundaries(from: F64, to: F64, count: Size) -> List<F64> {
 pub fn pieces(xs: [F64], span: Span, boundaries: [F64]) -> List<Span> {
   require span.end <= xs.size
 
+  claim covers(result, span.start, span.end)
+
   var found = List<Span>(), start = span.start
   while start < span.end {
+    invariant start <= span.end and covers(found, span.start, start)
+
     bucket = boundaries.partition_point(boundary => boundary <= xs[start])
     limit = boundaries.get(bucket) else F64.infinity()
-    end = start + xs[start..span.end].partition_point(x => x < limit)
+    var end = start + 1
+    while end < span.end and xs[end] < limit { end += 1 }
     found.push(Span { start, end })
     start = end
   }
 
   found
+}
+
+// Whether some pieces follow one another from start to end, and none of them is empty.
+pub spec fn covers(parts: [Span], start: Int, end: Int) -> Bool {
+  if parts.is_empty() { return start == end }
+
+  parts[0].start == start
+    and parts[parts.size - 1].end == end
+    and (every part in parts { start <= part.start < part.end <= end })
+    and every i in 1..parts.size { parts[i - 1].end == parts[i].start }
 }

@@ -1,12 +1,20 @@
 // Keeps each bucket's first, lowest, highest and last items, which is known as M4.
 
 import ./buckets
+import ./rules { rises }
 import ./span { Span }
 
 // Returns the positions to keep from one run.
 pub fn keep(xs: [F64], ys: [F64], run: Span, boundaries: [F64]) -> List<Int> {
+  require xs.size == ys.size, run.start < run.end <= xs.size
+
+  claim rises(result, run.start, run.end - 1)
+
+  pieces = buckets.pieces(xs, run, boundaries)
   var kept = List<Int>()
-  for piece in buckets.pieces(xs, run, boundaries) {
+  for i, piece in pieces {
+    invariant if i == 0 { kept.is_empty() } else { rises(kept, run.start, pieces[i - 1].end - 1) }
+
     (lowest, highest) = lowest_and_highest(ys, piece)
     kept.push(piece.start)
     push_if_new(edit kept, min(lowest, highest))
@@ -19,6 +27,8 @@ pub fn keep(xs: [F64], ys: [F64], run: Span, boundaries: [F64]) -> List<Int> {
 
 fn lowest_and_highest(ys: [F64], piece: Span) -> (Int, Int) {
   require piece.start < piece.end <= ys.size
+
+  claim piece.start <= result.0 < piece.end and piece.start <= result.1 < piece.end
 
   var lowest = piece.start, highest = piece.start
   for at in piece.start + 1..piece.end {

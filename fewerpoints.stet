@@ -4,6 +4,7 @@ pub module
 
 import ./buckets
 import ./extremes
+import ./rules { is_drawable, is_in_order, is_line, is_subsequence, last_of }
 import ./runs
 import ./triangles
 
@@ -73,11 +74,25 @@ pub fn reduce<T: Copy>(
 pub fn select(xs: [F64], ys: [F64], options: Options) -> Selection fails Problem {
   require xs.size == ys.size
 
+  // The positions are the input's, in its order, and none is repeated.
+  claim if succeeds { is_subsequence(result.segments, xs.size) }
+
+  // Each segment goes from one break to the next, and crosses none.
+  claim if succeeds {
+    every segment in result.segments { is_line(xs, ys, options, segment[0], last_of(segment)) }
+  }
+
+  // No visible reading is outside every segment.
+  claim every at in 0..xs.size {
+    if succeeds and is_drawable(xs, ys, options, at) {
+      any segment in result.segments { segment[0] <= at <= last_of(segment) }
+    }
+  }
+
   check_options(options)
   check_xs(xs)
 
-  visible = runs.between(xs, options.from, options.to)
-  found = runs.find(xs, ys, visible, options.max_gap)
+  found = runs.find(xs, ys, options)
   if found.sum(run => run.size()) <= options.budget {
     return Selection { segments: found.map(run => run.positions()), boundaries: [] }
   }
@@ -105,7 +120,11 @@ fn check_options(options: Options) fails Problem {
 // This looks outside the visible range too, since one misplaced item there could mislead the
 // binary search for that range.
 fn check_xs(xs: [F64]) fails Problem {
+  claim if succeeds { is_in_order(xs) }
+
   for at, x in xs {
+    invariant is_in_order(xs[..at])
+
     if not x.is_finite() { fail :x_not_finite(at) }
     if at > 0 and x < xs[at - 1] { fail :x_out_of_order(at) }
   }

@@ -1,26 +1,51 @@
 // Finds a series' runs, which are the stretches that can each be drawn as one unbroken line.
 
+import ./fewerpoints { Options }
+import ./rules { is_drawable, is_in_order, is_joined, is_line }
 import ./span { Span }
 
-// Returns the items whose x is in from..=to. The xs must be in order.
-pub fn between(xs: [F64], from: F64, to: F64) -> Span {
-  start = xs.partition_point(x => x < from)
-  Span { start, end: start + xs[start..].partition_point(x => x <= to) }
-}
-
 // Splits the visible items at each long gap, and at each missing reading, which is left out.
-pub fn find(xs: [F64], ys: [F64], visible: Span, max_gap: F64) -> List<Span> {
-  require xs.size == ys.size, visible.end <= xs.size
+pub fn find(xs: [F64], ys: [F64], options: Options) -> List<Span> {
+  require xs.size == ys.size
+  proved require is_in_order(xs), not options.from.is_nan()
 
+  claim every run in result {
+    run.end <= xs.size and is_line(xs, ys, options, run.start, run.end - 1)
+  }
+
+  claim every i in 1..result.size { result[i - 1].end <= result[i].start }
+  claim every at in 0..xs.size {
+    if is_drawable(xs, ys, options, at) {
+      any run in result { run.start <= at < run.end }
+    }
+  }
+
+  visible = between(xs, options.from, options.to)
   var runs = List<Span>(), start = visible.start
   while start < visible.end {
+    invariant visible.start <= start <= visible.end
+    invariant not is_joined(xs, ys, options, start)
+    invariant every run in runs {
+      run.end <= start and is_line(xs, ys, options, run.start, run.end - 1)
+    }
+
+    invariant every i in 1..runs.size { runs[i - 1].end <= runs[i].start }
+    invariant every at in 0..start {
+      if is_drawable(xs, ys, options, at) {
+        any run in runs { run.start <= at < run.end }
+      }
+    }
+
     if not ys[start].is_finite() {
       start += 1
       continue
     }
 
     var end = start + 1
-    while end < visible.end and ys[end].is_finite() and xs[end] - xs[end - 1] <= max_gap {
+    while end < visible.end and ys[end].is_finite() and xs[end] - xs[end - 1] <= options.max_gap {
+      invariant start < end <= visible.end and ys[end - 1].is_finite()
+      invariant every at in start + 1..end { is_joined(xs, ys, options, at) }
+
       end += 1
     }
 
@@ -29,4 +54,15 @@ pub fn find(xs: [F64], ys: [F64], visible: Span, max_gap: F64) -> List<Span> {
   }
 
   runs
+}
+
+// Returns the items whose x is in from..=to.
+fn between(xs: [F64], from: F64, to: F64) -> Span {
+  proved require is_in_order(xs), not from.is_nan()
+
+  claim result.end <= xs.size
+  claim every at in 0..xs.size { (result.start <= at < result.end) == (from <= xs[at] <= to) }
+
+  start = xs.partition_point(x => x < from)
+  Span { start, end: start + xs[start..].partition_point(x => x <= to) }
 }

@@ -3,16 +3,24 @@
 // bucket that has items.
 
 import ./buckets
+import ./rules { rises }
 import ./span { Span }
 
 // Returns the positions to keep from one run. Its ends are always kept, and are in no bucket.
 pub fn keep(xs: [F64], ys: [F64], run: Span, boundaries: [F64]) -> List<Int> {
+  require xs.size == ys.size, run.start < run.end <= xs.size
+
+  claim rises(result, run.start, run.end - 1)
+
   if run.size() <= 2 { return run.positions() }
 
   last = Span { start: run.end - 1, end: run.end }
   pieces = buckets.pieces(xs, Span { start: run.start + 1, end: last.start }, boundaries)
   var kept: List<Int> = [run.start]
   for i, piece in pieces {
+    invariant kept.size == i + 1 and rises(kept, run.start, kept[i])
+    invariant kept[i] < if i == 0 { run.start + 1 } else { pieces[i - 1].end }
+
     kept.push(largest_triangle(xs, ys, kept[i], piece, pieces.get(i + 1) else last))
   }
 
@@ -21,6 +29,12 @@ pub fn keep(xs: [F64], ys: [F64], run: Span, boundaries: [F64]) -> List<Int> {
 }
 
 fn largest_triangle(xs: [F64], ys: [F64], previous: Int, piece: Span, next: Span) -> Int {
+  require xs.size == ys.size,
+    0 <= previous < piece.start < piece.end <= xs.size,
+    next.end <= xs.size
+
+  claim piece.start <= result < piece.end
+
   // Measuring from the previous item keeps the precision of large values, such as timestamps.
   (origin_x, origin_y) = (xs[previous], ys[previous])
 

@@ -1,0 +1,52 @@
+// The terms that the package's claims are written in. None of this is compiled, and none of it
+// calls the code that it describes.
+
+import ./fewerpoints { Options }
+
+pub spec fn is_in_order(values: [F64]) -> Bool {
+  every j in 0..values.size {
+    every i in 0..j + 1 { values[i] <= values[j] }
+  }
+}
+
+// Whether there's an item at this position that's visible and has a reading.
+pub spec fn is_drawable(xs: [F64], ys: [F64], options: Options, at: Int) -> Bool {
+  0 <= at < min(xs.size, ys.size) and options.from <= xs[at] <= options.to and ys[at].is_finite()
+}
+
+// Whether the line goes on from the item before this one.
+pub spec fn is_joined(xs: [F64], ys: [F64], options: Options, at: Int) -> Bool {
+  is_drawable(xs, ys, options, at - 1)
+    and is_drawable(xs, ys, options, at)
+    and xs[at] - xs[at - 1] <= options.max_gap
+}
+
+// Whether the items in first..=last make one whole line, with no break in it and one at each end.
+pub spec fn is_line(xs: [F64], ys: [F64], options: Options, first: Int, last: Int) -> Bool {
+  first <= last
+    and is_drawable(xs, ys, options, first)
+    and (every at in first + 1..last + 1 { is_joined(xs, ys, options, at) })
+    and not is_joined(xs, ys, options, first)
+    and not is_joined(xs, ys, options, last + 1)
+}
+
+// Whether some positions go from first to last, in order and with no repeats.
+pub spec fn rises(positions: [Int], first: Int, last: Int) -> Bool {
+  positions.size > 0
+    and positions[0] == first
+    and positions[positions.size - 1] == last
+    and (every at in positions { first <= at <= last })
+    and every i in 1..positions.size { positions[i - 1] < positions[i] }
+}
+
+pub spec fn last_of(positions: [Int]) -> Int { positions.last() else -1 }
+
+// Whether some segments, read one after another, are rising positions in a list of this size.
+pub spec fn is_subsequence(segments: [List<Int>], size: Int) -> Bool {
+  (every segment in segments {
+    segment.size > 0
+      and rises(segment, segment[0], last_of(segment))
+      and 0 <= segment[0]
+      and last_of(segment) < size
+  }) and every i in 1..segments.size { last_of(segments[i - 1]) < segments[i][0] }
+}
