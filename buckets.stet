@@ -1,11 +1,15 @@
 // Divides the visible range into buckets of equal width. They're described by the boundaries
 // between them, and an x that's on a boundary belongs to the later bucket.
 
+import ./rules { bucket_of, is_axis, is_in_order }
 import ./span { Span }
 
 // Returns the boundaries between count buckets that cover from..=to.
 pub fn boundaries(from: F64, to: F64, count: Size) -> List<F64> {
   require count >= 1
+
+  claim result.size == count - 1
+  claim if from.is_finite() and to.is_finite() and from <= to { is_in_order(result) }
 
   // Multiplying before dividing keeps round boundaries exact. If that would overflow, the range is
   // first scaled down by a power of two, which doesn't change its digits.
@@ -17,14 +21,21 @@ pub fn boundaries(from: F64, to: F64, count: Size) -> List<F64> {
 // Cuts a span into one piece for each bucket that it has items in. The xs must be in order.
 pub fn pieces(xs: [F64], span: Span, boundaries: [F64]) -> List<Span> {
   require span.end <= xs.size
+  proved require is_axis(xs), is_in_order(boundaries)
 
   claim covers(result, span.start, span.end)
+  claim result.size <= 1 + crossings(xs, span, boundaries)
 
   var found = List<Span>(), start = span.start
   while start < span.end {
     invariant start <= span.end and covers(found, span.start, start)
+    invariant found.size <= 1 + crossings(xs, span, boundaries)
+    invariant if start < span.end {
+      found.size <= bucket_of(boundaries, xs[start]) - bucket_of(boundaries, xs[span.start])
+    }
 
     bucket = boundaries.partition_point(boundary => boundary <= xs[start])
+    prove bucket == bucket_of(boundaries, xs[start])
     limit = boundaries.get(bucket) else F64.infinity()
     var end = start + 1
     while end < span.end and xs[end] < limit { end += 1 }
@@ -43,4 +54,10 @@ pub spec fn covers(parts: [Span], start: Int, end: Int) -> Bool {
     and parts[parts.size - 1].end == end
     and (every part in parts { start <= part.start < part.end <= end })
     and every i in 1..parts.size { parts[i - 1].end == parts[i].start }
+}
+
+// How many boundaries lie between a span's first item and its last.
+pub spec fn crossings(xs: [F64], span: Span, boundaries: [F64]) -> Int {
+  if span.start == span.end or span.end > xs.size { return 0 }
+  bucket_of(boundaries, xs[span.end - 1]) - bucket_of(boundaries, xs[span.start])
 }

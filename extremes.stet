@@ -1,19 +1,23 @@
 // Keeps each bucket's first, lowest, highest and last items, which is known as M4.
 
 import ./buckets
-import ./rules { rises }
+import ./rules { is_axis, is_in_order, rises }
 import ./span { Span }
 
 // Returns the positions to keep from one run.
 pub fn keep(xs: [F64], ys: [F64], run: Span, boundaries: [F64]) -> List<Int> {
   require xs.size == ys.size, run.start < run.end <= xs.size
+  proved require is_axis(xs), is_in_order(boundaries)
 
   claim rises(result, run.start, run.end - 1)
+  claim result.size <= min(run.size(), 4) + 4 * buckets.crossings(xs, run, boundaries)
 
   pieces = buckets.pieces(xs, run, boundaries)
   var kept = List<Int>()
   for i, piece in pieces {
     invariant if i == 0 { kept.is_empty() } else { rises(kept, run.start, pieces[i - 1].end - 1) }
+    invariant kept.size <= 4 * i
+    invariant kept.size <= if i == 0 { 0 } else { pieces[i - 1].end - run.start }
 
     (lowest, highest) = lowest_and_highest(ys, piece)
     kept.push(piece.start)

@@ -4,8 +4,11 @@ pub module
 
 import ./buckets
 import ./extremes
-import ./rules { is_drawable, is_in_order, is_line, is_subsequence, last_of }
+import ./rules {
+  bucket_of, is_axis, is_drawable, is_in_order, is_line, is_subsequence, last_of, rises,
+}
 import ./runs
+import ./span { Span }
 import ./triangles
 
 // Says which items a bucket keeps.
@@ -77,6 +80,10 @@ pub fn select(xs: [F64], ys: [F64], options: Options) -> Selection fails Problem
   // The positions are the input's, in its order, and none is repeated.
   claim if succeeds { is_subsequence(result.segments, xs.size) }
 
+  claim if succeeds {
+    result.segments.sum(segment => segment.size) <= options.budget
+  }
+
   // Each segment goes from one break to the next, and crosses none.
   claim if succeeds {
     every segment in result.segments { is_line(xs, ys, options, segment[0], last_of(segment)) }
@@ -103,12 +110,38 @@ pub fn select(xs: [F64], ys: [F64], options: Options) -> Selection fails Problem
   bucket_count = 1 + (options.budget - needed) / options.mode.points_per_bucket
 
   boundaries = buckets.boundaries(options.from, options.to, bucket_count)
-  segments = found.map(run => match options.mode {
-    :extremes => extremes.keep(xs, ys, run, boundaries)
-    :triangles => triangles.keep(xs, ys, run, boundaries)
-  })
+  Selection { segments: thin(xs, ys, found, options.mode, boundaries), boundaries }
+}
 
-  Selection { segments, boundaries }
+// Returns the positions to keep from each run.
+fn thin(xs: [F64], ys: [F64], found: [Span], mode: Mode, boundaries: [F64]) -> List<List<Int>> {
+  require xs.size == ys.size
+  proved require is_axis(xs), is_in_order(boundaries), runs.are_apart(found, xs.size)
+
+  claim result.size == found.size
+  claim every i, run in found { rises(result[i], run.start, run.end - 1) }
+  claim result.sum(segment => segment.size)
+    <= found.sum(run => min(run.size(), mode.points_per_segment))
+      + mode.points_per_bucket * boundaries.size
+
+  var segments = List<List<Int>>()
+  for done, run in found {
+    invariant segments.size == done
+    invariant every i in 0..done { rises(segments[i], found[i].start, found[i].end - 1) }
+
+    // The runs so far have only used the boundaries up to their last item.
+    invariant segments.sum(segment => segment.size)
+      <= found[..done].sum(each => min(each.size(), mode.points_per_segment))
+        + mode.points_per_bucket
+          * if done == 0 { 0 } else { bucket_of(boundaries, xs[found[done - 1].end - 1]) }
+
+    segments.push(match mode {
+      :extremes => extremes.keep(xs, ys, run, boundaries)
+      :triangles => triangles.keep(xs, ys, run, boundaries)
+    })
+  }
+
+  segments
 }
 
 fn check_options(options: Options) fails Problem {
@@ -120,10 +153,10 @@ fn check_options(options: Options) fails Problem {
 // This looks outside the visible range too, since one misplaced item there could mislead the
 // binary search for that range.
 fn check_xs(xs: [F64]) fails Problem {
-  claim if succeeds { is_in_order(xs) }
+  claim if succeeds { is_axis(xs) }
 
   for at, x in xs {
-    invariant is_in_order(xs[..at])
+    invariant is_axis(xs[..at])
 
     if not x.is_finite() { fail :x_not_finite(at) }
     if at > 0 and x < xs[at - 1] { fail :x_out_of_order(at) }

@@ -9,6 +9,11 @@ pub spec fn is_in_order(values: [F64]) -> Bool {
   }
 }
 
+// Whether these could be a series' xs.
+pub spec fn is_axis(xs: [F64]) -> Bool {
+  is_in_order(xs) and every x in xs { x.is_finite() }
+}
+
 // Whether there's an item at this position that's visible and has a reading.
 pub spec fn is_drawable(xs: [F64], ys: [F64], options: Options, at: Int) -> Bool {
   0 <= at < min(xs.size, ys.size) and options.from <= xs[at] <= options.to and ys[at].is_finite()
@@ -49,4 +54,9 @@ pub spec fn is_subsequence(segments: [List<Int>], size: Int) -> Bool {
       and 0 <= segment[0]
       and last_of(segment) < size
   }) and every i in 1..segments.size { last_of(segments[i - 1]) < segments[i][0] }
+}
+
+// The number of the bucket that x is in, counting from 0.
+pub spec fn bucket_of(boundaries: [F64], x: F64) -> Int {
+  boundaries.find_where(boundary => x < boundary) else boundaries.size
 }

@@ -9,11 +9,9 @@ pub fn find(xs: [F64], ys: [F64], options: Options) -> List<Span> {
   require xs.size == ys.size
   proved require is_in_order(xs), not options.from.is_nan()
 
-  claim every run in result {
-    run.end <= xs.size and is_line(xs, ys, options, run.start, run.end - 1)
-  }
+  claim every run in result { is_line(xs, ys, options, run.start, run.end - 1) }
 
-  claim every i in 1..result.size { result[i - 1].end <= result[i].start }
+  claim are_apart(result, xs.size)
   claim every at in 0..xs.size {
     if is_drawable(xs, ys, options, at) {
       any run in result { run.start <= at < run.end }
@@ -65,4 +63,10 @@ fn between(xs: [F64], from: F64, to: F64) -> Span {
 
   start = xs.partition_point(x => x < from)
   Span { start, end: start + xs[start..].partition_point(x => x <= to) }
+}
+
+// Whether some runs are in order in a series of this size, and none is empty or overlaps another.
+pub spec fn are_apart(runs: [Span], size: Int) -> Bool {
+  (every run in runs { run.start < run.end <= size })
+    and every i in 1..runs.size { runs[i - 1].end <= runs[i].start }
 }

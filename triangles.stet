@@ -3,14 +3,16 @@
 // bucket that has items.
 
 import ./buckets
-import ./rules { rises }
+import ./rules { is_axis, is_in_order, rises }
 import ./span { Span }
 
 // Returns the positions to keep from one run. Its ends are always kept, and are in no bucket.
 pub fn keep(xs: [F64], ys: [F64], run: Span, boundaries: [F64]) -> List<Int> {
   require xs.size == ys.size, run.start < run.end <= xs.size
+  proved require is_axis(xs), is_in_order(boundaries)
 
   claim rises(result, run.start, run.end - 1)
+  claim result.size <= min(run.size(), 3) + buckets.crossings(xs, run, boundaries)
 
   if run.size() <= 2 { return run.positions() }
 
