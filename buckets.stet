@@ -24,11 +24,13 @@ pub fn pieces(xs: [F64], span: Span, boundaries: [F64]) -> List<Span> {
   proved require is_axis(xs), is_in_order(boundaries)
 
   claim covers(result, span.start, span.end)
+  claim every piece in result { is_in_one_bucket(xs, piece, boundaries) }
   claim result.size <= 1 + crossings(xs, span, boundaries)
 
   var found = List<Span>(), start = span.start
   while start < span.end {
     invariant start <= span.end and covers(found, span.start, start)
+    invariant every piece in found { is_in_one_bucket(xs, piece, boundaries) }
     invariant found.size <= 1 + crossings(xs, span, boundaries)
     invariant if start < span.end {
       found.size <= bucket_of(boundaries, xs[start]) - bucket_of(boundaries, xs[span.start])
@@ -54,6 +56,12 @@ pub spec fn covers(parts: [Span], start: Int, end: Int) -> Bool {
     and parts[parts.size - 1].end == end
     and (every part in parts { start <= part.start < part.end <= end })
     and every i in 1..parts.size { parts[i - 1].end == parts[i].start }
+}
+
+pub spec fn is_in_one_bucket(xs: [F64], piece: Span, boundaries: [F64]) -> Bool {
+  piece.end <= xs.size and every at in piece.start..piece.end {
+    bucket_of(boundaries, xs[at]) == bucket_of(boundaries, xs[piece.start])
+  }
 }
 
 // How many boundaries lie between a span's first item and its last.

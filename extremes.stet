@@ -1,16 +1,18 @@
 // Keeps each bucket's first, lowest, highest and last items, which is known as M4.
 
 import ./buckets
-import ./rules { is_axis, is_in_order, rises }
+import ./rules { is_axis, is_enclosed, is_in_order, rises }
 import ./span { Span }
 
 // Returns the positions to keep from one run.
 pub fn keep(xs: [F64], ys: [F64], run: Span, boundaries: [F64]) -> List<Int> {
   require xs.size == ys.size, run.start < run.end <= xs.size
   proved require is_axis(xs), is_in_order(boundaries)
+  proved require every at in run.start..run.end { ys[at].is_finite() }
 
   claim rises(result, run.start, run.end - 1)
   claim result.size <= min(run.size(), 4) + 4 * buckets.crossings(xs, run, boundaries)
+  claim every at in run.start..run.end { is_enclosed(xs, ys, boundaries, result, at) }
 
   pieces = buckets.pieces(xs, run, boundaries)
   var kept = List<Int>()
@@ -18,6 +20,9 @@ pub fn keep(xs: [F64], ys: [F64], run: Span, boundaries: [F64]) -> List<Int> {
     invariant if i == 0 { kept.is_empty() } else { rises(kept, run.start, pieces[i - 1].end - 1) }
     invariant kept.size <= 4 * i
     invariant kept.size <= if i == 0 { 0 } else { pieces[i - 1].end - run.start }
+    invariant every at in run.start..run.end {
+      if i > 0 and at < pieces[i - 1].end { is_enclosed(xs, ys, boundaries, kept, at) }
+    }
 
     (lowest, highest) = lowest_and_highest(ys, piece)
     kept.push(piece.start)
@@ -31,11 +36,15 @@ pub fn keep(xs: [F64], ys: [F64], run: Span, boundaries: [F64]) -> List<Int> {
 
 fn lowest_and_highest(ys: [F64], piece: Span) -> (Int, Int) {
   require piece.start < piece.end <= ys.size
+  proved require every at in piece.start..piece.end { ys[at].is_finite() }
 
   claim piece.start <= result.0 < piece.end and piece.start <= result.1 < piece.end
+  claim every at in piece.start..piece.end { ys[result.0] <= ys[at] <= ys[result.1] }
 
   var lowest = piece.start, highest = piece.start
   for at in piece.start + 1..piece.end {
+    invariant every before in piece.start..at { ys[lowest] <= ys[before] <= ys[highest] }
+
     if ys[at] < ys[lowest] { lowest = at }
     if ys[at] > ys[highest] { highest = at }
   }

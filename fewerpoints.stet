@@ -5,7 +5,8 @@ pub module
 import ./buckets
 import ./extremes
 import ./rules {
-  bucket_of, is_axis, is_drawable, is_in_order, is_line, is_subsequence, last_of, rises,
+  bucket_of, is_axis, is_drawable, is_enclosed, is_in_order, is_line, is_subsequence, last_of,
+  rises,
 }
 import ./runs
 import ./span { Span }
@@ -96,12 +97,30 @@ pub fn select(xs: [F64], ys: [F64], options: Options) -> Selection fails Problem
     }
   }
 
+  // In extremes mode, every bucket's lowest and highest values survive, in each of its segments.
+  claim if succeeds and options.mode == :extremes {
+    every segment in result.segments {
+      every at in segment[0]..last_of(segment) + 1 {
+        is_enclosed(xs, ys, result.boundaries, segment, at)
+      }
+    }
+  }
+
   check_options(options)
   check_xs(xs)
 
   found = runs.find(xs, ys, options)
   if found.sum(run => run.size()) <= options.budget {
-    return Selection { segments: found.map(run => run.positions()), boundaries: [] }
+    segments = found.map(run => run.positions())
+
+    // Each item is kept, and so encloses itself.
+    prove every i, run in found {
+      every at in run.start..run.end {
+        segments[i][at - run.start] == at and is_enclosed(xs, ys, [], segments[i], at)
+      }
+    }
+
+    return Selection { segments, boundaries: [] }
   }
 
   // This is what the runs cost in a single bucket. Each further bucket cuts at most one run in two.
@@ -117,9 +136,18 @@ pub fn select(xs: [F64], ys: [F64], options: Options) -> Selection fails Problem
 fn thin(xs: [F64], ys: [F64], found: [Span], mode: Mode, boundaries: [F64]) -> List<List<Int>> {
   require xs.size == ys.size
   proved require is_axis(xs), is_in_order(boundaries), runs.are_apart(found, xs.size)
+  proved require every run in found {
+    every at in run.start..run.end { ys[at].is_finite() }
+  }
 
   claim result.size == found.size
   claim every i, run in found { rises(result[i], run.start, run.end - 1) }
+  claim if mode == :extremes {
+    every i, run in found {
+      every at in run.start..run.end { is_enclosed(xs, ys, boundaries, result[i], at) }
+    }
+  }
+
   claim result.sum(segment => segment.size)
     <= found.sum(run => min(run.size(), mode.points_per_segment))
       + mode.points_per_bucket * boundaries.size
@@ -128,6 +156,13 @@ fn thin(xs: [F64], ys: [F64], found: [Span], mode: Mode, boundaries: [F64]) -> L
   for done, run in found {
     invariant segments.size == done
     invariant every i in 0..done { rises(segments[i], found[i].start, found[i].end - 1) }
+    invariant if mode == :extremes {
+      every i in 0..done {
+        every at in found[i].start..found[i].end {
+          is_enclosed(xs, ys, boundaries, segments[i], at)
+        }
+      }
+    }
 
     // The runs so far have only used the boundaries up to their last item.
     invariant segments.sum(segment => segment.size)

@@ -60,3 +60,19 @@ pub spec fn is_subsequence(segments: [List<Int>], size: Int) -> Bool {
 pub spec fn bucket_of(boundaries: [F64], x: F64) -> Int {
   boundaries.find_where(boundary => x < boundary) else boundaries.size
 }
+
+// Whether an item's bucket has a kept item that's at least as low, and one that's at least as high.
+pub spec fn is_enclosed(xs: [F64], ys: [F64], boundaries: [F64], kept: [Int], at: Int) -> Bool {
+  (any low in kept {
+    share_bucket(xs, ys, boundaries, low, at) and ys[low] <= ys[at]
+  })
+    and any high in kept {
+      share_bucket(xs, ys, boundaries, high, at) and ys[high] >= ys[at]
+    }
+}
+
+pub spec fn share_bucket(xs: [F64], ys: [F64], boundaries: [F64], a: Int, b: Int) -> Bool {
+  0 <= min(a, b)
+    and max(a, b) < min(xs.size, ys.size)
+    and bucket_of(boundaries, xs[a]) == bucket_of(boundaries, xs[b])
+}
