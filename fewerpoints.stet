@@ -5,8 +5,8 @@ pub module
 import ./buckets
 import ./extremes
 import ./rules {
-  bucket_of, is_axis, is_drawable, is_enclosed, is_in_order, is_line, is_subsequence, last_of,
-  rises,
+  are_valid, bucket_of, is_axis, is_drawable, is_enclosed, is_in_order, is_line, is_subsequence,
+  last_of, least_budget, rises,
 }
 import ./runs
 import ./span { Span }
@@ -78,6 +78,13 @@ pub fn reduce<T: Copy>(
 pub fn select(xs: [F64], ys: [F64], options: Options) -> Selection fails Problem {
   require xs.size == ys.size
 
+  // Valid input is refused just when the budget is too small, and the refusal says what would do.
+  spec least = least_budget(xs, ys, options, xs.size)
+  spec is_valid = are_valid(options) and is_axis(xs)
+
+  claim succeeds == (is_valid and options.budget >= least)
+  claim if is_valid and options.budget < least { fails :budget_too_small(least) }
+
   // The positions are the input's, in its order, and none is repeated.
   claim if succeeds { is_subsequence(result.segments, xs.size) }
 
@@ -104,6 +111,13 @@ pub fn select(xs: [F64], ys: [F64], options: Options) -> Selection fails Problem
         is_enclosed(xs, ys, result.boundaries, segment, at)
       }
     }
+  }
+
+  // If any item is dropped, there are as many buckets as the rest of the budget pays for.
+  claim if succeeds {
+    result.boundaries.size
+        == (options.budget - least) / (if options.mode == :extremes { 4 } else { 1 })
+      or every segment in result.segments { segment.size == last_of(segment) - segment[0] + 1 }
   }
 
   check_options(options)
@@ -180,6 +194,8 @@ fn thin(xs: [F64], ys: [F64], found: [Span], mode: Mode, boundaries: [F64]) -> L
 }
 
 fn check_options(options: Options) fails Problem {
+  claim succeeds == are_valid(options)
+
   is_finite = options.from.is_finite() and options.to.is_finite()
   if not is_finite or options.from > options.to { fail :bad_range }
   if options.max_gap.is_nan() or options.max_gap < 0.0 { fail :bad_max_gap }
@@ -188,7 +204,7 @@ fn check_options(options: Options) fails Problem {
 // This looks outside the visible range too, since one misplaced item there could mislead the
 // binary search for that range.
 fn check_xs(xs: [F64]) fails Problem {
-  claim if succeeds { is_axis(xs) }
+  claim succeeds == is_axis(xs)
 
   for at, x in xs {
     invariant is_axis(xs[..at])

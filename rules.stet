@@ -76,3 +76,25 @@ pub spec fn share_bucket(xs: [F64], ys: [F64], boundaries: [F64], a: Int, b: Int
     and max(a, b) < min(xs.size, ys.size)
     and bucket_of(boundaries, xs[a]) == bucket_of(boundaries, xs[b])
 }
+
+pub spec fn are_valid(options: Options) -> Bool {
+  options.from.is_finite()
+    and options.to.is_finite()
+    and options.from <= options.to
+    and options.max_gap >= 0.0
+}
+
+// Whether an item is one of its line's first four, or first three in triangles mode.
+pub spec fn is_early(xs: [F64], ys: [F64], options: Options, at: Int) -> Bool {
+  has_three_before = is_joined(xs, ys, options, at)
+    and is_joined(xs, ys, options, at - 1)
+    and is_joined(xs, ys, options, at - 2)
+  has_four_before = has_three_before and is_joined(xs, ys, options, at - 3)
+  is_drawable(xs, ys, options, at)
+    and not if options.mode == :extremes { has_four_before } else { has_three_before }
+}
+
+// The least budget for the items before end. A line needs a point for each of its early items.
+pub spec fn least_budget(xs: [F64], ys: [F64], options: Options, end: Int) -> Int {
+  range_list(0, end).count(at => is_early(xs, ys, options, at))
+}

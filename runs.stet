@@ -1,7 +1,7 @@
 // Finds a series' runs, which are the stretches that can each be drawn as one unbroken line.
 
 import ./fewerpoints { Options }
-import ./rules { is_drawable, is_in_order, is_joined, is_line }
+import ./rules { is_drawable, is_in_order, is_joined, is_line, least_budget }
 import ./span { Span }
 
 // Splits the visible items at each long gap, and at each missing reading, which is left out.
@@ -17,6 +17,9 @@ pub fn find(xs: [F64], ys: [F64], options: Options) -> List<Span> {
       any run in result { run.start <= at < run.end }
     }
   }
+
+  claim result.sum(run => min(run.size(), options.mode.points_per_segment))
+    == least_budget(xs, ys, options, xs.size)
 
   visible = between(xs, options.from, options.to)
   var runs = List<Span>(), start = visible.start
@@ -34,6 +37,9 @@ pub fn find(xs: [F64], ys: [F64], options: Options) -> List<Span> {
       }
     }
 
+    invariant runs.sum(run => min(run.size(), options.mode.points_per_segment))
+      == least_budget(xs, ys, options, start)
+
     if not ys[start].is_finite() {
       start += 1
       continue
@@ -43,6 +49,8 @@ pub fn find(xs: [F64], ys: [F64], options: Options) -> List<Span> {
     while end < visible.end and ys[end].is_finite() and xs[end] - xs[end - 1] <= options.max_gap {
       invariant start < end <= visible.end and ys[end - 1].is_finite()
       invariant every at in start + 1..end { is_joined(xs, ys, options, at) }
+      invariant least_budget(xs, ys, options, end)
+        == least_budget(xs, ys, options, start) + min(end - start, options.mode.points_per_segment)
 
       end += 1
     }
