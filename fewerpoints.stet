@@ -5,8 +5,8 @@ pub module
 import ./buckets
 import ./extremes
 import ./rules {
-  are_valid, bucket_of, is_axis, is_drawable, is_enclosed, is_in_order, is_line, is_subsequence,
-  last_of, least_budget, rises,
+  are_items_at, are_valid, bucket_of, is_axis, is_drawable, is_enclosed, is_in_order, is_line,
+  is_subsequence, last_of, least_budget, rises,
 }
 import ./runs
 import ./span { Span }
@@ -69,6 +69,13 @@ pub fn reduce<T: Copy>(
   y: fn(T) -> F64,
   options: Options,
 ) -> List<List<T>> fails Problem {
+  // It returns the items at select's positions, so all of select's claims carry over.
+  claim if select(items.map(x), items.map(y), options) returns chosen {
+    succeeds and are_items_at(result, items, chosen.segments)
+  } else {
+    fails
+  }
+
   selection = select(items.map(x), items.map(y), options)
   selection.segments.map(segment => segment.map(at => items[at]))
 }
@@ -77,6 +84,9 @@ pub fn reduce<T: Copy>(
 // positions. It's faster if the same series is drawn many times.
 pub fn select(xs: [F64], ys: [F64], options: Options) -> Selection fails Problem {
   require xs.size == ys.size
+
+  claim never panics
+  claim terminates
 
   // Valid input is refused just when the budget is too small, and the refusal says what would do.
   spec least = least_budget(xs, ys, options, xs.size)
@@ -88,6 +98,7 @@ pub fn select(xs: [F64], ys: [F64], options: Options) -> Selection fails Problem
   // The positions are the input's, in its order, and none is repeated.
   claim if succeeds { is_subsequence(result.segments, xs.size) }
 
+  // The budget covers all the segments together.
   claim if succeeds {
     result.segments.sum(segment => segment.size) <= options.budget
   }
@@ -114,9 +125,10 @@ pub fn select(xs: [F64], ys: [F64], options: Options) -> Selection fails Problem
   }
 
   // If any item is dropped, there are as many buckets as the rest of the budget pays for.
+  spec bucket_cost = if options.mode == :extremes { 4 } else { 1 }
+
   claim if succeeds {
-    result.boundaries.size
-        == (options.budget - least) / (if options.mode == :extremes { 4 } else { 1 })
+    result.boundaries.size == (options.budget - least) / bucket_cost
       or every segment in result.segments { segment.size == last_of(segment) - segment[0] + 1 }
   }
 

@@ -98,3 +98,15 @@ pub spec fn is_early(xs: [F64], ys: [F64], options: Options, at: Int) -> Bool {
 pub spec fn least_budget(xs: [F64], ys: [F64], options: Options, end: Int) -> Int {
   range_list(0, end).count(at => is_early(xs, ys, options, at))
 }
+
+// Whether some segments hold exactly the items at these positions.
+pub spec fn are_items_at<T: Exact>(
+  segments: [List<T>],
+  items: [T],
+  positions: [List<Int>],
+) -> Bool {
+  segments.size == positions.size and every i, segment in segments {
+    segment.size == positions[i].size
+      and every j, at in positions[i] { 0 <= at < items.size and identical(segment[j], items[at]) }
+  }
+}

@@ -12,6 +12,7 @@ pub fn find(xs: [F64], ys: [F64], options: Options) -> List<Span> {
   claim every run in result { is_line(xs, ys, options, run.start, run.end - 1) }
 
   claim are_apart(result, xs.size)
+  claim result.sum(run => run.size()) <= xs.size
   claim every at in 0..xs.size {
     if is_drawable(xs, ys, options, at) {
       any run in result { run.start <= at < run.end }
@@ -30,6 +31,7 @@ pub fn find(xs: [F64], ys: [F64], options: Options) -> List<Span> {
       run.end <= start and is_line(xs, ys, options, run.start, run.end - 1)
     }
 
+    invariant runs.sum(run => run.size()) <= start
     invariant every i in 1..runs.size { runs[i - 1].end <= runs[i].start }
     invariant every at in 0..start {
       if is_drawable(xs, ys, options, at) {
