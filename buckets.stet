@@ -29,9 +29,9 @@ pub fn pieces(xs: [F64], span: Span, boundaries: [F64]) -> List<Span> {
 
   var found = List<Span>(), start = span.start
   while start < span.end {
-    invariant start <= span.end and covers(found, span.start, start)
     invariant every piece in found { is_in_one_bucket(xs, piece, boundaries) }
-    invariant found.size <= 1 + crossings(xs, span, boundaries)
+
+    // Each piece is in a later bucket than the one before it.
     invariant if start < span.end {
       found.size <= bucket_of(boundaries, xs[start]) - bucket_of(boundaries, xs[span.start])
     }

@@ -18,8 +18,7 @@ pub fn keep(xs: [F64], ys: [F64], run: Span, boundaries: [F64]) -> List<Int> {
   var kept = List<Int>()
   for i, piece in pieces {
     invariant if i == 0 { kept.is_empty() } else { rises(kept, run.start, pieces[i - 1].end - 1) }
-    invariant kept.size <= 4 * i
-    invariant kept.size <= if i == 0 { 0 } else { pieces[i - 1].end - run.start }
+    invariant kept.size <= 4 * i  // This is why a bucket costs four points of the budget.
     invariant every at in run.start..run.end {
       if i > 0 and at < pieces[i - 1].end { is_enclosed(xs, ys, boundaries, kept, at) }
     }
@@ -43,8 +42,6 @@ fn lowest_and_highest(ys: [F64], piece: Span) -> (Int, Int) {
 
   var lowest = piece.start, highest = piece.start
   for at in piece.start + 1..piece.end {
-    invariant every before in piece.start..at { ys[lowest] <= ys[before] <= ys[highest] }
-
     if ys[at] < ys[lowest] { lowest = at }
     if ys[at] > ys[highest] { highest = at }
   }

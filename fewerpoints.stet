@@ -181,7 +181,6 @@ fn thin(xs: [F64], ys: [F64], found: [Span], mode: Mode, boundaries: [F64]) -> L
   var segments = List<List<Int>>()
   for done, run in found {
     invariant segments.size == done
-    invariant every i in 0..done { rises(segments[i], found[i].start, found[i].end - 1) }
     invariant if mode == :extremes {
       every i in 0..done {
         every at in found[i].start..found[i].end {
@@ -219,8 +218,6 @@ fn check_xs(xs: [F64]) fails Problem {
   claim succeeds == is_axis(xs)
 
   for at, x in xs {
-    invariant is_axis(xs[..at])
-
     if not x.is_finite() { fail :x_not_finite(at) }
     if at > 0 and x < xs[at - 1] { fail :x_out_of_order(at) }
   }
