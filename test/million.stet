@@ -1,0 +1,46 @@
+// Reduces a million readings in a built program, at the smallest, a usual and the largest budget.
+import fewerpoints { Mode, Options, reduce }
+import random
+
+const count = 1_000_000
+const width = 800
+
+data Reading { second: Int, value: F64 }
+
+fn reduced(readings: [Reading], mode: Mode, budget: Int) -> List<List<Reading>> {
+  options = Options { from: 0.0, to: F64(count), budget, mode, max_gap: 1.0 }
+  reduce(readings, reading => F64(reading.second), reading => reading.value, options)
+}
+
+// The lowest and highest value in each column of pixels.
+fn outline(readings: [Reading]) -> List<(F64?, F64?)> {
+  readings.chunks_by(reading => reading.second * width / count).map(column => {
+    values = column.map(reading => reading.value)
+    (values.min(), values.max())
+  })
+}
+
+fn insist(holds: Bool, rule: Str) {
+  if not holds { panic("broken: {rule}") }
+}
+
+fn main() {
+  var rng = random.new(7)
+  readings = List.filled_by(count, second => Reading { second, value: rng.float() })
+
+  drawn = reduced(readings, :extremes, 4 * width)
+  insist(drawn.size == 1 and outline(drawn[0]) == outline(readings), "the chart looks the same")
+
+  with_gaps = readings.filter(reading => reading.second % 10_000 != 9_999)
+  for mode in Mode.all {
+    for budget in [100 * mode.points_per_segment, 4 * width, with_gaps.size - 1] {
+      segments = reduced(with_gaps, mode, budget)
+      insist(segments.sum(segment => segment.size) <= budget, "the budget is kept")
+      insist(segments.size == 100, "there's a segment for each stretch of data")
+      for i, segment in segments {
+        ends = (segment[0].second, segment[segment.size - 1].second)
+        insist(ends == (i * 10_000, i * 10_000 + 9_998), "a segment reaches its breaks")
+      }
+    }
+  }
+}
