@@ -16,3 +16,5 @@
 ## Other rules
 - Of items that tie for lowest, highest or largest triangle, the earliest is kept.
 - An item that's exactly on the boundary between two buckets belongs to the later one.
+- In triangles mode, a segment's first and last items are in no bucket. The last one is the third corner for the segment's last bucket, and empty buckets are passed over.
+- Boundaries, gaps and areas are computed in F64. If an area overflows, because distances in x and y multiply to about 1e308, triangles mode still keeps one item of each bucket, but perhaps not the best.
