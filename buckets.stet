@@ -1,20 +1,55 @@
 // Divides the visible range into buckets of equal width. They're described by the boundaries
 // between them, and an x that's on a boundary belongs to the later bucket.
 
-import ./rules { bucket_of, is_axis, is_in_order }
+import ./rules { are_evenly_spaced, bucket_of, is_at_share, is_axis, is_in_order }
 import ./span { Span }
+
+part proofs/rounding
 
 // Returns the boundaries between count buckets that cover from..=to.
 pub fn boundaries(from: F64, to: F64, count: Size) -> List<F64> {
   require count >= 1
+  proved require from.is_finite(), to.is_finite(), from <= to
 
   claim result.size == count - 1
-  claim if from.is_finite() and to.is_finite() and from <= to { is_in_order(result) }
+  claim is_in_order(result)
+  claim every boundary in result { from <= boundary <= to }
+  claim if -1e40 <= from and to <= 1e40 { are_evenly_spaced(result, from, to) }
+
+  rounded = rounded_boundaries(from, to, count)
+  prove every i, boundary in rounded {
+    if -1e40 <= from and to <= 1e40 {
+      is_at_share(boundary.clamp(from, to), from, to, F64(i + 1) / F64(count))
+    }
+  } by {
+    rounding_is_small(from, to, i + 1, count)
+  }
+
+  // No range is known whose boundaries round to outside it, and this makes sure that none does.
+  rounded.map(boundary => boundary.clamp(from, to))
+}
+
+fn rounded_boundaries(from: F64, to: F64, count: Size) -> List<F64> {
+  require count >= 1
+  proved require from.is_finite(), to.is_finite(), from <= to
+
+  claim result.size == count - 1
+  claim is_in_order(result)
+  claim if -1e40 <= from and to <= 1e40 {
+    every i, boundary in result {
+      identical(boundary, from + (to - from) * F64(i + 1) / F64(count))
+    }
+  }
 
   // Multiplying before dividing keeps round boundaries exact. If that would overflow, the range is
   // first scaled down by a power of two, which doesn't change its digits.
   scale = if ((to - from) * F64(count)).is_finite() { 1.0 } else { 1.0.ldexp(-64) }
   width = to * scale - from * scale
+  prove if -1e40 <= from and to <= 1e40 {
+    identical(scale, 1.0) and identical(from * scale, from) and identical(width, to - from)
+  }
+
+  prove every x: F64 { identical(x / 1.0, x) }
   List.filled_by(count - 1, i => (from * scale + width * F64(i + 1) / F64(count)) / scale)
 }
 

@@ -5,8 +5,8 @@ pub module
 import ./buckets
 import ./extremes
 import ./rules {
-  are_items_at, are_valid, bucket_of, is_axis, is_drawable, is_enclosed, is_in_order, is_line,
-  is_subsequence, last_of, least_budget, rises,
+  are_evenly_spaced, are_items_at, are_valid, bucket_of, is_axis, is_drawable, is_enclosed,
+  is_in_order, is_line, is_subsequence, last_of, least_budget, rises,
 }
 import ./runs
 import ./span { Span }
@@ -113,6 +113,17 @@ pub fn select(xs: [F64], ys: [F64], options: Options) -> Selection fails Problem
     if succeeds and is_drawable(xs, ys, options, at) {
       any segment in result.segments { segment[0] <= at <= last_of(segment) }
     }
+  }
+
+  // The buckets divide the visible range, and do so evenly. The prover can't follow rounding in
+  // numbers much larger than 1e40.
+  claim if succeeds { is_in_order(result.boundaries) }
+  claim if succeeds {
+    every boundary in result.boundaries { options.from <= boundary <= options.to }
+  }
+
+  claim if succeeds and -1e40 <= options.from and options.to <= 1e40 {
+    are_evenly_spaced(result.boundaries, options.from, options.to)
   }
 
   // In extremes mode, every bucket's lowest and highest values survive, in each of its segments.

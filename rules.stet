@@ -56,6 +56,18 @@ pub spec fn is_subsequence(segments: [List<Int>], size: Int) -> Bool {
   }) and every i in 1..segments.size { last_of(segments[i - 1]) < segments[i][0] }
 }
 
+// Whether x is this share of the way from from to to, apart from rounding.
+pub spec fn is_at_share(x: F64, from: F64, to: F64, share: F64) -> Bool {
+  (x - (from + (to - from) * share)).abs() <= 1e-14 * (from.abs() + to.abs()) + 1e-30
+}
+
+// Whether some boundaries cut from..=to into buckets of equal width, apart from rounding.
+pub spec fn are_evenly_spaced(boundaries: [F64], from: F64, to: F64) -> Bool {
+  every i, boundary in boundaries {
+    is_at_share(boundary, from, to, F64(i + 1) / F64(boundaries.size + 1))
+  }
+}
+
 // The number of the bucket that x is in, counting from 0.
 pub spec fn bucket_of(boundaries: [F64], x: F64) -> Int {
   boundaries.find_where(boundary => x < boundary) else boundaries.size
