@@ -5,8 +5,8 @@ pub module
 import ./buckets
 import ./extremes
 import ./rules {
-  are_evenly_spaced, are_items_at, are_valid, bucket_of, is_axis, is_drawable, is_enclosed,
-  is_in_order, is_line, is_subsequence, last_of, least_budget, rises,
+  are_evenly_spaced, are_items_at, are_valid, bucket_of, drawable_count, is_axis, is_drawable,
+  is_enclosed, is_in_order, is_line, is_subsequence, last_of, least_budget, rises,
 }
 import ./runs
 import ./span { Span }
@@ -115,6 +115,23 @@ pub fn select(xs: [F64], ys: [F64], options: Options) -> Selection fails Problem
     }
   }
 
+  // If all the visible readings fit the budget, they're all returned.
+  spec all_fit = drawable_count(xs, ys, options, xs.size) <= options.budget
+
+  claim if is_valid and all_fit { succeeds and result.boundaries.is_empty() }
+  claim every at in 0..xs.size {
+    if succeeds and all_fit and is_drawable(xs, ys, options, at) {
+      any segment in result.segments { segment.has(at) }
+    }
+  }
+
+  // Otherwise there are as many buckets as the rest of the budget pays for.
+  spec bucket_cost = if options.mode == :extremes { 4 } else { 1 }
+
+  claim if succeeds and not all_fit {
+    result.boundaries.size == (options.budget - least) / bucket_cost
+  }
+
   // The buckets divide the visible range, and do so evenly. The prover can't follow rounding in
   // numbers much larger than 1e40.
   claim if succeeds { is_in_order(result.boundaries) }
@@ -133,14 +150,6 @@ pub fn select(xs: [F64], ys: [F64], options: Options) -> Selection fails Problem
         is_enclosed(xs, ys, result.boundaries, segment, at)
       }
     }
-  }
-
-  // If any item is dropped, there are as many buckets as the rest of the budget pays for.
-  spec bucket_cost = if options.mode == :extremes { 4 } else { 1 }
-
-  claim if succeeds {
-    result.boundaries.size == (options.budget - least) / bucket_cost
-      or every segment in result.segments { segment.size == last_of(segment) - segment[0] + 1 }
   }
 
   check_options(options)

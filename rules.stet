@@ -19,6 +19,11 @@ pub spec fn is_drawable(xs: [F64], ys: [F64], options: Options, at: Int) -> Bool
   0 <= at < min(xs.size, ys.size) and options.from <= xs[at] <= options.to and ys[at].is_finite()
 }
 
+// How many of the items before end are visible and have a reading.
+pub spec fn drawable_count(xs: [F64], ys: [F64], options: Options, end: Int) -> Int {
+  range_list(0, end).count(at => is_drawable(xs, ys, options, at))
+}
+
 // Whether the line goes on from the item before this one.
 pub spec fn is_joined(xs: [F64], ys: [F64], options: Options, at: Int) -> Bool {
   is_drawable(xs, ys, options, at - 1)

@@ -1,7 +1,7 @@
 // Finds a series' runs, which are the stretches that can each be drawn as one unbroken line.
 
 import ./fewerpoints { Options }
-import ./rules { is_drawable, is_in_order, is_joined, is_line, least_budget }
+import ./rules { drawable_count, is_drawable, is_in_order, is_joined, is_line, least_budget }
 import ./span { Span }
 
 // Splits the visible items at each long gap, and at each missing reading, which is left out.
@@ -13,6 +13,7 @@ pub fn find(xs: [F64], ys: [F64], options: Options) -> List<Span> {
 
   claim are_apart(result, xs.size)
   claim result.sum(run => run.size()) <= xs.size
+  claim result.sum(run => run.size()) == drawable_count(xs, ys, options, xs.size)
   claim every at in 0..xs.size {
     if is_drawable(xs, ys, options, at) {
       any run in result { run.start <= at < run.end }
@@ -32,6 +33,7 @@ pub fn find(xs: [F64], ys: [F64], options: Options) -> List<Span> {
     }
 
     invariant runs.sum(run => run.size()) <= start
+    invariant runs.sum(run => run.size()) == drawable_count(xs, ys, options, start)
     invariant every i in 1..runs.size { runs[i - 1].end <= runs[i].start }
     invariant every at in 0..start {
       if is_drawable(xs, ys, options, at) {
@@ -51,6 +53,8 @@ pub fn find(xs: [F64], ys: [F64], options: Options) -> List<Span> {
     while end < visible.end and ys[end].is_finite() and xs[end] - xs[end - 1] <= options.max_gap {
       invariant start < end <= visible.end and ys[end - 1].is_finite()
       invariant every at in start + 1..end { is_joined(xs, ys, options, at) }
+      invariant drawable_count(xs, ys, options, end)
+        == drawable_count(xs, ys, options, start) + end - start
       invariant least_budget(xs, ys, options, end)
         == least_budget(xs, ys, options, start) + min(end - start, options.mode.points_per_segment)
 
@@ -61,7 +65,16 @@ pub fn find(xs: [F64], ys: [F64], options: Options) -> List<Span> {
     start = end
   }
 
+  proof hidden_items_add_nothing(xs, ys, options, start)
   runs
+}
+
+proof fn hidden_items_add_nothing(xs: [F64], ys: [F64], options: Options, end: Int) {
+  require 0 <= end <= xs.size
+  require every at in end..xs.size { not is_drawable(xs, ys, options, at) }
+
+  claim least_budget(xs, ys, options, xs.size) == least_budget(xs, ys, options, end)
+  claim drawable_count(xs, ys, options, xs.size) == drawable_count(xs, ys, options, end)
 }
 
 // Returns the items whose x is in from..=to.
