@@ -74,7 +74,7 @@ These hold for every call of `select` whose two lists have the same size.
 - A call is refused exactly when an option or an x is bad, or the budget is less than the segments need. In that last case, `needed` is right.
 - No segment crosses a gap that's longer than `max_gap`, or a missing reading.
 - No break is made up. Each segment starts and ends where its stretch of visible data does, and no stretch is left out.
-- In extremes mode, each segment keeps its highest and lowest values in every bucket, where the buckets are those in `boundaries`.
+- In extremes mode, each segment keeps its first and last items and its highest and lowest values in every bucket, where the buckets are those in `boundaries`.
 - The boundaries are in order, and inside the visible range.
 - If `from` and `to` are within ±1e40, the buckets have equal widths, apart from rounding. Each boundary is within `1e-14 * (|from| + |to|) + 1e-30` of its even share of the range, which is 0.04 ms for today's timestamps.
 - If all the visible readings fit the budget, they're all returned. Otherwise there are as many buckets as the table above says.
@@ -83,4 +83,4 @@ These hold for every call of `select` whose two lists have the same size.
 `reduce` is proved to return the items at `select`'s positions, for the item types and functions that the demo and the benchmark give it.
 
 ## What's only tested
-That the buckets of a larger or a tiny range have equal widths, that each keeps its first and last items, which triangle is the largest, how ties are settled, and which problem is reported for a bad option or x. The choice of items is compared with a slow model in exact integers, in tests/model.tests. That `xs` and `ys` have the same size is checked at run time, and `select` panics if they don't.
+That the buckets of a larger or a tiny range have equal widths, which triangle is the largest, how ties are settled, and which problem is reported for a bad option or x. The choice of items is compared with a slow model in exact integers, in tests/model.tests. That `xs` and `ys` have the same size is checked at run time, and `select` panics if they don't.

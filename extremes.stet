@@ -1,7 +1,7 @@
 // Keeps each bucket's first, lowest, highest and last items, which is known as M4.
 
 import ./buckets
-import ./rules { is_axis, is_enclosed, is_in_order, rises }
+import ./rules { is_axis, is_edge_kept, is_enclosed, is_in_order, rises }
 import ./span { Span }
 
 // Returns the positions to keep from one run.
@@ -13,6 +13,7 @@ pub fn keep(xs: [F64], ys: [F64], run: Span, boundaries: [F64]) -> List<Int> {
   claim rises(result, run.start, run.end - 1)
   claim result.size <= min(run.size(), 4) + 4 * buckets.crossings(xs, run, boundaries)
   claim every at in run.start..run.end { is_enclosed(xs, ys, boundaries, result, at) }
+  claim every at in run.start + 1..run.end { is_edge_kept(xs, ys, boundaries, result, at) }
 
   pieces = buckets.pieces(xs, run, boundaries)
   var kept = List<Int>()
@@ -21,6 +22,10 @@ pub fn keep(xs: [F64], ys: [F64], run: Span, boundaries: [F64]) -> List<Int> {
     invariant kept.size <= 4 * i  // This is why a bucket costs four points of the budget.
     invariant every at in run.start..run.end {
       if i > 0 and at < pieces[i - 1].end { is_enclosed(xs, ys, boundaries, kept, at) }
+    }
+
+    invariant every at in run.start + 1..run.end {
+      if i > 0 and at < pieces[i - 1].end { is_edge_kept(xs, ys, boundaries, kept, at) }
     }
 
     (lowest, highest) = lowest_and_highest(ys, piece)

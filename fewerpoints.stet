@@ -6,7 +6,7 @@ import ./buckets
 import ./extremes
 import ./rules {
   are_evenly_spaced, are_items_at, are_valid, bucket_of, drawable_count, is_axis, is_drawable,
-  is_enclosed, is_in_order, is_line, is_subsequence, last_of, least_budget, rises,
+  is_edge_kept, is_enclosed, is_in_order, is_line, is_subsequence, last_of, least_budget, rises,
 }
 import ./runs
 import ./span { Span }
@@ -152,6 +152,15 @@ pub fn select(xs: [F64], ys: [F64], options: Options) -> Selection fails Problem
     }
   }
 
+  // So do its first and last items, which are those at a segment's ends and beside a boundary.
+  claim if succeeds and options.mode == :extremes {
+    every segment in result.segments {
+      every at in segment[0] + 1..last_of(segment) + 1 {
+        is_edge_kept(xs, ys, result.boundaries, segment, at)
+      }
+    }
+  }
+
   check_options(options)
   check_xs(xs)
 
@@ -194,6 +203,12 @@ fn thin(xs: [F64], ys: [F64], found: [Span], mode: Mode, boundaries: [F64]) -> L
     }
   }
 
+  claim if mode == :extremes {
+    every i, run in found {
+      every at in run.start + 1..run.end { is_edge_kept(xs, ys, boundaries, result[i], at) }
+    }
+  }
+
   claim result.sum(segment => segment.size)
     <= found.sum(run => min(run.size(), mode.points_per_segment))
       + mode.points_per_bucket * boundaries.size
@@ -205,6 +220,14 @@ fn thin(xs: [F64], ys: [F64], found: [Span], mode: Mode, boundaries: [F64]) -> L
       every i in 0..done {
         every at in found[i].start..found[i].end {
           is_enclosed(xs, ys, boundaries, segments[i], at)
+        }
+      }
+    }
+
+    invariant if mode == :extremes {
+      every i in 0..done {
+        every at in found[i].start + 1..found[i].end {
+          is_edge_kept(xs, ys, boundaries, segments[i], at)
         }
       }
     }

@@ -88,6 +88,11 @@ pub spec fn is_enclosed(xs: [F64], ys: [F64], boundaries: [F64], kept: [Int], at
     }
 }
 
+// Whether an item and the one before it are in one bucket, or else are both kept.
+pub spec fn is_edge_kept(xs: [F64], ys: [F64], boundaries: [F64], kept: [Int], at: Int) -> Bool {
+  share_bucket(xs, ys, boundaries, at - 1, at) or (kept.has(at - 1) and kept.has(at))
+}
+
 pub spec fn share_bucket(xs: [F64], ys: [F64], boundaries: [F64], a: Int, b: Int) -> Bool {
   0 <= min(a, b)
     and max(a, b) < min(xs.size, ys.size)
