@@ -77,6 +77,7 @@ These hold for every call of `select` whose two lists have the same size.
 - In extremes mode, each segment keeps its first and last items and its highest and lowest values in every bucket, where the buckets are those in `boundaries`.
 - The boundaries are in order, and inside the visible range.
 - If `from` and `to` are within ±1e40, the buckets have equal widths, apart from rounding. Each boundary is within `1e-14 * (|from| + |to|) + 1e-30` of its even share of the range, which is 0.04 ms for today's timestamps.
+- In triangles mode, each segment keeps an item of every bucket that it has any in, not counting its two ends.
 - If all the visible readings fit the budget, they're all returned. Otherwise there are as many buckets as the table above says.
 - It always ends, and never panics.
 

@@ -5,8 +5,9 @@ pub module
 import ./buckets
 import ./extremes
 import ./rules {
-  are_evenly_spaced, are_items_at, are_valid, bucket_of, drawable_count, is_axis, is_drawable,
-  is_edge_kept, is_enclosed, is_in_order, is_line, is_subsequence, last_of, least_budget, rises,
+  are_evenly_spaced, are_items_at, are_valid, bucket_of, drawable_count, has_stand_in, is_axis,
+  is_drawable, is_edge_kept, is_enclosed, is_in_order, is_line, is_subsequence, last_of,
+  least_budget, rises,
 }
 import ./runs
 import ./span { Span }
@@ -161,6 +162,15 @@ pub fn select(xs: [F64], ys: [F64], options: Options) -> Selection fails Problem
     }
   }
 
+  // In triangles mode, a segment keeps an item of every bucket that it has any in between its ends.
+  claim if succeeds and options.mode == :triangles {
+    every segment in result.segments {
+      every at in segment[0] + 1..last_of(segment) {
+        has_stand_in(xs, ys, result.boundaries, segment, at)
+      }
+    }
+  }
+
   check_options(options)
   check_xs(xs)
 
@@ -209,6 +219,12 @@ fn thin(xs: [F64], ys: [F64], found: [Span], mode: Mode, boundaries: [F64]) -> L
     }
   }
 
+  claim if mode == :triangles {
+    every i, run in found {
+      every at in run.start + 1..run.end - 1 { has_stand_in(xs, ys, boundaries, result[i], at) }
+    }
+  }
+
   claim result.sum(segment => segment.size)
     <= found.sum(run => min(run.size(), mode.points_per_segment))
       + mode.points_per_bucket * boundaries.size
@@ -228,6 +244,14 @@ fn thin(xs: [F64], ys: [F64], found: [Span], mode: Mode, boundaries: [F64]) -> L
       every i in 0..done {
         every at in found[i].start + 1..found[i].end {
           is_edge_kept(xs, ys, boundaries, segments[i], at)
+        }
+      }
+    }
+
+    invariant if mode == :triangles {
+      every i in 0..done {
+        every at in found[i].start + 1..found[i].end - 1 {
+          has_stand_in(xs, ys, boundaries, segments[i], at)
         }
       }
     }

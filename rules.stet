@@ -93,6 +93,11 @@ pub spec fn is_edge_kept(xs: [F64], ys: [F64], boundaries: [F64], kept: [Int], a
   share_bucket(xs, ys, boundaries, at - 1, at) or (kept.has(at - 1) and kept.has(at))
 }
 
+// Whether an item's bucket has a kept item, other than the first and the last that are kept.
+pub spec fn has_stand_in(xs: [F64], ys: [F64], boundaries: [F64], kept: [Int], at: Int) -> Bool {
+  any i in 1..kept.size - 1 { share_bucket(xs, ys, boundaries, kept[i], at) }
+}
+
 pub spec fn share_bucket(xs: [F64], ys: [F64], boundaries: [F64], a: Int, b: Int) -> Bool {
   0 <= min(a, b)
     and max(a, b) < min(xs.size, ys.size)

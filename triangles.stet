@@ -3,7 +3,7 @@
 // bucket that has items.
 
 import ./buckets
-import ./rules { is_axis, is_in_order, rises }
+import ./rules { has_stand_in, is_axis, is_in_order, rises }
 import ./span { Span }
 
 // Returns the positions to keep from one run. Its ends are always kept, and are in no bucket.
@@ -13,6 +13,7 @@ pub fn keep(xs: [F64], ys: [F64], run: Span, boundaries: [F64]) -> List<Int> {
 
   claim rises(result, run.start, run.end - 1)
   claim result.size <= min(run.size(), 3) + buckets.crossings(xs, run, boundaries)
+  claim every at in run.start + 1..run.end - 1 { has_stand_in(xs, ys, boundaries, result, at) }
 
   if run.size() <= 2 { return run.positions() }
 
@@ -22,6 +23,11 @@ pub fn keep(xs: [F64], ys: [F64], run: Span, boundaries: [F64]) -> List<Int> {
   for i, piece in pieces {
     invariant kept.size == i + 1 and rises(kept, run.start, kept[i])
     invariant kept[i] < if i == 0 { run.start + 1 } else { pieces[i - 1].end }
+    invariant every at in run.start + 1..last.start {
+      if i > 0 and at < pieces[i - 1].end {
+        has_stand_in(xs, ys, boundaries, kept + [last.start], at)
+      }
+    }
 
     kept.push(largest_triangle(xs, ys, kept[i], piece, pieces.get(i + 1) else last))
   }
