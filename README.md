@@ -71,7 +71,7 @@ On one core, bench/main.stet reduces a million readings to 3200 points in under 
 These hold for every call of `select` whose two lists have the same size.
 - The output is a subsequence of the input, and has only visible items with readings.
 - It never has more points than the budget.
-- A call is refused exactly when an option or an x is bad, or the budget is less than the segments need. In that last case, `needed` is right.
+- A call is refused exactly when an option or an x is bad, or the budget is less than the segments need. The problem is always the right one, with the right `at` or `needed`. A bad range is reported first, then a bad `max_gap`, then the earliest bad x.
 - No segment crosses a gap that's longer than `max_gap`, or a missing reading.
 - No break is made up. Each segment starts and ends where its stretch of visible data does, and no stretch is left out.
 - In extremes mode, each segment keeps its first and last items and its highest and lowest values in every bucket, where the buckets are those in `boundaries`.
@@ -84,4 +84,4 @@ These hold for every call of `select` whose two lists have the same size.
 `reduce` is proved to return the items at `select`'s positions, for the item types and functions that the demo and the benchmark give it.
 
 ## What's only tested
-That the buckets of a larger or a tiny range have equal widths, which triangle is the largest, how ties are settled, and which problem is reported for a bad option or x. The choice of items is compared with a slow model in exact integers, in tests/model.tests. That `xs` and `ys` have the same size is checked at run time, and `select` panics if they don't.
+That the buckets of a larger or a tiny range have equal widths, which triangle is the largest, and how ties are settled. The choice of items is compared with a slow model in exact integers, in tests/model.tests. That `xs` and `ys` have the same size is checked at run time, and `select` panics if they don't.

@@ -5,9 +5,9 @@ pub module
 import ./buckets
 import ./extremes
 import ./rules {
-  are_evenly_spaced, are_items_at, are_valid, bucket_of, drawable_count, has_stand_in, is_axis,
-  is_drawable, is_edge_kept, is_enclosed, is_in_order, is_line, is_subsequence, last_of,
-  least_budget, rises,
+  are_evenly_spaced, are_items_at, are_valid, bucket_of, drawable_count, has_stand_in,
+  has_valid_range, is_first_bad_x, is_axis, is_drawable, is_edge_kept, is_enclosed, is_in_order,
+  is_line, is_subsequence, last_of, least_budget, rises,
 }
 import ./runs
 import ./span { Span }
@@ -95,6 +95,15 @@ pub fn select(xs: [F64], ys: [F64], options: Options) -> Selection fails Problem
 
   claim succeeds == (is_valid and options.budget >= least)
   claim if is_valid and options.budget < least { fails :budget_too_small(least) }
+
+  // Invalid input is refused for its first fault: the range, then max_gap, then the earliest bad x.
+  claim if not has_valid_range(options) { fails :bad_range }
+  claim if has_valid_range(options) and not are_valid(options) { fails :bad_max_gap }
+  claim every at in 0..xs.size {
+    if are_valid(options) and is_first_bad_x(xs, at) {
+      if xs[at].is_finite() { fails :x_out_of_order(at) } else { fails :x_not_finite(at) }
+    }
+  }
 
   // The positions are the input's, in its order, and none is repeated.
   claim if succeeds { is_subsequence(result.segments, xs.size) }

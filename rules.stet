@@ -104,11 +104,19 @@ pub spec fn share_bucket(xs: [F64], ys: [F64], boundaries: [F64], a: Int, b: Int
     and bucket_of(boundaries, xs[a]) == bucket_of(boundaries, xs[b])
 }
 
+pub spec fn has_valid_range(options: Options) -> Bool {
+  options.from.is_finite() and options.to.is_finite() and options.from <= options.to
+}
+
 pub spec fn are_valid(options: Options) -> Bool {
-  options.from.is_finite()
-    and options.to.is_finite()
-    and options.from <= options.to
-    and options.max_gap >= 0.0
+  has_valid_range(options) and options.max_gap >= 0.0
+}
+
+// Whether this item's x isn't finite or is out of order, while all those before it are good.
+pub spec fn is_first_bad_x(xs: [F64], at: Int) -> Bool {
+  0 <= at < xs.size
+    and (every i in 0..at { xs[i].is_finite() and (i == 0 or xs[i - 1] <= xs[i]) })
+    and not (xs[at].is_finite() and (at == 0 or xs[at - 1] <= xs[at]))
 }
 
 // Whether an item is one of its line's first four, or first three in triangles mode.

@@ -19,6 +19,14 @@ test "a bad x is refused, even outside the visible range" {
   expect select([1.0, each(nan, infinity, -infinity), 2.0], ys, roomy) fails :x_not_finite(1)
 }
 
+test "of several faults, the range is reported first, then max_gap, then the earliest bad x" {
+  (xs, ys) = ([2.0, 1.0, nan], [0.0, 0.0, 0.0])
+  all_bad = Options { from: nan, to: 9.0, budget: -1, max_gap: -1.0 }
+  expect select(xs, ys, all_bad) fails :bad_range
+  expect select(xs, ys, Options { ..all_bad, from: 0.0 }) fails :bad_max_gap
+  expect select(xs, ys, Options { ..all_bad, from: 0.0, max_gap: 1.0 }) fails :x_out_of_order(1)
+}
+
 test "a budget that's too small is refused, with the least that would do" {
   expect select([1.0, 2.0], [0.0, 0.0], Options { ..roomy, budget: 1 }) fails :budget_too_small(2)
   expect select([], [], Options { ..roomy, budget: Int.min_value() }) fails :budget_too_small(0)
