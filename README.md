@@ -81,7 +81,18 @@ These hold for every call of `select` whose two lists have the same size.
 - If all the visible readings fit the budget, they're all returned. Otherwise there are as many buckets as the table above says.
 - It always ends, and never panics.
 
-`reduce` is proved to return the items at `select`'s positions, for the item types and functions that the demo and the benchmark give it.
+`reduce` is proved to return the items at `select`'s positions, to fail just when `select` does and with the same problem, to end, and never to panic. So all of the above carries over to it.
+
+Stet proves a generic function for one type and pair of functions at a time. proved.stet does that for items that hold any two floats and any text, read by functions that just return the floats. `reduce` can only copy an item and pass it to `x` and `y`, so other types should behave alike, but that step is an argument and not a proof. Nothing is proved of an `x` or a `y` that panics, never ends or has effects. To get the proof for your own type and functions, put a claim on the function that calls `reduce`:
+
+```stet
+fn points(readings: [Reading], options: Options) -> List<List<Reading>> {
+  claim never panics
+  claim if succeeds { result.sum(segment => segment.size) <= options.budget }
+
+  fewerpoints.reduce(readings, r => F64(r.second), r => r.celsius, options)
+}
+```
 
 ## What's only tested
 That the buckets of a larger or a tiny range have equal widths, which triangle is the largest, and how ties are settled. The choice of items is compared with a slow model in exact integers, in tests/model.tests. That `xs` and `ys` have the same size is checked at run time, and `select` panics if they don't.

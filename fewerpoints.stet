@@ -70,15 +70,32 @@ pub fn reduce<T: Copy>(
   y: fn(T) -> F64,
   options: Options,
 ) -> List<List<T>> fails Problem {
-  // It returns the items at select's positions, so all of select's claims carry over.
+  // These cover x and y too, so they hold only for functions that always return.
+  claim never panics
+  claim terminates
+
+  // It returns the items at select's positions, or fails just as select does, so all of select's
+  // claims carry over.
   claim if select(items.map(x), items.map(y), options) returns chosen {
     succeeds and are_items_at(result, items, chosen.segments)
   } else {
     fails
   }
 
-  selection = select(items.map(x), items.map(y), options)
-  selection.segments.map(segment => segment.map(at => items[at]))
+  claim if fails problem { select(items.map(x), items.map(y), options) fails problem }
+
+  items_at(items, select(items.map(x), items.map(y), options).segments)
+}
+
+fn items_at<T: Copy>(items: [T], positions: [List<Int>]) -> List<List<T>> {
+  proved require every segment in positions {
+    every at in segment { 0 <= at < items.size }
+  }
+
+  claim never panics
+  claim are_items_at(result, items, positions)
+
+  positions.map(segment => segment.map(at => items[at]))
 }
 
 // Makes the same choice as reduce, for a series whose item i is at (xs[i], ys[i]), and returns

@@ -27,6 +27,12 @@ test "a refusal reaches the caller" {
   options = Options { from: 0.0, to: 60.0, budget: 5, max_gap: 5.0 }
   expect reduce(readings, time, temperature, options) fails :budget_too_small(6)
   expect reduce(readings.reversed(), time, temperature, options) fails :x_out_of_order(1)
+  expect reduce(readings, _ => F64.nan(), temperature, options) fails :x_not_finite(0)
+  expect reduce(readings, time, temperature, Options { ..options, to: -1.0 }) fails :bad_range
+  expect reduce(readings, time, temperature, Options {
+    ..options,
+    max_gap: -1.0,
+  }) fails :bad_max_gap
 }
 
 test "each coordinate is asked for once" {

@@ -1,0 +1,80 @@
+// This file is only here for its proofs, and the package's users can't import it.
+//
+// A generic function is proved for the types and functions that it's called with, so this calls
+// reduce with the most general ones that it can. reduce can only copy an item and pass it to x and
+// y, so any caller's series looks to it like some list of these.
+
+import ./fewerpoints { Options, Problem, Selection, reduce, select }
+import ./rules { are_items_at, is_drawable, is_enclosed }
+
+// The coordinates can be any floats at all, and `rest` stands for whatever else an item holds.
+pub data Item { x: F64, y: F64, rest: Text }
+
+// The claims here are in the terms of someone who looks at the chart, and use nothing in
+// rules.stet.
+pub fn reduce_items(items: [Item], options: Options) -> List<List<Item>> fails Problem {
+  claim never panics
+  claim terminates
+
+  claim if succeeds { result.sum(segment => segment.size) <= options.budget }
+
+  // No point is made up, or drawn off the chart.
+  claim if succeeds {
+    every segment in result {
+      every point in segment {
+        is_on_chart(point, options) and any item in items { identical(item, point) }
+      }
+    }
+  }
+
+  // In extremes mode, no reading is higher than all that are drawn, or lower.
+  claim every item in items {
+    if succeeds and options.mode == :extremes and is_on_chart(item, options) {
+      reaches(result, item.y)
+    }
+  }
+
+  segments = reduce(items, item => item.x, item => item.y, options)
+  spec xs = items.map(item => item.x)
+  spec ys = items.map(item => item.y)
+  prove every at, item in items {
+    if options.mode == :extremes and is_on_chart(item, options) { reaches(segments, item.y) }
+  } by {
+    if select(xs, ys, options) returns chosen {
+      prove is_drawable(xs, ys, options, at)
+      prove any kept in chosen.segments { is_enclosed(xs, ys, chosen.boundaries, kept, at) }
+      enclosed_is_reached(items, xs, ys, chosen, segments, at)
+    }
+  }
+
+  segments
+}
+
+spec fn is_on_chart(item: Item, options: Options) -> Bool {
+  options.from <= item.x <= options.to and item.y.is_finite()
+}
+
+spec fn reaches(segments: [List<Item>], y: F64) -> Bool {
+  any segment in segments {
+    (any point in segment { point.y <= y }) and any point in segment { point.y >= y }
+  }
+}
+
+proof fn enclosed_is_reached(
+  items: [Item],
+  xs: [F64],
+  ys: [F64],
+  chosen: Selection,
+  segments: [List<Item>],
+  at: Int,
+) {
+  require 0 <= at < items.size, identical(ys, items.map(item => item.y))
+  require are_items_at(segments, items, chosen.segments)
+  require any kept in chosen.segments { is_enclosed(xs, ys, chosen.boundaries, kept, at) }
+
+  claim reaches(segments, items[at].y)
+
+  prove every i, kept in chosen.segments {
+    every j, position in kept { identical(segments[i][j].y, ys[position]) }
+  }
+}
