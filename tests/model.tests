@@ -6,6 +6,21 @@ data Item { id: Int, x: Int, y: Int? }
 data Point { id: Int, x: Int, y: Int }
 data Request { from: Int, to: Int, budget: Int, mode: Mode, max_gap: Int }
 
+// Turns the model's integers into the floats that the package is given. Moving or stretching a
+// chart doesn't change which items it should keep, and each of these does so without rounding.
+table Units    | x_origin: F64 | x_step: F64  | y_origin: F64 | y_step: F64 {
+  whole        | 0.0           | 1.0          | 0.0           | 1.0
+  fractions    | 0.375         | 0.0009765625 | -0.5          | 0.015625
+  seconds      | 1.8e9         | 0.125        | 293.25        | 0.0625
+  milliseconds | 1.8e12        | 20.0         | 1e15          | 0.25
+  microseconds | 1.8e15        | 1000.0       | 0.0           | 0.75
+  nanoseconds  | 1.8e18        | 1e9          | 0.0           | 0.5
+  before_1970  | -2e12         | 0.5          | -4e9          | 1.5
+}
+
+fn Units.x(self, x: Int) -> F64 { @x_origin + F64(x) * @x_step }
+fn Units.y(self, y: Int) -> F64 { @y_origin + F64(y) * @y_step }
+
 fn unbroken_lines(items: [Item], request: Request) -> List<List<Point>> {
   var lines = List<List<Point>>()
   for item in items.filter(item => request.from <= item.x <= request.to) {
@@ -61,25 +76,29 @@ fn by_triangles(line: [Point], request: Request, count: Int) -> List<Point> {
   kept + [line[line.size - 1]]
 }
 
-fn actual_ids(items: [Item], request: Request) -> List<List<Int>> {
+fn actual_ids(items: [Item], request: Request, units: Units) -> List<List<Int>> {
   options = Options {
-    from: F64(request.from),
-    to: F64(request.to),
+    from: units.x(request.from),
+    to: units.x(request.to),
     budget: request.budget,
     mode: request.mode,
-    max_gap: F64(request.max_gap),
+    max_gap: F64(request.max_gap) * units.x_step,
   }
 
-  segments =
-    reduce(items, item => F64(item.x), item => item.y.map(y => F64(y)) else F64.nan(), options)
+  segments = reduce(
+    items,
+    item => units.x(item.x),
+    item => item.y.map(y => units.y(y)) else F64.nan(),
+    options,
+  )
   segments.map(segment => segment.map(item => item.id))
 }
 
-fn compare(items: [Item], request: Request) {
+fn compare(items: [Item], request: Request, units: Units) {
   var lines = unbroken_lines(items, request)
   needed = lines.sum(line => min(line.size, if request.mode == :extremes { 4 } else { 3 }))
   if request.budget < needed {
-    expect actual_ids(items, request) fails :budget_too_small(needed)
+    expect actual_ids(items, request, units) fails :budget_too_small(needed)
     return
   }
 
@@ -91,7 +110,7 @@ fn compare(items: [Item], request: Request) {
     })
   }
 
-  expect actual_ids(items, request) == lines.map(line => line.map(point => point.id))
+  expect actual_ids(items, request, units) == lines.map(line => line.map(point => point.id))
 }
 
 // Small steps and few values make for many ties, and many items on a boundary.
@@ -104,13 +123,14 @@ fn random_items(edit rng: random.Rng) -> List<Item> {
   })
 }
 
-test "random series agree with the model" (seed: Int, mode: Mode) {
+test "random series agree with the model, in any units" (seed: Int, mode: Mode) {
   var rng = random.new(seed)
   for _ in 0..10 {
     items = random_items(edit rng)
     from = rng.below(80) - 70
     to = from + rng.below(300)
-    compare(items, Request { from, to, budget: rng.below(90), mode, max_gap: rng.below(12) })
+    request = Request { from, to, budget: rng.below(90), mode, max_gap: rng.below(12) }
+    for units in Units.all { compare(items, request, units) }
   }
 }
 
@@ -126,7 +146,7 @@ test "every series of five items agrees with the model, at every budget" {
 
     for mode in Mode.all {
       for budget in 2..=5 {
-        compare(items, Request { from: 0, to: 8, budget, mode, max_gap: 2 })
+        compare(items, Request { from: 0, to: 8, budget, mode, max_gap: 2 }, :whole)
       }
     }
   }
