@@ -1,0 +1,166 @@
+// Draws series whose arithmetic rounds, such as readings 0.1 apart, and judges the answers in exact
+// big integers. A rounded boundary or area has no one right value, so each gets a little slack.
+import big { Integer }
+import fewerpoints { Mode, Options, select }
+import random
+
+data Point { id: Int, x: F64, y: F64 }
+
+// The last three have steps so small that an F64 can barely tell the readings apart.
+table Axis     | origin: F64     | step: F64 {
+  tenths       | 0.0             | 0.1
+  around_zero  | -7.3            | 0.07
+  tiny         | 1e-12           | 3e-15
+  seconds      | 1_799_280_000.1 | 0.001
+  milliseconds | 1.79928e12      | 16.67
+  microseconds | 1.79928e15      | 1.0
+  nanoseconds  | 1.79928e18      | 1000.0
+  before_1970  | -1.79928e15     | 0.3
+}
+
+// Returns x * 2^200, which is a whole number for every float that's drawn here.
+fn exact(x: F64) -> Integer {
+  scaled = x.ldexp(200)
+  expect scaled == scaled.floor()
+  Integer.from_float(scaled) else panic("only finite numbers are judged")
+}
+
+fn unbroken_lines(points: [Point], options: Options) -> List<List<Point>> {
+  var lines = List<List<Point>>()
+  for point in points.filter(each => options.from <= each.x <= options.to and each.y.is_finite()) {
+    continues = lines.last()?.last() is some(before)
+      and before.id == point.id - 1
+      and point.x - before.x <= options.max_gap
+
+    if not continues { lines.push([]) }
+    lines[lines.size - 1].push(point)
+  }
+
+  lines
+}
+
+// A boundary may be off by its own last digit's rounding, and by a few of the width's.
+fn check_boundaries(boundaries: [F64], options: Options) {
+  count = boundaries.size + 1
+  (from, to) = (exact(options.from), exact(options.to))
+  for i, boundary in boundaries {
+    times_count = from.mul_int(count).add(to.sub(from).mul_int(i + 1))
+    error = exact(boundary).mul_int(count).sub(times_count).abs()
+    slack = F64.epsilon() * (boundary.abs() / 2.0 + 2.0 * (options.to - options.from))
+    expect error.compare(exact(slack).mul_int(count)) <= 0
+  }
+}
+
+fn in_buckets(points: [Point], boundaries: [F64]) -> List<List<Point>> {
+  points.group_by(point => boundaries.count(boundary => boundary <= point.x)).values()
+}
+
+fn check_extremes(line: [Point], kept: [Int], boundaries: [F64]) {
+  expected = in_buckets(line, boundaries).flat_map(bucket => {
+    (lowest, highest) = (bucket.sorted_by(p => p.y)[0], bucket.sorted_by(p => -p.y)[0])
+    chosen = [bucket[0], bucket[bucket.size - 1], lowest, highest]
+    bucket.filter(point => chosen.has(point))
+  })
+
+  expect kept == expected.map(point => point.id)
+}
+
+// The shoelace formula, for a triangle whose third corner is the mean of some points. The result is
+// the area times twice their number, and times 2^400.
+fn area(a: Point, b: Point, others: [Point]) -> Integer {
+  var total = Integer.from_int(0)
+  for c in others {
+    for (p, q, r) in [(a, b, c), (b, c, a), (c, a, b)] {
+      total = total.add(exact(p.x).mul(exact(q.y).sub(exact(r.y))))
+    }
+  }
+
+  total.abs()
+}
+
+fn spread(values: [F64]) -> F64 {
+  sorted = values.sorted_by(value => value)
+  sorted[sorted.size - 1] - sorted[0]
+}
+
+// A triangle may fall short of the largest by 1e-13 of the box that holds all the candidates. That
+// doesn't depend on how far the box is from zero.
+fn check_triangles(line: [Point], kept: [Int], boundaries: [F64]) {
+  if line.size < 3 {
+    expect kept == line.map(point => point.id)
+    return
+  }
+
+  groups = in_buckets(line[1..line.size - 1], boundaries) + [[line[line.size - 1]]]
+  expect kept.size == groups.size + 1
+  expect kept[0] == line[0].id and kept[groups.size] == line[line.size - 1].id
+
+  for i in 0..groups.size - 1 {
+    (before, chosen) = (line[kept[i] - kept[0]], line[kept[i + 1] - kept[0]])
+    expect groups[i].has(chosen)
+
+    (next, near) = (groups[i + 1], [before] + groups[i] + groups[i + 1])
+    box = exact(spread(near.map(point => point.x))).mul(exact(spread(near.map(point => point.y))))
+    chosen_area = area(before, chosen, next)
+    for point in groups[i] {
+      shortfall = area(before, point, next).sub(chosen_area)
+      expect shortfall.mul_int(10.pow(13)).compare(box.mul_int(next.size)) <= 0
+    }
+  }
+}
+
+fn check(points: [Point], options: Options) {
+  (xs, ys) = (points.map(point => point.x), points.map(point => point.y))
+  lines = unbroken_lines(points, options)
+  (per_line, per_bucket) = if options.mode == :extremes { (4, 4) } else { (3, 1) }
+  needed = lines.sum(line => min(line.size, per_line))
+  if options.budget < needed {
+    expect select(xs, ys, options) fails :budget_too_small(needed)
+    return
+  }
+
+  selection = select(xs, ys, options)
+  if lines.flatten().size <= options.budget {
+    expect selection.segments == lines.map(line => line.map(point => point.id))
+    return
+  }
+
+  expect selection.boundaries.size == (options.budget - needed) / per_bucket
+  check_boundaries(selection.boundaries, options)
+  expect selection.segments.size == lines.size
+  for i, line in lines {
+    match options.mode {
+      :extremes => check_extremes(line, selection.segments[i], selection.boundaries)
+      :triangles => check_triangles(line, selection.segments[i], selection.boundaries)
+    }
+  }
+}
+
+// Half of the series are on a grid, where ties and near ties are common. The rest have jitter.
+fn random_points(edit rng: random.Rng, x_axis: Axis, y_axis: Axis) -> List<Point> {
+  jitter = F64(rng.below(2))
+  var steps = 0.0
+  List.filled_by(rng.below(150), id => {
+    steps += F64(if rng.below(60) == 0 { 10 } else { rng.below(3) }) + jitter * rng.float()
+    y = y_axis.origin + y_axis.step * (F64(rng.below(12)) + jitter * rng.float())
+    Point {
+      id,
+      x: x_axis.origin + x_axis.step * steps,
+      y: if rng.below(60) == 0 { F64.nan() } else { y },
+    }
+  })
+}
+
+test "series with fractions and timestamps are reduced rightly, apart from rounding" (
+  seed: Int,
+  mode: Mode,
+) {
+  var rng = random.new(seed)
+  for x_axis in Axis.all {
+    points = random_points(edit rng, x_axis, Axis.all[rng.below(Axis.all.size)])
+    from = x_axis.origin + x_axis.step * F64(rng.below(30) - 15)
+    to = from + x_axis.step * F64(rng.below(250))
+    max_gap = x_axis.step * F64(2 + rng.below(10))
+    check(points, Options { from, to, budget: rng.below(60), mode, max_gap })
+  }
+}
