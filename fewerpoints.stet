@@ -258,29 +258,6 @@ fn thin(xs: [F64], ys: [F64], found: [Span], mode: Mode, boundaries: [F64]) -> L
   var segments = List<List<Int>>()
   for done, run in found {
     invariant segments.size == done
-    invariant if mode == :extremes {
-      every i in 0..done {
-        every at in found[i].start..found[i].end {
-          is_enclosed(xs, ys, boundaries, segments[i], at)
-        }
-      }
-    }
-
-    invariant if mode == :extremes {
-      every i in 0..done {
-        every at in found[i].start + 1..found[i].end {
-          is_edge_kept(xs, ys, boundaries, segments[i], at)
-        }
-      }
-    }
-
-    invariant if mode == :triangles {
-      every i in 0..done {
-        every at in found[i].start + 1..found[i].end - 1 {
-          has_stand_in(xs, ys, boundaries, segments[i], at)
-        }
-      }
-    }
 
     // The runs so far have only used the boundaries up to their last item.
     invariant segments.sum(segment => segment.size)

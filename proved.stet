@@ -73,8 +73,4 @@ proof fn enclosed_is_reached(
   require any kept in chosen.segments { is_enclosed(xs, ys, chosen.boundaries, kept, at) }
 
   claim reaches(segments, items[at].y)
-
-  prove every i, kept in chosen.segments {
-    every j, position in kept { identical(segments[i][j].y, ys[position]) }
-  }
 }

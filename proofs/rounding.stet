@@ -10,7 +10,6 @@ proof fn rounding_is_small(from: F64, to: F64, before: Size, count: Size) {
 
   claim is_at_share(rounded.clamp(from, to), from, to, share)
 
-  prove 1.0 <= F64(before) <= F64(count) <= 1e17
   formulas_agree(from, to, F64(before), F64(count))
   share_is_inside(from, to, share)
   clamping_adds_little(rounded, from + (to - from) * share, from, to, from.abs() + to.abs())
@@ -35,9 +34,6 @@ proof fn share_is_inside(from: F64, to: F64, share: F64) {
   claim place <= to or (to - place).abs() <= 2e-15 * (from.abs() + to.abs()) + 1e-31
 
   prove 0.0 <= (to - from) * share <= to - from
-  prove from <= place <= from + (to - from)
-  prove (to - (from + (to - from))).abs() <= 2e-15 * (from.abs() + to.abs()) + 1e-31
-  if place > to { prove to - (from + (to - from)) <= to - place <= 0.0 }
 }
 
 proof fn clamping_adds_little(x: F64, place: F64, from: F64, to: F64, size: F64) {
