@@ -9,12 +9,15 @@
 1. I get back only my own items, each at most once, in the order that I gave them.
 2. I never get more points than my budget.
 3. A budget that's too small is refused, and one that's large enough never is.
-4. In extremes mode, no spike disappears: every bucket's highest and lowest values survive.
+4. In extremes mode, no spike disappears: every bucket's highest and lowest values survive, and so do its first and last items.
 5. No line is drawn across a gap that's longer than I allow, or across a missing reading.
 6. No break is made up, and no stretch of visible data vanishes or is cut short.
+7. The buckets divide my visible range evenly, and no bucket that has data is left without a point.
+8. If all my visible readings fit the budget, I get them all.
+9. `reduce` makes the same choice as `select`, and refuses for the same reason.
 
 ## Other rules
 - Of items that tie for lowest, highest or largest triangle, the earliest is kept.
-- An item that's exactly on the boundary between two buckets belongs to the later one.
+- An item that's exactly on the boundary between two buckets belongs to the later one. That's the boundary as an F64, so an item within a rounding of its exact place can fall on either side.
 - In triangles mode, a segment's first and last items are in no bucket. The last one is the third corner for the segment's last bucket, and empty buckets are passed over.
-- Boundaries, gaps and areas are computed in F64. If an area overflows, because distances in x and y multiply to about 1e308, triangles mode still keeps one item of each bucket, but perhaps not the best.
+- Boundaries, gaps and areas are computed in F64. If an area overflows or underflows, because distances in x and y multiply to about 1e308 or 1e-308, triangles mode still keeps one item of each bucket, but perhaps not the best.

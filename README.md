@@ -72,16 +72,16 @@ These hold for every call of `select` whose two lists have the same size.
 - The output is a subsequence of the input, and has only visible items with readings.
 - It never has more points than the budget.
 - A call is refused exactly when an option or an x is bad, or the budget is less than the segments need. The problem is always the right one, with the right `at` or `needed`. A bad range is reported first, then a bad `max_gap`, then the earliest bad x.
-- No segment crosses a gap that's longer than `max_gap`, or a missing reading.
+- No segment crosses a gap that's longer than `max_gap`, or a missing reading. A gap is the difference of two xs, rounded to an F64.
 - No break is made up. Each segment starts and ends where its stretch of visible data does, and no stretch is left out.
 - In extremes mode, each segment keeps its first and last items and its highest and lowest values in every bucket, where the buckets are those in `boundaries`.
 - The boundaries are in order, and inside the visible range.
-- If `from` and `to` are within ±1e40, the buckets have equal widths, apart from rounding. Each boundary is within `1e-14 * (|from| + |to|) + 1e-30` of its even share of the range, which is 0.04 ms for today's timestamps.
+- If `from` and `to` are within ±1e40, the buckets have equal widths, apart from rounding. Each boundary is within `1e-14 * (|from| + |to|) + 1e-30` of its even share of the range, which is 0.04 ms for today's Unix timestamps.
 - In triangles mode, each segment keeps an item of every bucket that it has any in, not counting its two ends.
 - If all the visible readings fit the budget, they're all returned. Otherwise there are as many buckets as the table above says.
 - It always ends, and never panics.
 
-`reduce` is proved to return the items at `select`'s positions, to fail just when `select` does and with the same problem, to end, and never to panic. So all of the above carries over to it.
+`reduce` is proved to return the items at `select`'s positions, to fail just when `select` does and with the same problem, to end, and never to panic. So all of the above carries over to it, for the types and functions that it's proved for.
 
 Stet proves a generic function for one type and pair of functions at a time. proved.stet does that for items that hold any two floats and any text, read by functions that just return the floats. `reduce` can only copy an item and pass it to `x` and `y`, so other types should behave alike, but that step is an argument and not a proof. Nothing is proved of an `x` or a `y` that panics, never ends or has effects. To get the proof for your own type and functions, put a claim on the function that calls `reduce`:
 
@@ -95,4 +95,10 @@ fn points(readings: [Reading], options: Options) -> List<List<Reading>> {
 ```
 
 ## What's only tested
-That the buckets of a larger or a tiny range have equal widths, which triangle is the largest, and how ties are settled. The choice of items is compared with a slow model in exact integers, in tests/model.tests. That `xs` and `ys` have the same size is checked at run time, and `select` panics if they don't.
+- Which triangle is the largest, how ties are settled, and that a bucket keeps nothing more than its mode says.
+- That buckets have equal widths in a range beyond ±1e40, or in one so narrow that the bound above says little. The tests hold each boundary to a few roundings.
+- That `reduce` calls `x` and `y` once for each item.
+
+tests/model.tests compares the choice of items with a slow model in exact integers, on whole numbers, binary fractions and timestamps from seconds to nanoseconds. tests/rounding.tests draws series whose arithmetic rounds, and judges them in big integers. There a triangle may miss the largest by 1e-13 of the box around its candidates.
+
+That `xs` and `ys` have the same size is checked at run time, and `select` panics if they don't.
