@@ -43,3 +43,19 @@ test "a segment needs three points of the budget, or as many as it has" {
   expect segments(ys, 5) fails :budget_too_small(6)
   expect segments(ys, 6) == [[0], [2, 3], [5, 7, 9]]
 }
+
+test "a peak and a dip are kept, however large or small the units" {
+  (x_unit, y_unit) =
+    each((1.0, 1.0), (1e9, 1e300), (1e-9, 1e-320), (1e200, 1e200), (1e-200, 1e-200))
+  xs = List.filled_by(12, i => F64(i) * x_unit)
+  ys = [0.0, 0.0, 0.0, y_unit, 0.0, 0.0, 0.0, 0.0, -y_unit, 0.0, 0.0, 0.0]
+  options = Options { from: 0.0, to: 12.0 * x_unit, budget: 4, mode: :triangles }
+  expect select(xs, ys, options).segments == [[0, 3, 8, 11]]
+}
+
+test "a reading at the largest F64 doesn't make the bucket before it keep the wrong item" {
+  // The foot of the spike is item 5, which is furthest from the line that climbs to it.
+  var ys = List.filled(12, 20.0)
+  ys[6] = each(1e6, F64.max_value(), -F64.max_value())
+  expect segments(ys, 4) == [[0, 5, 6, 11]]
+}
