@@ -6,6 +6,10 @@ data Item { id: Int, x: Int, y: Int? }
 data Point { id: Int, x: Int, y: Int }
 data Request { from: Int, to: Int, budget: Int, mode: Mode, max_gap: Int }
 
+// The square of either is beyond an F64.
+const vast_step = 1.0.ldexp(1000)
+const minute_step = 1.0.ldexp(-1000)
+
 // Turns the model's integers into the floats that the package is given. Moving or stretching a
 // chart doesn't change which items it should keep, and each of these does so without rounding.
 table Units    | x_origin: F64 | x_step: F64  | y_origin: F64 | y_step: F64 {
@@ -16,6 +20,8 @@ table Units    | x_origin: F64 | x_step: F64  | y_origin: F64 | y_step: F64 {
   microseconds | 1.8e15        | 1000.0       | 0.0           | 0.75
   nanoseconds  | 1.8e18        | 1e9          | 0.0           | 0.5
   before_1970  | -2e12         | 0.5          | -4e9          | 1.5
+  vast         | 0.0           | vast_step    | 0.0           | vast_step
+  minute       | 0.0           | minute_step  | 0.0           | minute_step
 }
 
 fn Units.x(self, x: Int) -> F64 { @x_origin + F64(x) * @x_step }

@@ -18,11 +18,11 @@ table Axis     | origin: F64     | step: F64 {
   before_1970  | -1.79928e15     | 0.3
 }
 
-// Returns x * 2^200, which is a whole number for every float that's drawn here.
+// Returns x * 2^1126, which is a whole number for every finite float.
 fn exact(x: F64) -> Integer {
-  scaled = x.ldexp(200)
-  expect scaled == scaled.floor()
-  Integer.from_float(scaled) else panic("only finite numbers are judged")
+  (fraction, exponent) = x.frexp()
+  digits = Integer.from_float(fraction.ldexp(53)) else panic("only finite numbers are judged")
+  digits.shl(exponent + 1073)
 }
 
 fn unbroken_lines(points: [Point], options: Options) -> List<List<Point>> {
@@ -66,7 +66,7 @@ fn check_extremes(line: [Point], kept: [Int], boundaries: [F64]) {
 }
 
 // The shoelace formula, for a triangle whose third corner is the mean of some points. The result is
-// the area times twice their number, and times 2^400.
+// the area times twice their number, in the units of `exact` squared.
 fn area(a: Point, b: Point, others: [Point]) -> Integer {
   var total = Integer.from_int(0)
   for c in others {
@@ -78,9 +78,9 @@ fn area(a: Point, b: Point, others: [Point]) -> Integer {
   total.abs()
 }
 
-fn spread(values: [F64]) -> F64 {
+fn spread(values: [F64]) -> Integer {
   sorted = values.sorted_by(value => value)
-  sorted[sorted.size - 1] - sorted[0]
+  exact(sorted[sorted.size - 1]).sub(exact(sorted[0]))
 }
 
 // A triangle may fall short of the largest by 1e-13 of the box that holds all the candidates. That
@@ -100,7 +100,7 @@ fn check_triangles(line: [Point], kept: [Int], boundaries: [F64]) {
     expect groups[i].has(chosen)
 
     (next, near) = (groups[i + 1], [before] + groups[i] + groups[i + 1])
-    box = exact(spread(near.map(point => point.x))).mul(exact(spread(near.map(point => point.y))))
+    box = spread(near.map(point => point.x)).mul(spread(near.map(point => point.y)))
     chosen_area = area(before, chosen, next)
     for point in groups[i] {
       shortfall = area(before, point, next).sub(chosen_area)
@@ -163,4 +163,35 @@ test "series with fractions and timestamps are reduced rightly, apart from round
     max_gap = x_axis.step * F64(2 + rng.below(10))
     check(points, Options { from, to, budget: rng.below(60), mode, max_gap })
   }
+}
+
+// Returns the exponent of any finite float, and often one of the largest or the smallest.
+fn random_exponent(edit rng: random.Rng) -> Int {
+  match rng.below(4) {
+    0 => 1024 - rng.below(10)
+    1 => -1074 + rng.below(60)
+    else => -1074 + rng.below(2099)
+  }
+}
+
+// Most values are of one size, with their digits spread out or nearly alike. A few are of any size.
+fn values_of_any_size(edit rng: random.Rng, count: Size) -> List<F64> {
+  (usual, is_close) = (random_exponent(edit rng), rng.below(3) == 0)
+  List.filled_by(count, _ => {
+    fraction = if is_close { 0.75 + 1e-14 * rng.float() } else { 1.99 * (rng.float() - 0.5) }
+    fraction.ldexp(if rng.below(20) == 0 { random_exponent(edit rng) } else { usual })
+  })
+}
+
+test "each bucket keeps its largest triangle, whatever the size of the values" (seed: Int) {
+  var rng = random.new(seed)
+  count = 10 + rng.below(30)
+  xs = values_of_any_size(edit rng, count).sorted_by(x => x)
+  ys = values_of_any_size(edit rng, count)
+  options = Options { from: xs[0], to: xs[count - 1], budget: 3 + rng.below(7), mode: :triangles }
+
+  selection = select(xs, ys, options)
+  line = List.filled_by(count, id => Point { id, x: xs[id], y: ys[id] })
+  expect selection.segments.size == 1
+  check_triangles(line, selection.segments[0], selection.boundaries)
 }
