@@ -20,4 +20,4 @@
 - Of items that tie for lowest, highest or largest triangle, the earliest is kept.
 - An item that's exactly on the boundary between two buckets belongs to the later one. That's the boundary as an F64, so an item within a rounding of its exact place can fall on either side.
 - In triangles mode, a segment's first and last items are in no bucket. The last one is the third corner for the segment's last bucket, and empty buckets are passed over.
-- Boundaries, gaps and areas are computed in F64. If an area overflows or underflows, because distances in x and y multiply to about 1e308 or 1e-308, triangles mode still keeps one item of each bucket, but perhaps not the best.
+- Boundaries, gaps and areas are computed in F64. Of two triangles whose areas differ only by rounding, either may be kept. That holds for values of any finite size.

@@ -65,7 +65,7 @@ Both calls fail with a `Problem`.
 | `:bad_max_gap` | `max_gap` is negative or NaN. |
 
 ## Speed
-On one core, bench/main.stet reduces a million readings to 3200 points in under 10 ms. `reduce` holds 16 bytes for each item while it runs. To redraw one series often, keep its xs and ys and call `select`, which skips that and takes about 4 ms.
+On one core, bench/main.stet reduces a million readings to 3200 points in under 10 ms. `reduce` holds 16 bytes for each item while it runs. To redraw one series often, keep its xs and ys and call `select`, which skips that and takes 4 to 6 ms.
 
 ## What's proved
 These hold for every call of `select` whose two lists have the same size.
@@ -99,6 +99,6 @@ fn points(readings: [Reading], options: Options) -> List<List<Reading>> {
 - That buckets have equal widths in a range beyond ±1e40, or in one so narrow that the bound above says little. The tests hold each boundary to a few roundings.
 - That `reduce` calls `x` and `y` once for each item.
 
-tests/model.tests compares the choice of items with a slow model in exact integers, on whole numbers, binary fractions and timestamps from seconds to nanoseconds. tests/rounding.tests draws series whose arithmetic rounds, and judges them in big integers. There a triangle may miss the largest by 1e-13 of the box around its candidates.
+tests/model.tests compares the choice of items with a slow model in exact integers, on whole numbers, binary fractions, timestamps from seconds to nanoseconds, and huge and tiny units. tests/rounding.tests draws series whose arithmetic rounds, with values of every size that an F64 holds, and judges them in big integers. There a triangle may miss the largest by 1e-13 of the box around its candidates.
 
 That `xs` and `ys` have the same size is checked at run time, and `select` panics if they don't.

@@ -6,6 +6,9 @@ import ./buckets
 import ./rules { has_stand_in, is_axis, is_in_order, rises }
 import ./span { Span }
 
+const shrink = 1.0.ldexp(-600)
+const stretch = 1.0.ldexp(600)
+
 // Returns the positions to keep from one run. Its ends are always kept, and are in no bucket.
 pub fn keep(xs: [F64], ys: [F64], run: Span, boundaries: [F64]) -> List<Int> {
   require xs.size == ys.size, run.start < run.end <= xs.size
@@ -37,27 +40,38 @@ pub fn keep(xs: [F64], ys: [F64], run: Span, boundaries: [F64]) -> List<Int> {
 }
 
 fn largest_triangle(xs: [F64], ys: [F64], previous: Int, piece: Span, next: Span) -> Int {
-  require xs.size == ys.size,
-    0 <= previous < piece.start < piece.end <= xs.size,
-    next.end <= xs.size
+  require xs.size == ys.size, 0 <= previous < piece.start < piece.end <= next.end <= xs.size
 
   claim piece.start <= result < piece.end
 
+  // Stretching an axis scales every area alike. The xs are in order, so their ends bound them.
+  x_scale = safe_scale(xs[previous], [xs[next.end - 1]])
+  y_scale = safe_scale(ys[previous], ys[piece.start..next.end])
+
   // Measuring from the previous item keeps the precision of large values, such as timestamps.
-  (origin_x, origin_y) = (xs[previous], ys[previous])
+  (origin_x, origin_y) = (xs[previous] * x_scale, ys[previous] * y_scale)
 
   // These sums stand for the next bucket's mean. Dividing them would scale every area alike.
   var next_x = 0.0, next_y = 0.0
   for at in next.start..next.end {
-    next_x += xs[at] - origin_x
-    next_y += ys[at] - origin_y
+    next_x += xs[at] * x_scale - origin_x
+    next_y += ys[at] * y_scale - origin_y
   }
 
   var best = piece.start, best_area = 0.0
   for at in piece.start..piece.end {
-    area = ((xs[at] - origin_x) * next_y - (ys[at] - origin_y) * next_x).abs()
+    area = ((xs[at] * x_scale - origin_x) * next_y - (ys[at] * y_scale - origin_y) * next_x).abs()
     if area > best_area { (best, best_area) = (at, area) }
   }
 
   best
+}
+
+// Returns a factor for one axis of some triangles, so that their areas stay within an F64. It
+// leaves the largest coordinate below 1e128, and any other equal to it or over 1e-143 away. It's a
+// power of two, so it only rounds a coordinate that's negligible beside the largest.
+fn safe_scale(origin: F64, others: [F64]) -> F64 {
+  if origin.abs() > 1e120 or others.any(other => other.abs() > 1e120) { return shrink }
+  if origin.abs() < 1e-120 and others.all(other => other.abs() < 1e-120) { return stretch }
+  1.0
 }
