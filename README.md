@@ -54,12 +54,14 @@ The range is divided into buckets of equal width. Each segment keeps its first a
 
 A shorter segment needs only as many points as it has. What's left of the budget goes to buckets, so in extremes mode 3200 gives unbroken data 800 buckets, and data with two breaks 798. An empty bucket's share isn't spent.
 
+**Many breaks make the whole chart coarser, with no warning.** With 790 breaks, 3200 can pay for only 10 buckets, even across a long stretch that has no break. If your data may have hundreds, work the budget out from the buckets that you want. Call with a budget of 0, take `needed` from the refusal, and pass `needed + (buckets - 1) * mode.points_per_bucket`. Or have fewer breaks, by removing the missing readings and raising `max_gap`.
+
 ## Refusals
 Both calls fail with a `Problem`.
 
 | Problem | When |
 |-|-|
-| `:budget_too_small(needed)` | The budget is less than the segments need, and `needed` is the least that would do. If there are thousands of breaks, try again with that, or remove the missing readings and raise `max_gap`. |
+| `:budget_too_small(needed)` | The budget is less than the segments need, and `needed` is the least that would do. That pays for just one bucket, so add to it as shown above. |
 | `:x_out_of_order(at)`, `:x_not_finite(at)` | The item at that position has a bad x, even outside the visible range. |
 | `:bad_range` | `from` or `to` isn't finite, or `from` is greater than `to`. |
 | `:bad_max_gap` | `max_gap` is negative or NaN. |
