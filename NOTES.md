@@ -1,9 +1,11 @@
 # Notes
 
 ## Open questions about the spec
+- **Is a budget too small if the breaks leave it only a few buckets?** Today one bucket is enough. So if a sensor drops 799 readings in the first 1% of a million, a budget of 3200 is accepted, and the clean 99% is drawn with 4 points. `reduce` gives no sign of that. An option for the fewest buckets to accept would turn it into a refusal.
 - **What is a gap?** It's taken to be the distance in x between two consecutive items of the input. Two items that are kept can be further apart than `max_gap`, if the items that were dropped between them had no such gap. Otherwise a million readings, a second apart, could never be reduced under a `max_gap` of five seconds.
 - **What if the breaks alone use up the budget?** The call is refused, and says what budget would do. It could drop short segments instead, but that would hide data without saying so.
-- **Should the line run off the chart's edges?** Only items inside the visible range are returned, and not their nearest neighbors outside it.
+- **Should the line run off the chart's edges?** Only items inside the visible range are returned, and not their nearest neighbors outside it. So a chart that's zoomed in between two readings is empty. Returning the neighbors would take two points of the budget.
+- **Is an infinite y a highest or lowest value?** It's taken to be a missing reading, like NaN, so it breaks the line. It could be returned as its bucket's extreme instead, but then each caller would have to clip it.
 
 ## Rules that must always hold
 1. I get back only my own items, each at most once, in the order that I gave them.

@@ -67,7 +67,7 @@ Both calls fail with a `Problem`.
 | `:bad_max_gap` | `max_gap` is negative or NaN. |
 
 ## Speed
-On one core, bench/main.stet reduces a million readings to 3200 points in under 10 ms. `reduce` holds 16 bytes for each item while it runs. To redraw one series often, keep its xs and ys and call `select`, which skips that and takes 4 to 6 ms.
+On one core, bench/main.stet reduces a million readings to 3200 points in about 10 ms. `reduce` holds 16 bytes for each item while it runs. To redraw one series often, keep its xs and ys and call `select`, which skips that and takes 4 to 6 ms.
 
 ## What's proved
 These hold for every call of `select` whose two lists have the same size.
@@ -97,7 +97,8 @@ fn points(readings: [Reading], options: Options) -> List<List<Reading>> {
 ```
 
 ## What's only tested
-- Which triangle is the largest, how ties are settled, and that a bucket keeps nothing more than its mode says.
+- That triangles mode keeps the largest triangle. The proofs would let it keep any item of the bucket.
+- How ties are settled, and that a bucket keeps nothing more than its mode says.
 - That buckets have equal widths in a range beyond ±1e40, or in one so narrow that the bound above says little. The tests hold each boundary to a few roundings.
 - That `reduce` calls `x` and `y` once for each item.
 
