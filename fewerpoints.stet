@@ -5,9 +5,9 @@ pub module
 import ./buckets
 import ./extremes
 import ./rules {
-  are_evenly_spaced, are_items_at, are_valid, bucket_of, drawable_count, has_stand_in,
-  has_valid_range, is_first_bad_x, is_axis, is_drawable, is_edge_kept, is_enclosed, is_in_order,
-  is_line, is_subsequence, last_of, least_budget, rises,
+  are_evenly_spaced, are_items_at, are_valid, bucket_cost, bucket_of, drawable_count, early_count,
+  has_stand_in, has_valid_range, is_first_bad_x, is_axis, is_drawable, is_edge_kept, is_enclosed,
+  is_in_order, is_line, is_subsequence, last_of, least_budget, rises,
 }
 import ./runs
 import ./span { Span }
@@ -32,11 +32,15 @@ pub data Options {
 
   // The line breaks wherever two consecutive items are further apart in x than this.
   max_gap: F64 = F64.infinity(),
+
+  // A budget that pays for fewer buckets than this is refused, unless every visible reading fits.
+  min_buckets: Int = 1,
 }
 
 pub type Problem =
   | bad_range
   | bad_max_gap
+  | bad_min_buckets
   | x_not_finite(Int)
   | x_out_of_order(Int)
   | budget_too_small(Int)
@@ -46,6 +50,7 @@ Problem is Shown {
     match self {
       :bad_range => "from and to must be finite, and from can't be greater than to"
       :bad_max_gap => "max_gap can't be negative or NaN"
+      :bad_min_buckets => "min_buckets can't be less than 1"
       :x_not_finite(at) => "the x of item {at} isn't finite"
       :x_out_of_order(at) => "the x of item {at} is less than the x of the item before it"
       :budget_too_small(needed) => "the budget is too small: this range needs at least {needed}"
@@ -107,15 +112,19 @@ pub fn select(xs: [F64], ys: [F64], options: Options) -> Selection fails Problem
   claim terminates
 
   // Valid input is refused just when the budget is too small, and the refusal says what would do.
-  spec least = least_budget(xs, ys, options, xs.size)
+  spec least = least_budget(xs, ys, options)
   spec is_valid = are_valid(options) and is_axis(xs)
 
   claim succeeds == (is_valid and options.budget >= least)
   claim if is_valid and options.budget < least { fails :budget_too_small(least) }
 
-  // Invalid input is refused for its first fault: the range, then max_gap, then the earliest bad x.
+  // Invalid input is refused for its first fault: the range, then max_gap, then min_buckets, then
+  // the earliest bad x.
   claim if not has_valid_range(options) { fails :bad_range }
-  claim if has_valid_range(options) and not are_valid(options) { fails :bad_max_gap }
+  claim if has_valid_range(options) and not are_valid(options) {
+    if options.max_gap >= 0.0 { fails :bad_min_buckets } else { fails :bad_max_gap }
+  }
+
   claim every at in 0..xs.size {
     if are_valid(options) and is_first_bad_x(xs, at) {
       if xs[at].is_finite() { fails :x_out_of_order(at) } else { fails :x_not_finite(at) }
@@ -153,11 +162,12 @@ pub fn select(xs: [F64], ys: [F64], options: Options) -> Selection fails Problem
   }
 
   // Otherwise there are as many buckets as the rest of the budget pays for.
-  spec bucket_cost = if options.mode == :extremes { 4 } else { 1 }
+  spec spare = options.budget - early_count(xs, ys, options, xs.size)
 
-  claim if succeeds and not all_fit {
-    result.boundaries.size == (options.budget - least) / bucket_cost
-  }
+  claim if succeeds and not all_fit { result.boundaries.size == spare / bucket_cost(options) }
+
+  // That's never fewer than were asked for.
+  claim if succeeds and not all_fit { result.boundaries.size + 1 >= options.min_buckets }
 
   // The buckets divide the visible range, and do so evenly. The prover can't follow rounding in
   // numbers much larger than 1e40.
@@ -201,7 +211,8 @@ pub fn select(xs: [F64], ys: [F64], options: Options) -> Selection fails Problem
   check_xs(xs)
 
   found = runs.find(xs, ys, options)
-  if found.sum(run => run.size()) <= options.budget {
+  readings = found.sum(run => run.size())
+  if readings <= options.budget {
     segments = found.map(run => run.positions())
 
     // Each item is kept, and so encloses itself.
@@ -215,12 +226,24 @@ pub fn select(xs: [F64], ys: [F64], options: Options) -> Selection fails Problem
   }
 
   // This is what the runs cost in a single bucket. Each further bucket cuts at most one run in two.
-  needed = found.sum(run => min(run.size(), options.mode.points_per_segment))
+  one_bucket = found.sum(run => min(run.size(), options.mode.points_per_segment))
+  needed = cost_of_min_buckets(options, one_bucket, readings)
   if options.budget < needed { fail :budget_too_small(needed) }
-  bucket_count = 1 + (options.budget - needed) / options.mode.points_per_bucket
+  bucket_count = 1 + (options.budget - one_bucket) / options.mode.points_per_bucket
 
   boundaries = buckets.boundaries(options.from, options.to, bucket_count)
   Selection { segments: thin(xs, ys, found, options.mode, boundaries), boundaries }
+}
+
+// Returns what the fewest buckets to accept cost, or what all the readings do if that's less.
+fn cost_of_min_buckets(options: Options, one_bucket: Size, readings: Size) -> Size {
+  proved require options.min_buckets >= 1
+
+  claim result == min(one_bucket + (options.min_buckets - 1) * bucket_cost(options), readings)
+
+  // Each bucket costs at least a point. Past this, the product could overflow.
+  if options.min_buckets - 1 >= readings { return readings }
+  min(one_bucket + (options.min_buckets - 1) * options.mode.points_per_bucket, readings)
 }
 
 // Returns the positions to keep from each run.
@@ -280,6 +303,7 @@ fn check_options(options: Options) fails Problem {
   is_finite = options.from.is_finite() and options.to.is_finite()
   if not is_finite or options.from > options.to { fail :bad_range }
   if options.max_gap.is_nan() or options.max_gap < 0.0 { fail :bad_max_gap }
+  if options.min_buckets < 1 { fail :bad_min_buckets }
 }
 
 // This looks outside the visible range too, since one misplaced item there could mislead the

@@ -109,7 +109,7 @@ pub spec fn has_valid_range(options: Options) -> Bool {
 }
 
 pub spec fn are_valid(options: Options) -> Bool {
-  has_valid_range(options) and options.max_gap >= 0.0
+  has_valid_range(options) and options.max_gap >= 0.0 and options.min_buckets >= 1
 }
 
 // Whether this item's x isn't finite or is out of order, while all those before it are good.
@@ -129,9 +129,23 @@ pub spec fn is_early(xs: [F64], ys: [F64], options: Options, at: Int) -> Bool {
     and not if options.mode == :extremes { has_four_before } else { has_three_before }
 }
 
-// The least budget for the items before end. A line needs a point for each of its early items.
-pub spec fn least_budget(xs: [F64], ys: [F64], options: Options, end: Int) -> Int {
+// What the items before end cost in one bucket. A line needs a point for each of its early items.
+pub spec fn early_count(xs: [F64], ys: [F64], options: Options, end: Int) -> Int {
   range_list(0, end).count(at => is_early(xs, ys, options, at))
+}
+
+// What each bucket after the first costs.
+pub spec fn bucket_cost(options: Options) -> Int {
+  if options.mode == :extremes { 4 } else { 1 }
+}
+
+// The least budget that pays for the fewest buckets to accept, or else for every visible reading.
+pub spec fn least_budget(xs: [F64], ys: [F64], options: Options) -> Int {
+  more_buckets = (options.min_buckets - 1) * bucket_cost(options)
+  min(
+    early_count(xs, ys, options, xs.size) + more_buckets,
+    drawable_count(xs, ys, options, xs.size),
+  )
 }
 
 // Whether some segments hold exactly the items at these positions.

@@ -1,7 +1,7 @@
 // Finds a series' runs, which are the stretches that can each be drawn as one unbroken line.
 
 import ./fewerpoints { Options }
-import ./rules { drawable_count, is_drawable, is_in_order, is_joined, is_line, least_budget }
+import ./rules { drawable_count, early_count, is_drawable, is_in_order, is_joined, is_line }
 import ./span { Span }
 
 // Splits the visible items at each long gap, and at each missing reading, which is left out.
@@ -21,7 +21,7 @@ pub fn find(xs: [F64], ys: [F64], options: Options) -> List<Span> {
   }
 
   claim result.sum(run => min(run.size(), options.mode.points_per_segment))
-    == least_budget(xs, ys, options, xs.size)
+    == early_count(xs, ys, options, xs.size)
 
   visible = between(xs, options.from, options.to)
   var runs = List<Span>(), start = visible.start
@@ -42,7 +42,7 @@ pub fn find(xs: [F64], ys: [F64], options: Options) -> List<Span> {
     }
 
     invariant runs.sum(run => min(run.size(), options.mode.points_per_segment))
-      == least_budget(xs, ys, options, start)
+      == early_count(xs, ys, options, start)
 
     if not ys[start].is_finite() {
       start += 1
@@ -55,8 +55,8 @@ pub fn find(xs: [F64], ys: [F64], options: Options) -> List<Span> {
       invariant every at in start + 1..end { is_joined(xs, ys, options, at) }
       invariant drawable_count(xs, ys, options, end)
         == drawable_count(xs, ys, options, start) + end - start
-      invariant least_budget(xs, ys, options, end)
-        == least_budget(xs, ys, options, start) + min(end - start, options.mode.points_per_segment)
+      invariant early_count(xs, ys, options, end)
+        == early_count(xs, ys, options, start) + min(end - start, options.mode.points_per_segment)
 
       end += 1
     }
@@ -73,7 +73,7 @@ proof fn hidden_items_add_nothing(xs: [F64], ys: [F64], options: Options, end: I
   require 0 <= end <= xs.size
   require every at in end..xs.size { not is_drawable(xs, ys, options, at) }
 
-  claim least_budget(xs, ys, options, xs.size) == least_budget(xs, ys, options, end)
+  claim early_count(xs, ys, options, xs.size) == early_count(xs, ys, options, end)
   claim drawable_count(xs, ys, options, xs.size) == drawable_count(xs, ys, options, end)
 }
 

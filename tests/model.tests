@@ -4,7 +4,7 @@ import random
 
 data Item { id: Int, x: Int, y: Int? }
 data Point { id: Int, x: Int, y: Int }
-data Request { from: Int, to: Int, budget: Int, mode: Mode, max_gap: Int }
+data Request { from: Int, to: Int, budget: Int, mode: Mode, max_gap: Int, min_buckets: Int = 1 }
 
 // The square of either is beyond an F64.
 const vast_step = 1.0.ldexp(1000)
@@ -89,6 +89,7 @@ fn actual_ids(items: [Item], request: Request, units: Units) -> List<List<Int>> 
     budget: request.budget,
     mode: request.mode,
     max_gap: F64(request.max_gap) * units.x_step,
+    min_buckets: request.min_buckets,
   }
 
   segments = reduce(
@@ -100,19 +101,31 @@ fn actual_ids(items: [Item], request: Request, units: Units) -> List<List<Int>> 
   segments.map(segment => segment.map(item => item.id))
 }
 
+// How many buckets a budget pays for, which is none if it doesn't cover the lines.
+fn buckets_paid_for(lines: [List<Point>], mode: Mode, budget: Int) -> Int {
+  spare = budget - lines.sum(line => min(line.size, if mode == :extremes { 4 } else { 3 }))
+  if spare < 0 { 0 } else if mode == :extremes { 1 + spare / 4 } else { 1 + spare }
+}
+
+fn accepts(lines: [List<Point>], request: Request, budget: Int) -> Bool {
+  lines.sum(line => line.size) <= budget
+    or buckets_paid_for(lines, request.mode, budget) >= request.min_buckets
+}
+
 fn compare(items: [Item], request: Request, units: Units) {
   var lines = unbroken_lines(items, request)
-  needed = lines.sum(line => min(line.size, if request.mode == :extremes { 4 } else { 3 }))
-  if request.budget < needed {
+  if not accepts(lines, request, request.budget) {
+    var needed = 0
+    while not accepts(lines, request, needed) { needed += 1 }
     expect actual_ids(items, request, units) fails :budget_too_small(needed)
     return
   }
 
   if lines.flatten().size > request.budget {
-    spare = request.budget - needed
+    count = buckets_paid_for(lines, request.mode, request.budget)
     lines = lines.map(line => match request.mode {
-      :extremes => by_extremes(line, request, 1 + spare / 4)
-      :triangles => by_triangles(line, request, 1 + spare)
+      :extremes => by_extremes(line, request, count)
+      :triangles => by_triangles(line, request, count)
     })
   }
 
@@ -136,7 +149,11 @@ test "random series agree with the model, in any units" (seed: Int, mode: Mode) 
     from = rng.below(80) - 70
     to = from + rng.below(300)
     request = Request { from, to, budget: rng.below(90), mode, max_gap: rng.below(12) }
-    for units in Units.all { compare(items, request, units) }
+    min_buckets = if rng.below(10) == 0 { Int.max_value() } else { 1 + rng.below(20) }
+    for units in Units.all {
+      compare(items, request, units)
+      compare(items, Request { ..request, min_buckets }, units)
+    }
   }
 }
 

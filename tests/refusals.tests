@@ -13,6 +13,13 @@ test "a max_gap that's negative or NaN is refused" {
   expect select([], [], Options { ..roomy, max_gap: each(-1.0, nan) }) fails :bad_max_gap
 }
 
+test "a min_buckets below 1 is refused, after a bad max_gap and before a bad x" {
+  options = Options { ..roomy, min_buckets: each(0, -1, Int.min_value()) }
+  expect select([], [], options) fails :bad_min_buckets
+  expect select([2.0, 1.0], [0.0, 0.0], options) fails :bad_min_buckets
+  expect select([], [], Options { ..options, max_gap: -1.0 }) fails :bad_max_gap
+}
+
 test "a bad x is refused, even outside the visible range" {
   ys = [0.0, 0.0, 0.0]
   expect select([1.0, 300.0, 200.0], ys, roomy) fails :x_out_of_order(2)
@@ -35,6 +42,7 @@ test "a budget that's too small is refused, with the least that would do" {
 test "each problem says what's wrong" {
   expect "{Problem.bad_range}" == "from and to must be finite, and from can't be greater than to"
   expect "{Problem.bad_max_gap}" == "max_gap can't be negative or NaN"
+  expect "{Problem.bad_min_buckets}" == "min_buckets can't be less than 1"
   expect "{Problem.x_not_finite(3)}" == "the x of item 3 isn't finite"
   expect "{Problem.x_out_of_order(3)}" == "the x of item 3 is less than the x of the item before it"
   expect "{Problem.budget_too_small(8)}" == "the budget is too small: this range needs at least 8"
