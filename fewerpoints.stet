@@ -4,6 +4,7 @@ pub module
 
 import ./buckets
 import ./extremes
+import ./neighbors
 import ./rules {
   are_evenly_spaced, are_items_at, are_valid, bucket_cost, bucket_of, drawable_count, early_count,
   has_stand_in, has_valid_range, is_first_bad_x, is_axis, is_drawable, is_edge_kept, is_enclosed,
@@ -35,6 +36,10 @@ pub data Options {
 
   // A budget that pays for fewer buckets than this is refused, unless every visible reading fits.
   min_buckets: Int = 1,
+
+  // Whether a line that crosses an edge of the range also gets its item just outside that edge.
+  // Each of those takes a point of the budget.
+  keep_neighbors: Bool = false,
 }
 
 pub type Problem =
@@ -211,8 +216,9 @@ pub fn select(xs: [F64], ys: [F64], options: Options) -> Selection fails Problem
   check_xs(xs)
 
   found = runs.find(xs, ys, options)
+  outside = neighbors.find(xs, ys, options)
   readings = found.sum(run => run.size())
-  if readings <= options.budget {
+  if readings + outside.count() <= options.budget {
     segments = found.map(run => run.positions())
 
     // Each item is kept, and so encloses itself.
@@ -222,17 +228,19 @@ pub fn select(xs: [F64], ys: [F64], options: Options) -> Selection fails Problem
       }
     }
 
-    return Selection { segments, boundaries: [] }
+    return Selection { segments: outside.attach(segments), boundaries: [] }
   }
 
   // This is what the runs cost in a single bucket. Each further bucket cuts at most one run in two.
   one_bucket = found.sum(run => min(run.size(), options.mode.points_per_segment))
-  needed = cost_of_min_buckets(options, one_bucket, readings)
+  needed = outside.count() + cost_of_min_buckets(options, one_bucket, readings)
   if options.budget < needed { fail :budget_too_small(needed) }
-  bucket_count = 1 + (options.budget - one_bucket) / options.mode.points_per_bucket
+  bucket_count =
+    1 + (options.budget - outside.count() - one_bucket) / options.mode.points_per_bucket
 
   boundaries = buckets.boundaries(options.from, options.to, bucket_count)
-  Selection { segments: thin(xs, ys, found, options.mode, boundaries), boundaries }
+  segments = thin(xs, ys, found, options.mode, boundaries)
+  Selection { segments: outside.attach(segments), boundaries }
 }
 
 // Returns what the fewest buckets to accept cost, or what all the readings do if that's less.

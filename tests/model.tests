@@ -4,7 +4,16 @@ import random
 
 data Item { id: Int, x: Int, y: Int? }
 data Point { id: Int, x: Int, y: Int }
-data Request { from: Int, to: Int, budget: Int, mode: Mode, max_gap: Int, min_buckets: Int = 1 }
+
+data Request {
+  from: Int,
+  to: Int,
+  budget: Int,
+  mode: Mode,
+  max_gap: Int,
+  min_buckets: Int = 1,
+  keep_neighbors: Bool = false,
+}
 
 // The square of either is beyond an F64.
 const vast_step = 1.0.ldexp(1000)
@@ -90,6 +99,7 @@ fn actual_ids(items: [Item], request: Request, units: Units) -> List<List<Int>> 
     mode: request.mode,
     max_gap: F64(request.max_gap) * units.x_step,
     min_buckets: request.min_buckets,
+    keep_neighbors: request.keep_neighbors,
   }
 
   segments = reduce(
@@ -112,24 +122,56 @@ fn accepts(lines: [List<Point>], request: Request, budget: Int) -> Bool {
     or buckets_paid_for(lines, request.mode, budget) >= request.min_buckets
 }
 
+// Returns the ids of the two items whose line crosses an edge, if neighbors are wanted.
+fn pair_across(items: [Item], request: Request, edge: Int) -> (Int, Int)? {
+  if not request.keep_neighbors { return none }
+  for i in 1..items.size {
+    (a, b) = (items[i - 1], items[i])
+    if a.x < edge < b.x and a.y is not none and b.y is not none and b.x - a.x <= request.max_gap {
+      return (a.id, b.id)
+    }
+  }
+
+  none
+}
+
+// Each neighbor goes beside the item that it's paired with.
+fn with_neighbors(lines: [List<Point>], left: (Int, Int)?, right: (Int, Int)?) -> List<List<Int>> {
+  if left is some((a, b)) and left == right { return [[a, b]] }
+  lines.map(line => {
+    var ids = List<Int>()
+    for point in line {
+      if left is some((outer, inner)) and inner == point.id { ids.push(outer) }
+      ids.push(point.id)
+      if right is some((inner, outer)) and inner == point.id { ids.push(outer) }
+    }
+
+    ids
+  })
+}
+
 fn compare(items: [Item], request: Request, units: Units) {
   var lines = unbroken_lines(items, request)
-  if not accepts(lines, request, request.budget) {
+  (left, right) =
+    (pair_across(items, request, request.from), pair_across(items, request, request.to))
+  neighbors = [left, right].count(pair => pair is not none)
+  budget = request.budget - neighbors
+  if not accepts(lines, request, budget) {
     var needed = 0
-    while not accepts(lines, request, needed) { needed += 1 }
+    while not accepts(lines, request, needed - neighbors) { needed += 1 }
     expect actual_ids(items, request, units) fails :budget_too_small(needed)
     return
   }
 
-  if lines.flatten().size > request.budget {
-    count = buckets_paid_for(lines, request.mode, request.budget)
+  if lines.flatten().size > budget {
+    count = buckets_paid_for(lines, request.mode, budget)
     lines = lines.map(line => match request.mode {
       :extremes => by_extremes(line, request, count)
       :triangles => by_triangles(line, request, count)
     })
   }
 
-  expect actual_ids(items, request, units) == lines.map(line => line.map(point => point.id))
+  expect actual_ids(items, request, units) == with_neighbors(lines, left, right)
 }
 
 // Small steps and few values make for many ties, and many items on a boundary.
@@ -153,6 +195,8 @@ test "random series agree with the model, in any units" (seed: Int, mode: Mode) 
     for units in Units.all {
       compare(items, request, units)
       compare(items, Request { ..request, min_buckets }, units)
+      compare(items, Request { ..request, keep_neighbors: true }, units)
+      compare(items, Request { ..request, min_buckets, keep_neighbors: true }, units)
     }
   }
 }
@@ -171,6 +215,31 @@ test "every series of five items agrees with the model, at every budget" {
       for budget in 2..=5 {
         compare(items, Request { from: 0, to: 8, budget, mode, max_gap: 2 }, :whole)
       }
+    }
+  }
+}
+
+test "every range over a short series agrees with the model, with both options" (seed: Int) {
+  // The items are far enough apart for a range to fit between two, and some share an x.
+  var rng = random.new(seed), x = 0
+  items = List.filled_by(rng.below(12), id => {
+    x += [0, 1, 2, 3, 3, 4][rng.below(6)]
+    Item { id, x, y: if rng.below(8) == 0 { none } else { rng.below(5) } }
+  })
+
+  for from in -1..=x + 1 {
+    for to in from..=x + 1 {
+      request = Request {
+        from,
+        to,
+        budget: rng.below(13),
+        mode: Mode.all[rng.below(Mode.all.size)],
+        max_gap: 3,
+        min_buckets: 1 + rng.below(3),
+        keep_neighbors: true,
+      }
+
+      compare(items, request, :whole)
     }
   }
 }
