@@ -8,7 +8,8 @@ import ./neighbors
 import ./rules {
   are_evenly_spaced, are_items_at, are_valid, bucket_cost, bucket_of, drawable_count, early_count,
   has_stand_in, has_valid_range, is_first_bad_x, is_axis, is_drawable, is_edge_kept, is_enclosed,
-  is_in_order, is_line, is_subsequence, last_of, least_budget, rises,
+  is_in_order, is_left_neighbor, is_line, is_linked, is_neighbor, is_outermost, is_right_neighbor,
+  is_subsequence, last_of, least_budget, neighbor_count, rises, visible_parts,
 }
 import ./runs
 import ./span { Span }
@@ -144,30 +145,70 @@ pub fn select(xs: [F64], ys: [F64], options: Options) -> Selection fails Problem
     result.segments.sum(segment => segment.size) <= options.budget
   }
 
-  // Each segment goes from one break to the next, and crosses none.
+  // Only neighbors are outside the range, and they come first or last.
   claim if succeeds {
-    every segment in result.segments { is_line(xs, ys, options, segment[0], last_of(segment)) }
+    every i, segment in result.segments {
+      every j, at in segment {
+        is_drawable(xs, ys, options, at)
+          or (is_neighbor(xs, ys, options, at)
+            and is_outermost(i, result.segments.size, j, segment.size))
+      }
+    }
+  }
+
+  // No segment crosses a long gap or a missing reading, even to reach a neighbor.
+  claim if succeeds {
+    every segment in result.segments {
+      every at in segment[0] + 1..last_of(segment) + 1 { is_linked(xs, ys, options, at) }
+    }
+  }
+
+  // The left neighbor begins the first segment and the right one ends the last, and neither is
+  // alone.
+  claim every at in 0..xs.size {
+    if succeeds and is_left_neighbor(xs, ys, options, at) {
+      result.segments.first() is some(first) and first.size >= 2 and first[0] == at
+    }
+  }
+
+  claim every at in 0..xs.size {
+    if succeeds and is_right_neighbor(xs, ys, options, at) {
+      result.segments.last() is some(last) and last.size >= 2 and last_of(last) == at
+    }
+  }
+
+  // The remaining claims are about the segments without their neighbors, and the budget that the
+  // neighbors leave. So a neighbor can't stand in for a visible item.
+  spec budget = options.budget - neighbor_count(xs, ys, options)
+
+  // Each segment goes from one break or edge to the next, and crosses none.
+  claim if succeeds {
+    every segment in visible_parts(xs, ys, options, result.segments) {
+      segment.size > 0 and is_line(xs, ys, options, segment[0], last_of(segment))
+    }
   }
 
   // No visible reading is outside every segment.
   claim every at in 0..xs.size {
     if succeeds and is_drawable(xs, ys, options, at) {
-      any segment in result.segments { segment[0] <= at <= last_of(segment) }
+      any segment in visible_parts(xs, ys, options, result.segments) {
+        segment[0] <= at <= last_of(segment)
+      }
     }
   }
 
-  // If all the visible readings fit the budget, they're all returned.
-  spec all_fit = drawable_count(xs, ys, options, xs.size) <= options.budget
+  // If all the visible readings fit that budget, they're all returned.
+  spec all_fit = drawable_count(xs, ys, options, xs.size) <= budget
 
   claim if is_valid and all_fit { succeeds and result.boundaries.is_empty() }
   claim every at in 0..xs.size {
     if succeeds and all_fit and is_drawable(xs, ys, options, at) {
-      any segment in result.segments { segment.has(at) }
+      any segment in visible_parts(xs, ys, options, result.segments) { segment.has(at) }
     }
   }
 
   // Otherwise there are as many buckets as the rest of the budget pays for.
-  spec spare = options.budget - early_count(xs, ys, options, xs.size)
+  spec spare = budget - early_count(xs, ys, options, xs.size)
 
   claim if succeeds and not all_fit { result.boundaries.size == spare / bucket_cost(options) }
 
@@ -187,7 +228,7 @@ pub fn select(xs: [F64], ys: [F64], options: Options) -> Selection fails Problem
 
   // In extremes mode, every bucket's lowest and highest values survive, in each of its segments.
   claim if succeeds and options.mode == :extremes {
-    every segment in result.segments {
+    every segment in visible_parts(xs, ys, options, result.segments) {
       every at in segment[0]..last_of(segment) + 1 {
         is_enclosed(xs, ys, result.boundaries, segment, at)
       }
@@ -196,7 +237,7 @@ pub fn select(xs: [F64], ys: [F64], options: Options) -> Selection fails Problem
 
   // So do its first and last items, which are those at a segment's ends and beside a boundary.
   claim if succeeds and options.mode == :extremes {
-    every segment in result.segments {
+    every segment in visible_parts(xs, ys, options, result.segments) {
       every at in segment[0] + 1..last_of(segment) + 1 {
         is_edge_kept(xs, ys, result.boundaries, segment, at)
       }
@@ -205,7 +246,7 @@ pub fn select(xs: [F64], ys: [F64], options: Options) -> Selection fails Problem
 
   // In triangles mode, a segment keeps an item of every bucket that it has any in between its ends.
   claim if succeeds and options.mode == :triangles {
-    every segment in result.segments {
+    every segment in visible_parts(xs, ys, options, result.segments) {
       every at in segment[0] + 1..last_of(segment) {
         has_stand_in(xs, ys, result.boundaries, segment, at)
       }
@@ -228,6 +269,7 @@ pub fn select(xs: [F64], ys: [F64], options: Options) -> Selection fails Problem
       }
     }
 
+    proof neighbors.can_be_attached(xs, ys, options, outside, segments)
     return Selection { segments: outside.attach(segments), boundaries: [] }
   }
 
@@ -240,6 +282,7 @@ pub fn select(xs: [F64], ys: [F64], options: Options) -> Selection fails Problem
 
   boundaries = buckets.boundaries(options.from, options.to, bucket_count)
   segments = thin(xs, ys, found, options.mode, boundaries)
+  proof neighbors.can_be_attached(xs, ys, options, outside, segments)
   Selection { segments: outside.attach(segments), boundaries }
 }
 

@@ -5,7 +5,7 @@
 // y, so any caller's series looks to it like some list of these.
 
 import ./fewerpoints { Options, Problem, Selection, reduce, select }
-import ./rules { are_items_at, is_drawable, is_enclosed }
+import ./rules { are_items_at, is_drawable, is_enclosed, visible_parts }
 
 // The coordinates can be any floats at all, and `rest` stands for whatever else an item holds.
 pub data Item { x: F64, y: F64, rest: Text }
@@ -18,19 +18,29 @@ pub fn reduce_items(items: [Item], options: Options) -> List<List<Item>> fails P
 
   claim if succeeds { result.sum(segment => segment.size) <= options.budget }
 
-  // No point is made up, or drawn off the chart.
+  // No point is made up, or is a missing reading.
   claim if succeeds {
     every segment in result {
       every point in segment {
-        is_on_chart(point, options) and any item in items { identical(item, point) }
+        point.y.is_finite() and any item in items { identical(item, point) }
       }
     }
   }
 
-  // In extremes mode, no reading is higher than all that are drawn, or lower.
+  // No point is off the chart, except the very first and last if neighbors were asked for.
+  claim if succeeds {
+    every i, segment in result {
+      every j, point in segment {
+        is_outermost = (i == 0 and j == 0) or (i == result.size - 1 and j == segment.size - 1)
+        is_on_chart(point, options) or (options.keep_neighbors and is_outermost)
+      }
+    }
+  }
+
+  // In extremes mode, no reading is higher than all that are drawn on the chart, or lower.
   claim every item in items {
     if succeeds and options.mode == :extremes and is_on_chart(item, options) {
-      reaches(result, item.y)
+      reaches(result, options, item.y)
     }
   }
 
@@ -38,12 +48,17 @@ pub fn reduce_items(items: [Item], options: Options) -> List<List<Item>> fails P
   spec xs = items.map(item => item.x)
   spec ys = items.map(item => item.y)
   prove every at, item in items {
-    if options.mode == :extremes and is_on_chart(item, options) { reaches(segments, item.y) }
+    if options.mode == :extremes and is_on_chart(item, options) {
+      reaches(segments, options, item.y)
+    }
   } by {
     if select(xs, ys, options) returns chosen {
       prove is_drawable(xs, ys, options, at)
-      prove any kept in chosen.segments { is_enclosed(xs, ys, chosen.boundaries, kept, at) }
-      enclosed_is_reached(items, xs, ys, chosen, segments, at)
+      prove any kept in visible_parts(xs, ys, options, chosen.segments) {
+        is_enclosed(xs, ys, chosen.boundaries, kept, at)
+      }
+
+      enclosed_is_reached(items, xs, ys, options, chosen, segments, at)
     }
   }
 
@@ -54,9 +69,10 @@ spec fn is_on_chart(item: Item, options: Options) -> Bool {
   options.from <= item.x <= options.to and item.y.is_finite()
 }
 
-spec fn reaches(segments: [List<Item>], y: F64) -> Bool {
+spec fn reaches(segments: [List<Item>], options: Options, y: F64) -> Bool {
   any segment in segments {
-    (any point in segment { point.y <= y }) and any point in segment { point.y >= y }
+    (any point in segment { is_on_chart(point, options) and point.y <= y })
+      and any point in segment { is_on_chart(point, options) and point.y >= y }
   }
 }
 
@@ -64,13 +80,18 @@ proof fn enclosed_is_reached(
   items: [Item],
   xs: [F64],
   ys: [F64],
+  options: Options,
   chosen: Selection,
   segments: [List<Item>],
   at: Int,
 ) {
-  require 0 <= at < items.size, identical(ys, items.map(item => item.y))
+  require 0 <= at < items.size,
+    identical(xs, items.map(item => item.x)),
+    identical(ys, items.map(item => item.y))
   require are_items_at(segments, items, chosen.segments)
-  require any kept in chosen.segments { is_enclosed(xs, ys, chosen.boundaries, kept, at) }
+  require any kept in visible_parts(xs, ys, options, chosen.segments) {
+    is_enclosed(xs, ys, chosen.boundaries, kept, at)
+  }
 
-  claim reaches(segments, items[at].y)
+  claim reaches(segments, options, items[at].y)
 }

@@ -40,6 +40,53 @@ pub spec fn is_line(xs: [F64], ys: [F64], options: Options, first: Int, last: In
     and not is_joined(xs, ys, options, last + 1)
 }
 
+// Whether this item and the one before it both have readings, and no long gap between them.
+pub spec fn is_linked(xs: [F64], ys: [F64], options: Options, at: Int) -> Bool {
+  1 <= at < min(xs.size, ys.size)
+    and ys[at - 1].is_finite()
+    and ys[at].is_finite()
+    and xs[at] - xs[at - 1] <= options.max_gap
+}
+
+// Whether neighbors are wanted, and a line crosses the left edge just after this item.
+pub spec fn is_left_neighbor(xs: [F64], ys: [F64], options: Options, at: Int) -> Bool {
+  options.keep_neighbors
+    and is_linked(xs, ys, options, at + 1)
+    and xs[at] < options.from < xs[at + 1]
+}
+
+// Whether neighbors are wanted, and a line crosses the right edge just before this item.
+pub spec fn is_right_neighbor(xs: [F64], ys: [F64], options: Options, at: Int) -> Bool {
+  options.keep_neighbors and is_linked(xs, ys, options, at) and xs[at - 1] < options.to < xs[at]
+}
+
+pub spec fn is_neighbor(xs: [F64], ys: [F64], options: Options, at: Int) -> Bool {
+  is_left_neighbor(xs, ys, options, at) or is_right_neighbor(xs, ys, options, at)
+}
+
+pub spec fn neighbor_count(xs: [F64], ys: [F64], options: Options) -> Int {
+  has_left = any at in 0..xs.size { is_left_neighbor(xs, ys, options, at) }
+  has_right = any at in 0..xs.size { is_right_neighbor(xs, ys, options, at) }
+  (if has_left { 1 } else { 0 }) + if has_right { 1 } else { 0 }
+}
+
+// Whether point j of segment i is the first of all the points, or the last.
+pub spec fn is_outermost(i: Int, segment_count: Int, j: Int, segment_size: Int) -> Bool {
+  (i == 0 and j == 0) or (i == segment_count - 1 and j == segment_size - 1)
+}
+
+// Some segments with only their visible readings, leaving out any segment that has none.
+pub spec fn visible_parts(
+  xs: [F64],
+  ys: [F64],
+  options: Options,
+  segments: [List<Int>],
+) -> [[Int]] {
+  segments
+    .map(segment => segment.filter(at => is_drawable(xs, ys, options, at)))
+    .filter(part => part.size > 0)
+}
+
 // Whether some positions go from first to last, in order and with no repeats.
 pub spec fn rises(positions: [Int], first: Int, last: Int) -> Bool {
   positions.size > 0
@@ -139,10 +186,11 @@ pub spec fn bucket_cost(options: Options) -> Int {
   if options.mode == :extremes { 4 } else { 1 }
 }
 
-// The least budget that pays for the fewest buckets to accept, or else for every visible reading.
+// The least budget that pays for the fewest buckets to accept, or else for every visible reading,
+// and for the neighbors too.
 pub spec fn least_budget(xs: [F64], ys: [F64], options: Options) -> Int {
   more_buckets = (options.min_buckets - 1) * bucket_cost(options)
-  min(
+  neighbor_count(xs, ys, options) + min(
     early_count(xs, ys, options, xs.size) + more_buckets,
     drawable_count(xs, ys, options, xs.size),
   )

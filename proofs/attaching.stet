@@ -1,0 +1,128 @@
+// Shows that attaching the neighbors carries the outer lines on, and changes nothing visible.
+part of neighbors
+
+// Whether some segments are whole lines in order, and leave out no visible reading.
+pub spec fn are_all_lines(xs: [F64], ys: [F64], options: Options, visible: [List<Int>]) -> Bool {
+  is_subsequence(visible, xs.size)
+    and (every segment in visible { is_line(xs, ys, options, segment[0], last_of(segment)) })
+    and every at in 0..xs.size {
+      if is_drawable(xs, ys, options, at) {
+        any segment in visible { segment[0] <= at <= last_of(segment) }
+      }
+    }
+}
+
+// Each neighbor is next to an outer end of the visible segments, or else to the other neighbor.
+proof fn adjoin(xs: [F64], ys: [F64], options: Options, outside: Neighbors, visible: [List<Int>]) {
+  require xs.size == ys.size, is_axis(xs), are_valid(options)
+  require outside.are_those_of(xs, ys, options), are_all_lines(xs, ys, options, visible)
+
+  claim if visible.is_empty() { (outside.left is none) == (outside.right is none) }
+  claim if outside.left is some(left) {
+    if visible.is_empty() { outside.right == left + 1 } else { visible[0][0] == left + 1 }
+  }
+
+  claim if outside.right is some(right) and not visible.is_empty() {
+    last_of(visible[visible.size - 1]) == right - 1
+  }
+
+  prove every i in 0..visible.size {
+    visible[0][0] <= visible[i][0] and last_of(visible[i]) <= last_of(visible[visible.size - 1])
+  } by {
+    are_in_order(visible, xs.size, 0, i)
+    are_in_order(visible, xs.size, i, visible.size - 1)
+  }
+
+  if outside.left is some(left) {
+    prove is_drawable(xs, ys, options, left + 1) or is_right_neighbor(xs, ys, options, left + 1)
+  }
+
+  if outside.right is some(right) {
+    prove is_drawable(xs, ys, options, right - 1) or is_left_neighbor(xs, ys, options, right - 1)
+  }
+}
+
+// Segments that are each in order with the next are in order at any distance.
+proof fn are_in_order(segments: [List<Int>], size: Int, i: Int, j: Int) {
+  require is_subsequence(segments, size), 0 <= i <= j < segments.size
+  decreases j - i
+
+  claim segments[i][0] <= segments[j][0] and last_of(segments[i]) <= last_of(segments[j])
+
+  if i < j { are_in_order(segments, size, i, j - 1) }
+}
+
+// The neighbors can go on the visible segments, and the whole is then as select claims.
+pub proof fn can_be_attached(
+  xs: [F64],
+  ys: [F64],
+  options: Options,
+  outside: Neighbors,
+  visible: [List<Int>],
+) {
+  require xs.size == ys.size, is_axis(xs), are_valid(options)
+  require outside.are_those_of(xs, ys, options), are_all_lines(xs, ys, options, visible)
+
+  spec whole = outside.attached_to(visible)
+
+  claim if visible.is_empty() { (outside.left is none) == (outside.right is none) }
+  claim is_subsequence(whole, xs.size)
+  claim every i, segment in whole {
+    every j, at in segment {
+      is_drawable(xs, ys, options, at)
+        or (is_neighbor(xs, ys, options, at) and is_outermost(i, whole.size, j, segment.size))
+    }
+  }
+
+  claim every segment in whole {
+    every at in segment[0] + 1..last_of(segment) + 1 { is_linked(xs, ys, options, at) }
+  }
+
+  claim if outside.left is some(at) {
+    whole.first() is some(first) and first.size >= 2 and first[0] == at
+  }
+
+  claim if outside.right is some(at) {
+    whole.last() is some(last) and last.size >= 2 and last_of(last) == at
+  }
+
+  claim visible_parts(xs, ys, options, whole) == visible
+
+  adjoin(xs, ys, options, outside, visible)
+  if visible.is_empty() {
+    prove every segment in whole {
+      segment.filter(at => is_drawable(xs, ys, options, at)).size == 0
+    }
+  } else {
+    prove every i in 0..visible.size {
+      whole[i].filter(at => is_drawable(xs, ys, options, at)) == visible[i]
+    } by {
+      only_the_middle_is_visible(
+        xs,
+        ys,
+        options,
+        outside.before(i),
+        visible[i],
+        outside.after(i, visible.size),
+      )
+    }
+
+    prove whole.map(segment => segment.filter(at => is_drawable(xs, ys, options, at))) == visible
+    prove visible.filter(part => part.size > 0) == visible
+  }
+}
+
+proof fn only_the_middle_is_visible(
+  xs: [F64],
+  ys: [F64],
+  options: Options,
+  before: [Int],
+  middle: [Int],
+  after: [Int],
+) {
+  require every at in before { not is_drawable(xs, ys, options, at) }
+  require every at in middle { is_drawable(xs, ys, options, at) }
+  require every at in after { not is_drawable(xs, ys, options, at) }
+
+  claim (before + middle + after).filter(at => is_drawable(xs, ys, options, at)) == middle
+}
