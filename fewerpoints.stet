@@ -123,6 +123,7 @@ pub fn select(xs: [F64], ys: [F64], options: Options) -> Selection fails Problem
 
   claim succeeds == (is_valid and options.budget >= least)
   claim if is_valid and options.budget < least { fails :budget_too_small(least) }
+  claim if fails :budget_too_small(_) { is_valid }
 
   // Invalid input is refused for its first fault: the range, then max_gap, then min_buckets, then
   // the earliest bad x.

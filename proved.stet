@@ -5,7 +5,10 @@
 // y, so any caller's series looks to it like some list of these.
 
 import ./fewerpoints { Options, Problem, Selection, reduce, select }
-import ./rules { are_items_at, is_drawable, is_enclosed, visible_parts }
+import ./rules {
+  are_items_at, drawable_count, early_count, is_drawable, is_enclosed, least_budget, neighbor_count,
+  visible_parts,
+}
 
 // The coordinates can be any floats at all, and `rest` stands for whatever else an item holds.
 pub data Item { x: F64, y: F64, rest: Text }
@@ -63,6 +66,26 @@ pub fn reduce_items(items: [Item], options: Options) -> List<List<Item>> fails P
   }
 
   segments
+}
+
+// After a refusal, the same call is accepted with a budget of `needed` or more, and with no less.
+pub proof fn needed_is_least(xs: [F64], ys: [F64], options: Options, budget: Int) {
+  require xs.size == ys.size
+
+  spec retry = Options { ..options, budget }
+
+  claim if select(xs, ys, options) fails :budget_too_small(needed) {
+    if budget >= needed {
+      select(xs, ys, retry) succeeds
+    } else {
+      select(xs, ys, retry) fails :budget_too_small(needed)
+    }
+  }
+
+  prove early_count(xs, ys, retry, xs.size) == early_count(xs, ys, options, xs.size)
+  prove drawable_count(xs, ys, retry, xs.size) == drawable_count(xs, ys, options, xs.size)
+  prove neighbor_count(xs, ys, retry) == neighbor_count(xs, ys, options)
+  prove least_budget(xs, ys, retry) == least_budget(xs, ys, options)
 }
 
 spec fn is_on_chart(item: Item, options: Options) -> Bool {
