@@ -13,8 +13,14 @@ fn main() {
   var readings = List.filled_by(1_000_000, i => Reading { second: i, celsius: F64(i % 100) })
   readings.remove_range(400_000, 500_000)  // The power was off.
 
-  // Four points for each of 800 pixels. A pause of over a minute breaks the line.
-  options = Options { from: 0.0, to: 1_000_000.0, budget: 3200, max_gap: 60.0 }
+  options = Options {
+    from: 0.0,
+    to: 1_000_000.0,
+    budget: 3200,      // Four points for each of 800 pixels.
+    max_gap: 60.0,     // A pause of over a minute breaks the line.
+    min_buckets: 400,  // Refuse to draw if breaks leave less than a bucket for every two pixels.
+  }
+
   segments = fewerpoints.reduce(readings, r => F64(r.second), r => r.celsius, options)
 
   for segment in segments {
@@ -39,10 +45,12 @@ The items must be in order of x, and may share an x. A y that's NaN or infinite 
 
 | Option | Meaning |
 |-|-|
-| `from`, `to` | The visible range of x, with both ends. Nothing outside it is returned, so to run the line off the chart's edges, widen it by one reading's spacing. |
-| `budget` | The most points to return, over all segments. If all the visible readings fit, they're all returned. |
+| `from`, `to` | The visible range of x, with both ends. Nothing outside it is returned, unless you set `keep_neighbors`. |
+| `budget` | The most points to return, over all segments and counting any neighbors. If all the visible readings fit, they're all returned. |
 | `mode` | `:extremes`, the default, or `:triangles`. |
 | `max_gap` | The line breaks where two consecutive items of the input are further apart in x than this. By default no gap breaks it. Leave room for jitter and rounding, as with 0.15 for readings 0.1 apart. |
+| `min_buckets` | The fewest buckets to accept, 1 by default. A budget that pays for fewer is refused, unless all the visible readings fit. It never changes an accepted call's answer. |
+| `keep_neighbors` | Whether a line that crosses an edge of the range also gets its item just outside that edge. It's off by default. |
 
 ## Modes and budgets
 The range is divided into buckets of equal width. Each segment keeps its first and last items, and is reduced by itself, so a bucket with a break in it keeps items on both sides.
@@ -54,34 +62,47 @@ The range is divided into buckets of equal width. Each segment keeps its first a
 
 A shorter segment needs only as many points as it has. What's left of the budget goes to buckets, so in extremes mode 3200 gives unbroken data 800 buckets, and data with two breaks 798. An empty bucket's share isn't spent.
 
-**Many breaks make the whole chart coarser, with no warning.** With 790 breaks, 3200 can pay for only 10 buckets, even across a long stretch that has no break. If your data may have hundreds, work the budget out from the buckets that you want. Call with a budget of 0, take `needed` from the refusal, and pass `needed + (buckets - 1) * mode.points_per_bucket`. Or have fewer breaks, by removing the missing readings and raising `max_gap`.
+**The default accepts one bucket, so many breaks can make the whole chart coarse with no warning.** With 799 breaks, 3200 may pay for just one, and a long stretch that has no break is then drawn with four points. Set `min_buckets` to the fewest that you'd draw, and such a call is refused instead. Then one retry with `needed` as the budget gets you that many buckets, or every visible reading. Or have fewer breaks, by removing the missing readings and raising `max_gap`.
+
+## Reaching the edges
+By default a line stops at its last visible reading, and a chart that's zoomed in between two readings is empty. Set `keep_neighbors: true` to carry the line to the edges, and clip it when you draw.
+
+- A line crosses an edge where two consecutive items lie strictly on either side of it, both have readings, and they're no further apart than `max_gap`. So an item exactly on an edge needs no neighbor there, and none is sought beyond a missing reading.
+- The left neighbor begins the first segment, and the right one ends the last. If the range lies between the two, they're the only segment.
+- Each neighbor takes one point of the budget, and is never dropped to make a call fit. So in extremes mode, 800 buckets of unbroken data with both neighbors cost 3202.
+- A neighbor is in no bucket and no triangle. The visible items are those that you'd get without neighbors, from the budget that they leave.
 
 ## Refusals
 Both calls fail with a `Problem`.
 
 | Problem | When |
 |-|-|
-| `:budget_too_small(needed)` | The budget is less than the segments need, and `needed` is the least that would do. That pays for just one bucket, so add to it as shown above. |
+| `:budget_too_small(needed)` | The budget pays neither for `min_buckets` buckets nor for all the visible readings, once any neighbors are paid for. `needed` is the least that the same call would accept. With the default `min_buckets`, that buys just one bucket. |
 | `:x_out_of_order(at)`, `:x_not_finite(at)` | The item at that position has a bad x, even outside the visible range. |
 | `:bad_range` | `from` or `to` isn't finite, or `from` is greater than `to`. |
 | `:bad_max_gap` | `max_gap` is negative or NaN. |
+| `:bad_min_buckets` | `min_buckets` is less than 1. |
 
 ## Speed
 On one core, bench/main.stet reduces a million readings to 3200 points in about 10 ms. `reduce` holds 16 bytes for each item while it runs. To redraw one series often, keep its xs and ys and call `select`, which skips that and takes 4 to 6 ms.
 
 ## What's proved
-These hold for every call of `select` whose two lists have the same size.
-- The output is a subsequence of the input, and has only visible items with readings.
-- It never has more points than the budget.
-- A call is refused exactly when an option or an x is bad, or the budget is less than the segments need. The problem is always the right one, with the right `at` or `needed`. A bad range is reported first, then a bad `max_gap`, then the earliest bad x.
-- No segment crosses a gap that's longer than `max_gap`, or a missing reading. A gap is the difference of two xs, rounded to an F64.
+These hold for every call of `select` whose two lists have the same size, with any options.
+- The output is a subsequence of the input, and has only items with readings. They're all visible, apart from the neighbors.
+- It never has more points than the budget, counting the neighbors.
+- A call is refused exactly when an option or an x is bad, or the budget is too small as the table of refusals says. The problem is always the right one, with the right `at` or `needed`. A bad range is reported first, then a bad `max_gap`, then a bad `min_buckets`, then the earliest bad x.
+- After a refusal of its budget, the same call is accepted with `needed` or more, and refused with any less.
+- No segment crosses a gap that's longer than `max_gap`, or a missing reading, even to reach a neighbor. A gap is the difference of two xs, rounded to an F64.
+- With `keep_neighbors`, each edge that a line crosses gets its neighbor, as the first or the last point. A neighbor is never a segment by itself. Without it, there are none.
+- It always ends, and never panics.
+
+These hold of the same calls' segments with any neighbors taken off, and of the budget that the neighbors leave. So a neighbor never takes the place of a visible item, such as a bucket's highest or lowest.
 - No break is made up. Each segment starts and ends where its stretch of visible data does, and no stretch is left out.
 - In extremes mode, each segment keeps its first and last items and its highest and lowest values in every bucket, where the buckets are those in `boundaries`.
 - The boundaries are in order, and inside the visible range.
 - If `from` and `to` are within ±1e40, the buckets have equal widths, apart from rounding. Each boundary is within `1e-14 * (|from| + |to|) + 1e-30` of its even share of the range, which is 0.04 ms for today's Unix timestamps.
 - In triangles mode, each segment keeps an item of every bucket that it has any in, not counting its two ends.
-- If all the visible readings fit the budget, they're all returned. Otherwise there are as many buckets as the table above says.
-- It always ends, and never panics.
+- If all the visible readings fit the budget, they're all returned. Otherwise there are as many buckets as the table of modes says, and never fewer than `min_buckets`.
 
 `reduce` is proved to return the items at `select`'s positions, to fail just when `select` does and with the same problem, to end, and never to panic. So all of the above carries over to it, for the types and functions that it's proved for.
 
@@ -99,6 +120,7 @@ fn points(readings: [Reading], options: Options) -> List<List<Reading>> {
 ## What's only tested
 - That triangles mode keeps the largest triangle. The proofs would let it keep any item of the bucket.
 - How ties are settled, and that a bucket keeps nothing more than its mode says.
+- That two calls keep the very same visible items if they differ only in `min_buckets`, or in having neighbors and the budget to pay for them. The proofs cover each call by itself.
 - That buckets have equal widths in a range beyond ±1e40, or in one so narrow that the bound above says little. The tests hold each boundary to a few roundings.
 - That `reduce` calls `x` and `y` once for each item.
 
