@@ -5,10 +5,7 @@
 // y, so any caller's series looks to it like some list of these.
 
 import ./fewerpoints { Options, Problem, Selection, reduce, select }
-import ./rules {
-  are_items_at, drawable_count, early_count, is_drawable, is_enclosed, least_budget, neighbor_count,
-  visible_parts,
-}
+import ./rules { are_items_at, is_drawable, is_enclosed, least_budget, visible_parts }
 
 // The coordinates can be any floats at all, and `rest` stands for whatever else an item holds.
 pub data Item { x: F64, y: F64, rest: Text }
@@ -82,9 +79,7 @@ pub proof fn needed_is_least(xs: [F64], ys: [F64], options: Options, budget: Int
     }
   }
 
-  prove early_count(xs, ys, retry, xs.size) == early_count(xs, ys, options, xs.size)
-  prove drawable_count(xs, ys, retry, xs.size) == drawable_count(xs, ys, options, xs.size)
-  prove neighbor_count(xs, ys, retry) == neighbor_count(xs, ys, options)
+  // What a call needs doesn't depend on the budget that it was given.
   prove least_budget(xs, ys, retry) == least_budget(xs, ys, options)
 }
 

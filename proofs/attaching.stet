@@ -26,19 +26,12 @@ proof fn adjoin(xs: [F64], ys: [F64], options: Options, outside: Neighbors, visi
     last_of(visible[visible.size - 1]) == right - 1
   }
 
+  // The first and last segments hold the outermost visible readings.
   prove every i in 0..visible.size {
     visible[0][0] <= visible[i][0] and last_of(visible[i]) <= last_of(visible[visible.size - 1])
   } by {
     are_in_order(visible, xs.size, 0, i)
     are_in_order(visible, xs.size, i, visible.size - 1)
-  }
-
-  if outside.left is some(left) {
-    prove is_drawable(xs, ys, options, left + 1) or is_right_neighbor(xs, ys, options, left + 1)
-  }
-
-  if outside.right is some(right) {
-    prove is_drawable(xs, ys, options, right - 1) or is_left_neighbor(xs, ys, options, right - 1)
   }
 }
 
