@@ -5,16 +5,17 @@ None.
 
 ## Rules that must always hold
 1. I get back only my own items, each at most once, in the order that I gave them. None is outside my visible range, except the neighbors that I asked for.
-2. I never get more points than my budget, counting the neighbors.
-3. A budget that's too small is refused, and one that's large enough never is. `needed` is exactly the least budget that's accepted.
-4. In extremes mode, no spike disappears: every bucket's highest and lowest values survive, and so do its first and last items. A neighbor never takes the place of one.
+2. I never get more points than my budget, counting the neighbors, with or without a grid.
+3. A budget that's too small is refused, and one that's large enough never is. `needed` is exactly the least budget that's accepted, with or without a grid.
+4. In extremes mode, no spike disappears: every bucket's highest and lowest values survive, on a grid too, and so do its first and last items. A neighbor never takes the place of one.
 5. No line is drawn across a gap that's longer than I allow, or across a missing reading, not even to reach a neighbor.
 6. No break is made up, and no stretch of visible data vanishes or is cut short.
-7. The buckets divide my visible range evenly, and no bucket that has data is left without a point.
+7. The buckets divide my visible range evenly, or on a grid, at just its lines that are strictly inside the range. A grid is never coarsened to fit. No bucket that has data is left without a point.
 8. If all my visible readings fit the budget that the neighbors leave, I get them all.
 9. `reduce` makes the same choice as `select`, and refuses for the same reason.
 10. I never get fewer buckets than I asked for, unless I get every visible reading. Asking for them only refuses, and never changes an answer.
 11. If I ask for the neighbors, I get one at each edge that my line crosses. None is dropped to make a call fit, or is a segment by itself.
+12. On a grid, scrolling or new data never changes the points in the middle of my chart. Take two accepted calls with the same grid, mode and `max_gap`, in neither of which everything fits. They may differ in range, budget and neighbors, and in items added to or dropped from either end of the input. A bucket with visible readings in both keeps the same items in both, unless it's either call's first or last such bucket, or one of its first two or last two in triangles mode.
 
 ## Other rules
 - A gap is the distance in x between two consecutive items of the input. Two items that are kept can be further apart than `max_gap`, if the items that were dropped between them had no such gap.
@@ -24,5 +25,7 @@ None.
 - A neighbor is in no bucket and no triangle. The visible items and the boundaries are those of the same call without neighbors, with the budget less by their number.
 - Of items that tie for lowest, highest or largest triangle, the earliest is kept.
 - An item that's exactly on the boundary between two buckets belongs to the later one. That's the boundary as an F64, so an item within a rounding of its exact place can fall on either side.
-- In triangles mode, a segment's first and last visible items are in no bucket. The last one is the third corner for the segment's last bucket, and empty buckets are passed over.
+- A grid's line is at `origin + F64(k) * width` for a whole k, with both operations rounded. It's that F64 which has to be strictly inside the range, and a grid's limits are tested in F64 too.
+- A grid line exactly at `to` isn't a boundary, so an item there is in the bucket before it.
+- In triangles mode, a segment's first and last visible items are in no bucket. The last one is the third corner for the segment's last bucket, and empty buckets are passed over. On a grid, the first one is the first corner for the segment's first bucket, and is no part of that bucket's mean.
 - Boundaries, gaps and areas are computed in F64. Of two triangles whose areas differ only by rounding, either may be kept. That holds for values of any finite size.
