@@ -23,6 +23,9 @@ pub table Mode | points_per_bucket: Int | points_per_segment: Int {
   triangles    | 1                      | 3
 }
 
+// A grid has a line at its origin plus each whole multiple of its width, negative ones too.
+pub data Grid { width: F64, origin: F64 = 0.0 }
+
 pub data Options {
   // The visible range of x, which includes both ends.
   from: F64,
