@@ -38,6 +38,11 @@ pub fn keep(xs: [F64], ys: [F64], run: Span, boundaries: [F64]) -> List<Int> {
   kept
 }
 
+// Returns the points that one run needs, which is one for each item in a bucket, up to four.
+pub fn cost(xs: [F64], run: Span, boundaries: [F64]) -> Size {
+  buckets.pieces(xs, run, boundaries).sum(piece => min(piece.size(), 4))
+}
+
 fn lowest_and_highest(ys: [F64], piece: Span) -> (Int, Int) {
   require piece.start < piece.end <= ys.size
   proved require every at in piece.start..piece.end { ys[at].is_finite() }

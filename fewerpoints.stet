@@ -4,6 +4,7 @@ pub module
 
 import ./buckets
 import ./extremes
+import ./grids
 import ./neighbors
 import ./rules {
   are_evenly_spaced, are_items_at, are_valid, bucket_cost, bucket_of, drawable_count, early_count,
@@ -38,18 +39,23 @@ pub data Options {
   // The line breaks wherever two consecutive items are further apart in x than this.
   max_gap: F64 = F64.infinity(),
 
-  // A budget that pays for fewer buckets than this is refused, unless every visible reading fits.
+  // A call that would get fewer buckets than this is refused, unless every visible reading fits.
   min_buckets: Int = 1,
 
   // Whether a line that crosses an edge of the range also gets its item just outside that edge.
   // Each of those takes a point of the budget.
   keep_neighbors: Bool = false,
+
+  // With a grid, its lines divide the range, so the buckets hold still as the range moves. The
+  // budget then only pays for the buckets that have data.
+  grid: Grid? = none,
 }
 
 pub type Problem =
   | bad_range
   | bad_max_gap
   | bad_min_buckets
+  | bad_grid
   | x_not_finite(Int)
   | x_out_of_order(Int)
   | budget_too_small(Int)
@@ -60,6 +66,8 @@ Problem is Shown {
       :bad_range => "from and to must be finite, and from can't be greater than to"
       :bad_max_gap => "max_gap can't be negative or NaN"
       :bad_min_buckets => "min_buckets can't be less than 1"
+      :bad_grid => "the grid needs a finite width above 0, an origin and a range within 1e40 and "
+        + "1e15 widths of 0, and a range of at most a million widths"
       :x_not_finite(at) => "the x of item {at} isn't finite"
       :x_out_of_order(at) => "the x of item {at} is less than the x of the item before it"
       :budget_too_small(needed) => "the budget is too small: this range needs at least {needed}"
@@ -277,17 +285,52 @@ pub fn select(xs: [F64], ys: [F64], options: Options) -> Selection fails Problem
     return Selection { segments: outside.attach(segments), boundaries: [] }
   }
 
-  // This is what the runs cost in a single bucket. Each further bucket cuts at most one run in two.
-  one_bucket = found.sum(run => min(run.size(), options.mode.points_per_segment))
-  needed = outside.count() + cost_of_min_buckets(options, one_bucket, readings)
-  if options.budget < needed { fail :budget_too_small(needed) }
-  bucket_count =
-    1 + (options.budget - outside.count() - one_bucket) / options.mode.points_per_bucket
+  boundaries = if options.grid is some(grid) {
+    divide_on_grid(xs, found, options, grid, readings, outside.count())
+  } else {
+    divide_evenly(found, options, readings, outside.count())
+  }
 
-  boundaries = buckets.boundaries(options.from, options.to, bucket_count)
   segments = thin(xs, ys, found, options.mode, boundaries)
   proof neighbors.can_be_attached(xs, ys, options, outside, segments)
   Selection { segments: outside.attach(segments), boundaries }
+}
+
+// Returns the boundaries of as many buckets as the budget pays for, after the neighbors.
+fn divide_evenly(found: [Span], options: Options, readings: Size, outside: Size) -> List<F64>
+    fails Problem {
+  // This is what the runs cost in a single bucket. Each further bucket cuts at most one run in two.
+  one_bucket = found.sum(run => min(run.size(), options.mode.points_per_segment))
+  needed = outside + cost_of_min_buckets(options, one_bucket, readings)
+  if options.budget < needed { fail :budget_too_small(needed) }
+
+  bucket_count = 1 + (options.budget - outside - one_bucket) / options.mode.points_per_bucket
+  buckets.boundaries(options.from, options.to, bucket_count)
+}
+
+// Returns a grid's boundaries, if there are enough buckets and the budget pays for those with data.
+fn divide_on_grid(
+  xs: [F64],
+  found: [Span],
+  options: Options,
+  grid: Grid,
+  readings: Size,
+  outside: Size,
+) -> List<F64> fails Problem {
+  boundaries = grids.boundaries(grid, options.from, options.to)
+  if boundaries.size + 1 < options.min_buckets { fail :budget_too_small(outside + readings) }
+
+  needed = outside + cost_of_buckets(xs, found, options.mode, boundaries)
+  if options.budget < needed { fail :budget_too_small(needed) }
+  boundaries
+}
+
+// Returns what the runs cost in these very buckets.
+fn cost_of_buckets(xs: [F64], found: [Span], mode: Mode, boundaries: [F64]) -> Size {
+  found.sum(run => match mode {
+    :extremes => extremes.cost(xs, run, boundaries)
+    :triangles => triangles.cost(xs, run, boundaries)
+  })
 }
 
 // Returns what the fewest buckets to accept cost, or what all the readings do if that's less.
@@ -359,6 +402,9 @@ fn check_options(options: Options) fails Problem {
   if not is_finite or options.from > options.to { fail :bad_range }
   if options.max_gap.is_nan() or options.max_gap < 0.0 { fail :bad_max_gap }
   if options.min_buckets < 1 { fail :bad_min_buckets }
+  if options.grid is some(grid) and not grids.suits(grid, options.from, options.to) {
+    fail :bad_grid
+  }
 }
 
 // This looks outside the visible range too, since one misplaced item there could mislead the

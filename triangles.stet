@@ -39,6 +39,12 @@ pub fn keep(xs: [F64], ys: [F64], run: Span, boundaries: [F64]) -> List<Int> {
   kept
 }
 
+// Returns the points that one run needs, which are its ends and one for each bucket of its others.
+pub fn cost(xs: [F64], run: Span, boundaries: [F64]) -> Size {
+  if run.size() <= 2 { return run.size() }
+  2 + buckets.pieces(xs, Span { start: run.start + 1, end: run.end - 1 }, boundaries).size
+}
+
 fn largest_triangle(xs: [F64], ys: [F64], previous: Int, piece: Span, next: Span) -> Int {
   require xs.size == ys.size, 0 <= previous < piece.start < piece.end <= next.end <= xs.size
 

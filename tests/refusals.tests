@@ -1,4 +1,4 @@
-import fewerpoints { Options, Problem, select }
+import fewerpoints { Grid, Options, Problem, select }
 
 const nan = F64.nan()
 const infinity = F64.infinity()
@@ -18,6 +18,43 @@ test "a min_buckets below 1 is refused, after a bad max_gap and before a bad x" 
   expect select([], [], options) fails :bad_min_buckets
   expect select([2.0, 1.0], [0.0, 0.0], options) fails :bad_min_buckets
   expect select([], [], Options { ..options, max_gap: -1.0 }) fails :bad_max_gap
+}
+
+test "a bad grid is refused, after a bad min_buckets and before a bad x" {
+  (width, origin, from, to) = each(
+    (0.0, 0.0, 0.0, 19.0),
+    (0.0, 0.0, 0.0, 0.0),
+    (-1.0, 0.0, 0.0, 19.0),
+    (nan, 0.0, 0.0, 19.0),
+    (infinity, 0.0, 0.0, 19.0),
+    (6.0, nan, 0.0, 19.0),
+    (6.0, -infinity, 0.0, 19.0),
+    (0.5, 0.0, 0.0, 1_000_000.0),
+    (1.0, 0.0, 1e18, 1e18),
+    (1e40, 0.0, 0.0, 1e41),
+  )
+
+  options = Options { ..roomy, from, to, grid: Grid { width, origin } }
+  expect select([1.0, 2.0], [0.0, 0.0], options) fails :bad_grid
+  expect select([2.0, 1.0], [0.0, 0.0], options) fails :bad_grid
+  expect select([], [], Options { ..options, min_buckets: 0 }) fails :bad_min_buckets
+}
+
+fn on_grid(width: F64, origin: F64, from: F64, to: F64) -> List<List<Int>> {
+  select([], [], Options { ..roomy, from, to, grid: Grid { width, origin } }).segments
+}
+
+test "a grid is accepted at each of its limits, and refused just beyond" {
+  (width, limit) = each((1.0, 1e15), (1e39, 1e40))
+  beyond = limit.nextafter(infinity)
+  expect on_grid(width, -limit, limit, limit).is_empty()
+  expect on_grid(width, limit, -limit, -limit).is_empty()
+  expect on_grid(width, each(beyond, -beyond), 0.0, 0.0) fails :bad_grid
+  expect on_grid(width, 0.0, limit, beyond) fails :bad_grid
+  expect on_grid(width, 0.0, -beyond, -limit) fails :bad_grid
+
+  expect on_grid(1.0, 0.0, 0.0, 1e6).is_empty()
+  expect on_grid(1.0, 0.0, 0.0, 1e6.nextafter(infinity)) fails :bad_grid
 }
 
 test "a bad x is refused, even outside the visible range" {
@@ -43,6 +80,9 @@ test "each problem says what's wrong" {
   expect "{Problem.bad_range}" == "from and to must be finite, and from can't be greater than to"
   expect "{Problem.bad_max_gap}" == "max_gap can't be negative or NaN"
   expect "{Problem.bad_min_buckets}" == "min_buckets can't be less than 1"
+  expect "{Problem.bad_grid}"
+    == "the grid needs a finite width above 0, an origin and a range within 1e40 and 1e15 widths "
+      + "of 0, and a range of at most a million widths"
   expect "{Problem.x_not_finite(3)}" == "the x of item 3 isn't finite"
   expect "{Problem.x_out_of_order(3)}" == "the x of item 3 is less than the x of the item before it"
   expect "{Problem.budget_too_small(8)}" == "the budget is too small: this range needs at least 8"
