@@ -291,7 +291,7 @@ pub fn select(xs: [F64], ys: [F64], options: Options) -> Selection fails Problem
     divide_evenly(found, options, readings, outside.count())
   }
 
-  segments = thin(xs, ys, found, options.mode, boundaries)
+  segments = thin(xs, ys, found, options, boundaries)
   proof neighbors.can_be_attached(xs, ys, options, outside, segments)
   Selection { segments: outside.attach(segments), boundaries }
 }
@@ -345,7 +345,13 @@ fn cost_of_min_buckets(options: Options, one_bucket: Size, readings: Size) -> Si
 }
 
 // Returns the positions to keep from each run.
-fn thin(xs: [F64], ys: [F64], found: [Span], mode: Mode, boundaries: [F64]) -> List<List<Int>> {
+fn thin(
+  xs: [F64],
+  ys: [F64],
+  found: [Span],
+  options: Options,
+  boundaries: [F64],
+) -> List<List<Int>> {
   require xs.size == ys.size
   proved require is_axis(xs), is_in_order(boundaries), runs.are_apart(found, xs.size)
   proved require every run in found {
@@ -354,27 +360,27 @@ fn thin(xs: [F64], ys: [F64], found: [Span], mode: Mode, boundaries: [F64]) -> L
 
   claim result.size == found.size
   claim every i, run in found { rises(result[i], run.start, run.end - 1) }
-  claim if mode == :extremes {
+  claim if options.mode == :extremes {
     every i, run in found {
       every at in run.start..run.end { is_enclosed(xs, ys, boundaries, result[i], at) }
     }
   }
 
-  claim if mode == :extremes {
+  claim if options.mode == :extremes {
     every i, run in found {
       every at in run.start + 1..run.end { is_edge_kept(xs, ys, boundaries, result[i], at) }
     }
   }
 
-  claim if mode == :triangles {
+  claim if options.mode == :triangles {
     every i, run in found {
       every at in run.start + 1..run.end - 1 { has_stand_in(xs, ys, boundaries, result[i], at) }
     }
   }
 
   claim result.sum(segment => segment.size)
-    <= found.sum(run => min(run.size(), mode.points_per_segment))
-      + mode.points_per_bucket * boundaries.size
+    <= found.sum(run => min(run.size(), options.mode.points_per_segment))
+      + options.mode.points_per_bucket * boundaries.size
 
   var segments = List<List<Int>>()
   for done, run in found {
@@ -382,13 +388,13 @@ fn thin(xs: [F64], ys: [F64], found: [Span], mode: Mode, boundaries: [F64]) -> L
 
     // The runs so far have only used the boundaries up to their last item.
     invariant segments.sum(segment => segment.size)
-      <= found[..done].sum(each => min(each.size(), mode.points_per_segment))
-        + mode.points_per_bucket
+      <= found[..done].sum(each => min(each.size(), options.mode.points_per_segment))
+        + options.mode.points_per_bucket
           * if done == 0 { 0 } else { bucket_of(boundaries, xs[found[done - 1].end - 1]) }
 
-    segments.push(match mode {
+    segments.push(match options.mode {
       :extremes => extremes.keep(xs, ys, run, boundaries)
-      :triangles => triangles.keep(xs, ys, run, boundaries)
+      :triangles => triangles.keep(xs, ys, run, boundaries, is_on_grid: options.grid is not none)
     })
   }
 

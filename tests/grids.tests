@@ -60,6 +60,24 @@ test "in triangles mode, a segment costs its ends and a point for each bucket of
   expect select(xs, without_8, Options { ..fours, budget: 8 }) fails :budget_too_small(9)
 }
 
+test "on a grid, a triangle starts at the mean of the previous bucket" {
+  expect kept(Options { ..fours, to: each(19.0, 20.0) }) == [[0, 3, 5, 9, 14, 16, 19]]
+  expect kept(Options { ..fours, from: 1.0 }) == [[1, 2, 5, 9, 14, 16, 19]]
+  expect kept(Options { ..fours, to: 20.0, grid: none }) == [[0, 3, 5, 9, 12, 16, 19]]
+}
+
+test "a segment's first triangle starts at its own first item" {
+  expect select(xs, without_8, Options { ..fours, budget: 9 }).segments
+    == [[0, 3, 5, 7], [9, 11, 14, 16, 19]]
+}
+
+test "huge readings that cancel in one bucket's mean don't hide a peak in the next" {
+  huge = each(1e6, 1e18, F64.max_value())
+  var flat = List.filled(20, 0.0)
+  (flat[4], flat[5], flat[10]) = (huge, -huge, 1.0)
+  expect select(xs, flat, fours).segments[0].has(10)
+}
+
 test "a grid with too few buckets is refused until every reading fits" {
   expect kept(Options { ..sixes, min_buckets: 4 }) == [usual_ten]
 

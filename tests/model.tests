@@ -1,9 +1,10 @@
 // Compares the package with a slow model, which works in exact integers and shares no code with it.
-import fewerpoints { Mode, Options, reduce }
+import fewerpoints { Grid, Mode, Options, reduce }
 import random
 
 data Item { id: Int, x: Int, y: Int? }
 data Point { id: Int, x: Int, y: Int }
+data Lattice { width: Int, origin: Int }
 
 data Request {
   from: Int,
@@ -13,6 +14,7 @@ data Request {
   max_gap: Int,
   min_buckets: Int = 1,
   keep_neighbors: Bool = false,
+  grid: Lattice? = none,
 }
 
 // The square of either is beyond an F64.
@@ -51,7 +53,19 @@ fn unbroken_lines(items: [Item], request: Request) -> List<List<Point>> {
   lines
 }
 
+fn lines_inside(grid: Lattice, request: Request) -> List<Int> {
+  List
+    .filled_by(request.to - request.from + 1, i => request.from + i)
+    .filter(x => request.from < x < request.to and (x - grid.origin) % grid.width == 0)
+}
+
+// The count only matters without a grid.
 fn in_buckets(points: [Point], request: Request, count: Int) -> List<List<Point>> {
+  if request.grid is some(grid) {
+    boundaries = lines_inside(grid, request)
+    return points.group_by(point => boundaries.count(x => x <= point.x)).values()
+  }
+
   width = request.to - request.from
   bucket_of_each = points.group_by(point => {
     if point.x == request.to { count - 1 } else { (point.x - request.from) * count / width }
@@ -72,10 +86,10 @@ fn by_extremes(line: [Point], request: Request, count: Int) -> List<Point> {
   })
 }
 
-// The shoelace formula, for a triangle whose third corner is the mean of some points. The result is
-// the area times twice their number.
-fn area(a: Point, b: Point, others: [Point]) -> Int {
-  others.sum(c => a.x * (b.y - c.y) + b.x * (c.y - a.y) + c.x * (a.y - b.y)).abs()
+// The shoelace formula, for a triangle whose first and third corners are the means of some points.
+// The result is twice the area, times both of their numbers.
+fn area(before: [Point], b: Point, after: [Point]) -> Int {
+  before.sum(a => after.sum(c => a.x * (b.y - c.y) + b.x * (c.y - a.y) + c.x * (a.y - b.y))).abs()
 }
 
 fn by_triangles(line: [Point], request: Request, count: Int) -> List<Point> {
@@ -85,7 +99,8 @@ fn by_triangles(line: [Point], request: Request, count: Int) -> List<Point> {
 
   var kept: List<Point> = [line[0]]
   for i in 0..groups.size - 1 {
-    kept.push(best(groups[i], point => area(kept[kept.size - 1], point, groups[i + 1])))
+    before = if request.grid is not none and i > 0 { groups[i - 1] } else { [kept[kept.size - 1]] }
+    kept.push(best(groups[i], point => area(before, point, groups[i + 1])))
   }
 
   kept + [line[line.size - 1]]
@@ -100,6 +115,9 @@ fn actual_ids(items: [Item], request: Request, units: Units) -> List<List<Int>> 
     max_gap: F64(request.max_gap) * units.x_step,
     min_buckets: request.min_buckets,
     keep_neighbors: request.keep_neighbors,
+    grid: request.grid.map(grid => {
+      Grid { width: F64(grid.width) * units.x_step, origin: units.x(grid.origin) }
+    }),
   }
 
   segments = reduce(
@@ -117,9 +135,31 @@ fn buckets_paid_for(lines: [List<Point>], mode: Mode, budget: Int) -> Int {
   if spare < 0 { 0 } else if mode == :extremes { 1 + spare / 4 } else { 1 + spare }
 }
 
-fn accepts(lines: [List<Point>], request: Request, budget: Int) -> Bool {
-  lines.sum(line => line.size) <= budget
-    or buckets_paid_for(lines, request.mode, budget) >= request.min_buckets
+fn cost_on_grid(line: [Point], request: Request) -> Int {
+  if request.mode == :extremes {
+    return in_buckets(line, request, 0).sum(bucket => min(bucket.size, 4))
+  }
+
+  others = line.filter(point => not is_end(line, point))
+  line.count(point => is_end(line, point)) + in_buckets(others, request, 0).size
+}
+
+fn is_end(line: [Point], point: Point) -> Bool { point == line[0] or point == line[line.size - 1] }
+
+// The least budget that's accepted, if there are no neighbors.
+fn least_budget(lines: [List<Point>], request: Request) -> Int {
+  readings = lines.sum(line => line.size)
+  if request.grid is some(grid) {
+    has_enough = lines_inside(grid, request).size + 1 >= request.min_buckets
+    return if has_enough { lines.sum(line => cost_on_grid(line, request)) } else { readings }
+  }
+
+  var budget = 0
+  while budget < readings and buckets_paid_for(lines, request.mode, budget) < request.min_buckets {
+    budget += 1
+  }
+
+  budget
 }
 
 // Returns the ids of the two items whose line crosses an edge, if neighbors are wanted.
@@ -156,9 +196,8 @@ fn compare(items: [Item], request: Request, units: Units) {
     (pair_across(items, request, request.from), pair_across(items, request, request.to))
   neighbors = [left, right].count(pair => pair is not none)
   budget = request.budget - neighbors
-  if not accepts(lines, request, budget) {
-    var needed = 0
-    while not accepts(lines, request, needed - neighbors) { needed += 1 }
+  needed = least_budget(lines, request) + neighbors
+  if request.budget < needed {
     expect actual_ids(items, request, units) fails :budget_too_small(needed)
     return
   }
@@ -197,6 +236,33 @@ test "random series agree with the model, in any units" (seed: Int, mode: Mode) 
       compare(items, Request { ..request, min_buckets }, units)
       compare(items, Request { ..request, keep_neighbors: true }, units)
       compare(items, Request { ..request, min_buckets, keep_neighbors: true }, units)
+    }
+  }
+}
+
+test "random series on a grid agree with the model, in any units" (seed: Int, mode: Mode) {
+  var rng = random.new(seed)
+  for _ in 0..3 {
+    items = random_items(edit rng)
+    from = rng.below(80) - 70
+    request = Request {
+      from,
+      to: from + rng.below(300),
+      budget: 0,
+      mode,
+      max_gap: rng.below(12),
+      min_buckets: if rng.below(3) == 0 { 1 + rng.below(40) } else { 1 },
+      keep_neighbors: rng.below(2) == 0,
+      grid: Lattice { width: 1 + rng.below(25), origin: rng.below(2000) - 1000 },
+    }
+
+    // These budgets are on both sides of what's needed, with or without neighbors.
+    least = least_budget(unbroken_lines(items, request), request)
+    for budget in [least - 1, least, least + 1, least + 2, rng.below(200)] {
+      // A grid can't reach as far as the vast units do.
+      for units in Units.all.filter(units => units != :vast) {
+        compare(items, Request { ..request, budget }, units)
+      }
     }
   }
 }
@@ -240,6 +306,9 @@ test "every range over a short series agrees with the model, with both options" 
       }
 
       compare(items, request, :whole)
+
+      grid = Lattice { width: 1 + rng.below(12), origin: rng.below(12) }
+      compare(items, Request { ..request, grid }, :whole)
     }
   }
 }
