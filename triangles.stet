@@ -10,12 +10,6 @@ import ./span { Span }
 const shrink = 1.0.ldexp(-600)
 const stretch = 1.0.ldexp(600)
 
-// The coordinates of some consecutive items.
-data Points { xs: [F64], ys: [F64] } where 0 < xs.size == ys.size
-
-// How one coordinate is measured. The origin is already scaled.
-data Axis { scale: F64, origin: F64 }
-
 // Returns the positions to keep from one run. Its ends are always kept, and are in no bucket.
 pub fn keep(xs: [F64], ys: [F64], run: Span, boundaries: [F64], is_on_grid: Bool) -> List<Int> {
   require xs.size == ys.size, run.start < run.end <= xs.size
@@ -39,15 +33,16 @@ pub fn keep(xs: [F64], ys: [F64], run: Span, boundaries: [F64], is_on_grid: Bool
       }
     }
 
-    previous = if is_on_grid and i > 0 {
-      pieces[i - 1]
-    } else {
-      Span { start: kept[i], end: kept[i] + 1 }
-    }
-
     next = pieces.get(i + 1) else last
-    best = largest_triangle(points(xs, ys, previous), points(xs, ys, piece), points(xs, ys, next))
-    kept.push(piece.start + best)
+    if is_on_grid {
+      start = if i == 0 { run.start } else { pieces[i - 1].start }
+      (near_xs, near_ys) = (xs[start..next.end], ys[start..next.end])
+      kept.push(
+        start + largest_between_means(near_xs, near_ys, piece.start - start, piece.end - start)
+      )
+    } else {
+      kept.push(largest_triangle(xs, ys, kept[i], piece, next))
+    }
   }
 
   kept.push(last.start)
@@ -60,62 +55,77 @@ pub fn cost(xs: [F64], run: Span, boundaries: [F64]) -> Size {
   2 + buckets.pieces(xs, Span { start: run.start + 1, end: run.end - 1 }, boundaries).size
 }
 
-fn points(xs: [F64], ys: [F64], span: Span) -> Points {
-  Points { xs: xs[span.start..span.end], ys: ys[span.start..span.end] }
-}
+fn largest_triangle(xs: [F64], ys: [F64], previous: Int, piece: Span, next: Span) -> Int {
+  require xs.size == ys.size, 0 <= previous < piece.start < piece.end <= next.end <= xs.size
 
-// Returns which of a piece's points makes the largest triangle with the means of two other groups.
-fn largest_triangle(previous: Points, piece: Points, next: Points) -> Size {
-  claim result < piece.xs.size
+  claim piece.start <= result < piece.end
 
   // Stretching an axis scales every area alike. The xs are in order, so their ends bound them.
-  x_scale = safe_scale([previous.xs[0]], [], [next.xs[next.xs.size - 1]])
-  y_scale = safe_scale(previous.ys, piece.ys, next.ys)
+  x_scale = safe_scale(xs[previous], [xs[next.end - 1]])
+  y_scale = safe_scale(ys[previous], ys[piece.start..next.end])
 
-  // Measuring from a nearby item keeps the precision of large values, such as timestamps. That
-  // has to be a corner or a candidate, since one item of a mean can be far from all of those.
-  nearby = if previous.xs.size == 1 { previous } else { piece }
-  x = Axis { scale: x_scale, origin: nearby.xs[0] * x_scale }
-  y = Axis { scale: y_scale, origin: nearby.ys[0] * y_scale }
+  // Measuring from the previous item keeps the precision of large values, such as timestamps.
+  (origin_x, origin_y) = (xs[previous] * x_scale, ys[previous] * y_scale)
 
-  // These sums stand for the two means. Dividing them would round, and so could break a tie. Each
-  // area is multiplied by both groups' sizes instead.
-  (previous_x, previous_y) = totals(previous, x, y)
-  (next_x, next_y) = totals(next, x, y)
-  (previous_size, next_size) = (F64(previous.xs.size), F64(next.xs.size))
-  base_x = previous_size * next_x - next_size * previous_x
-  base_y = previous_size * next_y - next_size * previous_y
-  at_origin = previous_x * next_y - previous_y * next_x
+  // These sums stand for the next bucket's mean. Dividing them would scale every area alike.
+  var next_x = 0.0, next_y = 0.0
+  for at in next.start..next.end {
+    next_x += xs[at] * x_scale - origin_x
+    next_y += ys[at] * y_scale - origin_y
+  }
 
-  var best = 0, best_area = 0.0
-  for at in 0..piece.xs.size {
-    area = (x.place(piece.xs[at]) * base_y - y.place(piece.ys[at]) * base_x - at_origin).abs()
+  var best = piece.start, best_area = 0.0
+  for at in piece.start..piece.end {
+    area = ((xs[at] * x_scale - origin_x) * next_y - (ys[at] * y_scale - origin_y) * next_x).abs()
     if area > best_area { (best, best_area) = (at, area) }
   }
 
   best
 }
 
-fn Axis.place(self, value: F64) -> F64 { value * @scale - @origin }
+// Returns the item in start..end that makes the largest triangle with the mean of all the items
+// before those, and the mean of all those after. It's given no more of the series than that, so
+// nothing further away can change its choice.
+fn largest_between_means(xs: [F64], ys: [F64], start: Int, end: Int) -> Int {
+  require xs.size == ys.size, 0 < start < end < xs.size
 
-fn totals(group: Points, x: Axis, y: Axis) -> (F64, F64) {
-  var total_x = 0.0, total_y = 0.0
-  for at in 0..group.xs.size {
-    total_x += x.place(group.xs[at])
-    total_y += y.place(group.ys[at])
+  claim start <= result < end
+
+  // This measures from a candidate, since one item of a mean can be far from the whole triangle.
+  (x_scale, y_scale) = (safe_scale(xs[0], [xs[xs.size - 1]]), safe_scale(ys[0], ys))
+  (origin_x, origin_y) = (xs[start] * x_scale, ys[start] * y_scale)
+  (previous_x, previous_y) =
+    (total(xs[..start], x_scale, origin_x), total(ys[..start], y_scale, origin_y))
+  (next_x, next_y) = (total(xs[end..], x_scale, origin_x), total(ys[end..], y_scale, origin_y))
+
+  // Dividing the totals would round, and could spoil a tie. Each area is scaled by both counts
+  // instead. The base goes from one mean to the other.
+  (previous_count, next_count) = (F64(start), F64(xs.size - end))
+  base_x = previous_count * next_x - next_count * previous_x
+  base_y = previous_count * next_y - next_count * previous_y
+  area_at_origin = previous_x * next_y - previous_y * next_x
+
+  var best = start, best_area = 0.0
+  for at in start..end {
+    (x, y) = (xs[at] * x_scale - origin_x, ys[at] * y_scale - origin_y)
+    area = (area_at_origin + y * base_x - x * base_y).abs()
+    if area > best_area { (best, best_area) = (at, area) }
   }
 
-  (total_x, total_y)
+  best
+}
+
+fn total(values: [F64], scale: F64, origin: F64) -> F64 {
+  var sum = 0.0
+  for value in values { sum += value * scale - origin }
+  sum
 }
 
 // Returns a factor for one axis of some triangles, so that their areas stay within an F64. It
 // leaves the largest coordinate below 1e128, and any other equal to it or over 1e-143 away. It's a
 // power of two, so it only rounds a coordinate that's negligible beside the largest.
-fn safe_scale(previous: [F64], piece: [F64], next: [F64]) -> F64 {
-  if has_huge(previous) or has_huge(piece) or has_huge(next) { return shrink }
-  if is_tiny(previous) and is_tiny(piece) and is_tiny(next) { return stretch }
+fn safe_scale(origin: F64, others: [F64]) -> F64 {
+  if origin.abs() > 1e120 or others.any(other => other.abs() > 1e120) { return shrink }
+  if origin.abs() < 1e-120 and others.all(other => other.abs() < 1e-120) { return stretch }
   1.0
 }
-
-fn has_huge(values: [F64]) -> Bool { values.any(value => value.abs() > 1e120) }
-fn is_tiny(values: [F64]) -> Bool { values.all(value => value.abs() < 1e-120) }
