@@ -1,7 +1,7 @@
 // Draws series whose arithmetic rounds, such as readings 0.1 apart, and judges the answers in exact
 // big integers. A rounded boundary or area has no one right value, so each gets a little slack.
 import big { Integer }
-import fewerpoints { Mode, Options, select }
+import fewerpoints { Grid, Mode, Options, select }
 import random
 
 data Point { id: Int, x: F64, y: F64 }
@@ -65,17 +65,28 @@ fn check_extremes(line: [Point], kept: [Int], boundaries: [F64]) {
   expect kept == expected.map(point => point.id)
 }
 
-// The shoelace formula, for a triangle whose third corner is the mean of some points. The result is
-// the area times twice their number, in the units of `exact` squared.
-fn area(a: Point, b: Point, others: [Point]) -> Integer {
+// The shoelace formula, for a triangle whose first and third corners are the means of some points.
+// Each corner is multiplied by both of their numbers to keep it whole, so the result is twice the
+// area times the square of that product, in the units of `exact` squared.
+fn area(before: [Point], b: Point, after: [Point]) -> Integer {
+  corners = [
+    totals(before, after.size),
+    totals([b], before.size * after.size),
+    totals(after, before.size),
+  ]
   var total = Integer.from_int(0)
-  for c in others {
-    for (p, q, r) in [(a, b, c), (b, c, a), (c, a, b)] {
-      total = total.add(exact(p.x).mul(exact(q.y).sub(exact(r.y))))
-    }
+  for i in 0..3 {
+    (p, q, r) = (corners[i], corners[(i + 1) % 3], corners[(i + 2) % 3])
+    total = total.add(p.0.mul(q.1.sub(r.1)))
   }
 
   total.abs()
+}
+
+fn totals(points: [Point], times: Int) -> (Integer, Integer) {
+  var x = Integer.from_int(0), y = Integer.from_int(0)
+  for point in points { (x, y) = (x.add(exact(point.x)), y.add(exact(point.y))) }
+  (x.mul_int(times), y.mul_int(times))
 }
 
 fn spread(values: [F64]) -> Integer {
@@ -85,7 +96,7 @@ fn spread(values: [F64]) -> Integer {
 
 // A triangle may fall short of the largest by 1e-13 of the box that holds all the candidates. That
 // doesn't depend on how far the box is from zero.
-fn check_triangles(line: [Point], kept: [Int], boundaries: [F64]) {
+fn check_triangles(line: [Point], kept: [Int], boundaries: [F64], is_on_grid: Bool = false) {
   if line.size < 3 {
     expect kept == line.map(point => point.id)
     return
@@ -96,15 +107,17 @@ fn check_triangles(line: [Point], kept: [Int], boundaries: [F64]) {
   expect kept[0] == line[0].id and kept[groups.size] == line[line.size - 1].id
 
   for i in 0..groups.size - 1 {
-    (before, chosen) = (line[kept[i] - kept[0]], line[kept[i + 1] - kept[0]])
+    before = if is_on_grid and i > 0 { groups[i - 1] } else { [line[kept[i] - kept[0]]] }
+    chosen = line[kept[i + 1] - kept[0]]
     expect groups[i].has(chosen)
 
-    (next, near) = (groups[i + 1], [before] + groups[i] + groups[i + 1])
+    (next, near) = (groups[i + 1], before + groups[i] + groups[i + 1])
     box = spread(near.map(point => point.x)).mul(spread(near.map(point => point.y)))
     chosen_area = area(before, chosen, next)
     for point in groups[i] {
       shortfall = area(before, point, next).sub(chosen_area)
-      expect shortfall.mul_int(10.pow(13)).compare(box.mul_int(next.size)) <= 0
+      expect shortfall.mul_int(10.pow(13)).compare(box.mul_int((before.size * next.size).pow(2)))
+        <= 0
     }
   }
 }
@@ -194,4 +207,73 @@ test "each bucket keeps its largest triangle, whatever the size of the values" (
   line = List.filled_by(count, id => Point { id, x: xs[id], y: ys[id] })
   expect selection.segments.size == 1
   check_triangles(line, selection.segments[0], selection.boundaries)
+}
+
+// A line may be off by a rounding of its distance from the origin, and by one of its own place.
+fn check_lines(boundaries: [F64], grid: Grid, options: Options) {
+  expect boundaries.all(boundary => options.from < boundary < options.to)
+  for boundary in boundaries {
+    steps = ((boundary - grid.origin) / grid.width).round().to_int() else panic("it's in range")
+    place = exact(grid.origin).add(exact(grid.width).mul_int(steps))
+    slack = F64.epsilon() * (boundary.abs() + (boundary - grid.origin).abs())
+    expect exact(boundary).sub(place).abs().compare(exact(slack)) <= 0
+  }
+
+  edges = [options.from] + boundaries + [options.to]
+  for i in 1..edges.size { expect edges[i] - edges[i - 1] < 1.5 * grid.width }
+}
+
+// Gives a call all the budget that it can have without everything fitting.
+fn check_on_grid(points: [Point], options: Options, grid: Grid) {
+  (xs, ys) = (points.map(point => point.x), points.map(point => point.y))
+  lines = unbroken_lines(points, options)
+  readings = lines.flatten().size
+  selection = select(xs, ys, Options { ..options, budget: readings - 1, grid }) catch problem {
+    expect problem == :budget_too_small(readings)
+    return
+  }
+
+  check_lines(selection.boundaries, grid, options)
+  expect selection.segments.size == lines.size
+  for i, line in lines {
+    match options.mode {
+      :extremes => check_extremes(line, selection.segments[i], selection.boundaries)
+      :triangles =>
+        check_triangles(line, selection.segments[i], selection.boundaries, is_on_grid: true)
+    }
+  }
+}
+
+test "series with fractions and timestamps are reduced rightly on a grid" (seed: Int, mode: Mode) {
+  var rng = random.new(seed)
+  for x_axis in Axis.all {
+    points = random_points(edit rng, x_axis, Axis.all[rng.below(Axis.all.size)])
+    from = x_axis.origin + x_axis.step * F64(rng.below(30) - 15)
+    to = from + x_axis.step * F64(rng.below(250))
+    max_gap = x_axis.step * F64(2 + rng.below(10))
+
+    // The finest axes are over 1e15 steps from zero, so their widths can't be under six steps.
+    grid = Grid {
+      width: x_axis.step * F64(7 + rng.below(20)),
+      origin: if rng.below(2) == 0 { 0.0 } else { x_axis.origin + x_axis.step * rng.float() },
+    }
+
+    check_on_grid(points, Options { from, to, budget: 0, mode, max_gap }, grid)
+  }
+}
+
+test "each bucket of a grid keeps its largest triangle, whatever the size of the values" (
+  seed: Int,
+) {
+  var rng = random.new(seed)
+  count = 10 + rng.below(30)
+
+  // A grid's range has to be within 1e40 of zero.
+  width = (1.0 + rng.float()).ldexp(rng.below(1200) - 1074)
+  xs = List.filled_by(count, _ => width * (8.0 * rng.float() - 4.0)).sorted_by(x => x)
+  ys = values_of_any_size(edit rng, count)
+  options = Options { from: xs[0], to: xs[count - 1], budget: 0, mode: :triangles }
+  check_on_grid(List.filled_by(count, id => Point { id, x: xs[id], y: ys[id] }), options, Grid {
+    width,
+  })
 }
