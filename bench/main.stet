@@ -1,5 +1,5 @@
 // Times both calls on a million readings.
-import fewerpoints { Mode, Options, reduce, select }
+import fewerpoints { Grid, Mode, Options, reduce, select }
 import random
 import extra/timing
 
@@ -22,6 +22,9 @@ fn main() {
       })
 
       bench.time("select, {mode.name}", inputs, options => select(xs, ys, options))
+
+      on_grid = timing.inputs([Options { ..usual, grid: Grid { width: 1250.0 } }])
+      bench.time("select, {mode.name}, on a grid", on_grid, options => select(xs, ys, options))
 
       // This makes as many buckets as there can be.
       largest = timing.inputs([Options { ..usual, budget: count - 1 }])

@@ -1,5 +1,6 @@
-// Reduces a million readings in a built program, at the smallest, a usual and the largest budget.
-import fewerpoints { Mode, Options, reduce, select }
+// Reduces a million readings in a built program, at the smallest, a usual and the largest budget,
+// and on grids.
+import fewerpoints { Grid, Mode, Options, reduce, select }
 import random
 
 const count = 1_000_000
@@ -47,12 +48,71 @@ fn check_both_options(readings: [Reading], mode: Mode, min_buckets: Int) {
   insist(chosen.boundaries == without.boundaries, "the boundaries are the same")
 }
 
+// Returns the `needed` of a call that should be refused.
+fn needed_by(xs: [F64], ys: [F64], options: Options) -> Int {
+  _ = select(xs, ys, options) catch :budget_too_small(needed) { return needed }
+  panic("broken: the budget is refused")
+}
+
+fn check_grid_with_breaks(readings: [Reading]) {
+  xs = readings.map(reading => F64(reading.second))
+  var ys = readings.map(reading => reading.value)
+  (ys[300_100], ys[700_100]) = (F64.nan(), F64.nan())
+  options = Options { from: 0.0, to: F64(count), budget: 3200, grid: Grid { width: 1250.0 } }
+  insist(needed_by(xs, ys, options) == 3208, "each break costs four more points")
+
+  chosen = select(xs, ys, Options { ..options, budget: 3208 })
+  insist(
+    chosen.segments.size == 3 and chosen.boundaries.size + 1 == width,
+    "there's a bucket per pixel",
+  )
+  drawn = chosen.segments.flatten().map(at => readings[at])
+  full = readings.filter(reading => ys[reading.second].is_finite())
+  insist(outline(drawn) == outline(full), "the chart with breaks looks the same")
+}
+
+// Pans by a little over a bucket, and compares the items in first..=last.
+fn check_panning(readings: [Reading], mode: Mode, needs: (Int, Int), first: Int, last: Int) {
+  xs = readings.map(reading => F64(reading.second))
+  ys = readings.map(reading => reading.value)
+  before = Options { from: 0.0, to: 500_000.0, budget: 0, mode, grid: Grid { width: 625.0 } }
+  after = Options { ..before, from: 700.0, to: 500_700.0 }
+  insist((needed_by(xs, ys, before), needed_by(xs, ys, after)) == needs, "only data is paid for")
+
+  middles = [before, after].map(options => {
+    kept = select(xs, ys, Options { ..options, budget: needs.1 }).segments.flatten()
+    kept.filter(at => first <= at <= last)
+  })
+
+  insist(middles[0].size > 790 and middles[0] == middles[1], "the middle holds still")
+}
+
+// The range is a million widths long, and several readings share each x.
+fn check_longest_grid(readings: [Reading], mode: Mode, per_bucket: Int) {
+  xs = readings.map(reading => F64(reading.second / per_bucket))
+  ys = readings.map(reading => reading.value)
+  options = Options { from: 0.0, to: 1e6, budget: 0, mode, grid: Grid { width: 1.0 } }
+  needed = needed_by(xs, ys, options)
+  ends = if mode == :triangles { 2 } else { 0 }
+  insist(needed == ends + count / per_bucket * mode.points_per_bucket, "empty buckets are free")
+
+  chosen = select(xs, ys, Options { ..options, budget: needed })
+  insist(chosen.boundaries.size == 999_999, "the grid isn't coarsened")
+  insist(chosen.segments[0].size <= needed, "the longest grid is within the budget")
+}
+
 fn main() {
   var rng = random.new(7)
   readings = List.filled_by(count, second => Reading { second, value: rng.float() })
 
   drawn = reduced(readings, :extremes, 4 * width)
   insist(drawn.size == 1 and outline(drawn[0]) == outline(readings), "the chart looks the same")
+
+  check_grid_with_breaks(readings)
+  check_panning(readings, :extremes, (3200, 3204), 1250, 499_374)
+  check_panning(readings, :triangles, (802, 803), 1875, 498_749)
+  check_longest_grid(readings, :extremes, 5)
+  check_longest_grid(readings, :triangles, 2)
 
   with_gaps = readings.filter(reading => reading.second % 10_000 != 9_999)
   for mode in Mode.all {
