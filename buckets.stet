@@ -4,7 +4,7 @@
 import ./rules { are_evenly_spaced, bucket_of, is_at_share, is_axis, is_in_order }
 import ./span { Span }
 
-part proofs/rounding
+part proofs/pieces, proofs/rounding
 
 // Returns the boundaries between count buckets that cover from..=to.
 pub fn boundaries(from: F64, to: F64, count: Size) -> List<F64> {
@@ -61,10 +61,22 @@ pub fn pieces(xs: [F64], span: Span, boundaries: [F64]) -> List<Span> {
   claim covers(result, span.start, span.end)
   claim every piece in result { is_in_one_bucket(xs, piece, boundaries) }
   claim result.size <= 1 + crossings(xs, span, boundaries)
+  claim result.size == leading_count(xs, span.start, span.end, boundaries, 1)
+  claim result.sum(piece => min(piece.size(), 4))
+    == leading_count(xs, span.start, span.end, boundaries, 4)
 
   var found = List<Span>(), start = span.start
   while start < span.end {
     invariant every piece in found { is_in_one_bucket(xs, piece, boundaries) }
+
+    invariant span.start <= start <= span.end
+    invariant if span.start < start < span.end {
+      bucket_of(boundaries, xs[start - 1]) < bucket_of(boundaries, xs[start])
+    }
+
+    invariant found.size == leading_count(xs, span.start, start, boundaries, 1)
+    invariant found.sum(piece => min(piece.size(), 4))
+      == leading_count(xs, span.start, start, boundaries, 4)
 
     // Each piece is in a later bucket than the one before it.
     invariant if start < span.end {
@@ -76,6 +88,8 @@ pub fn pieces(xs: [F64], span: Span, boundaries: [F64]) -> List<Span> {
     limit = boundaries.get(bucket) else F64.infinity()
     var end = start + 1
     while end < span.end and xs[end] < limit { end += 1 }
+    proof piece_adds_its_first(xs, span.start, Span { start, end }, boundaries, 1)
+    proof piece_adds_its_first(xs, span.start, Span { start, end }, boundaries, 4)
     found.push(Span { start, end })
     start = end
   }
@@ -103,4 +117,14 @@ pub spec fn is_in_one_bucket(xs: [F64], piece: Span, boundaries: [F64]) -> Bool 
 pub spec fn crossings(xs: [F64], span: Span, boundaries: [F64]) -> Int {
   if span.start == span.end or span.end > xs.size { return 0 }
   bucket_of(boundaries, xs[span.end - 1]) - bucket_of(boundaries, xs[span.start])
+}
+
+// How many of the items in start..end have fewer than `most` of those before them in their bucket.
+pub spec fn leading_count(xs: [F64], start: Int, end: Int, boundaries: [F64], most: Int) -> Int {
+  range_list(start, end).count(at => is_leading(xs, start, boundaries, most, at))
+}
+
+pub spec fn is_leading(xs: [F64], start: Int, boundaries: [F64], most: Int, at: Int) -> Bool {
+  not (0 <= start <= at - most <= at < xs.size
+    and bucket_of(boundaries, xs[at - most]) == bucket_of(boundaries, xs[at]))
 }

@@ -12,6 +12,7 @@ pub fn keep(xs: [F64], ys: [F64], run: Span, boundaries: [F64]) -> List<Int> {
 
   claim rises(result, run.start, run.end - 1)
   claim result.size <= min(run.size(), 4) + 4 * buckets.crossings(xs, run, boundaries)
+  claim result.size <= buckets.leading_count(xs, run.start, run.end, boundaries, 4)
   claim every at in run.start..run.end { is_enclosed(xs, ys, boundaries, result, at) }
   claim every at in run.start + 1..run.end { is_edge_kept(xs, ys, boundaries, result, at) }
 
@@ -20,6 +21,7 @@ pub fn keep(xs: [F64], ys: [F64], run: Span, boundaries: [F64]) -> List<Int> {
   for i, piece in pieces {
     invariant if i == 0 { kept.is_empty() } else { rises(kept, run.start, pieces[i - 1].end - 1) }
     invariant kept.size <= 4 * i  // This is why a bucket costs four points of the budget.
+    invariant kept.size <= pieces[..i].sum(each => min(each.size(), 4))
     invariant every at in run.start..run.end {
       if i > 0 and at < pieces[i - 1].end { is_enclosed(xs, ys, boundaries, kept, at) }
     }
@@ -40,6 +42,12 @@ pub fn keep(xs: [F64], ys: [F64], run: Span, boundaries: [F64]) -> List<Int> {
 
 // Returns the points that one run needs, which is one for each item in a bucket, up to four.
 pub fn cost(xs: [F64], run: Span, boundaries: [F64]) -> Size {
+  require run.end <= xs.size
+  proved require is_axis(xs), is_in_order(boundaries)
+
+  claim result == buckets.leading_count(xs, run.start, run.end, boundaries, 4)
+  claim result <= run.size()
+
   buckets.pieces(xs, run, boundaries).sum(piece => min(piece.size(), 4))
 }
 

@@ -8,13 +8,16 @@ import ./grids
 import ./neighbors
 import ./rules {
   are_evenly_spaced, are_items_at, are_valid, bucket_cost, bucket_of, drawable_count, early_count,
-  has_stand_in, has_valid_range, is_first_bad_x, is_axis, is_drawable, is_edge_kept, is_enclosed,
-  is_in_order, is_left_neighbor, is_line, is_linked, is_neighbor, is_outermost, is_right_neighbor,
-  is_subsequence, last_of, least_budget, neighbor_count, rises, visible_parts,
+  has_stand_in, has_valid_range, is_first_bad_x, is_axis, is_drawable, is_good_grid, is_edge_kept,
+  is_enclosed, is_in_order, is_left_neighbor, is_line, is_linked, is_neighbor, is_outermost,
+  is_right_neighbor, is_subsequence, is_joined, is_paid_for, last_of, least_budget, lines_inside,
+  neighbor_count, paid_count, rises, visible_parts,
 }
 import ./runs
 import ./span { Span }
 import ./triangles
+
+part proofs/costs
 
 // Says which items a bucket keeps.
 // - extremes keeps its first, last, lowest and highest items, so no spike is lost.
@@ -137,10 +140,16 @@ pub fn select(xs: [F64], ys: [F64], options: Options) -> Selection fails Problem
   claim if fails :budget_too_small(_) { is_valid }
 
   // Invalid input is refused for its first fault: the range, then max_gap, then min_buckets, then
-  // the earliest bad x.
+  // the grid, then the earliest bad x.
   claim if not has_valid_range(options) { fails :bad_range }
   claim if has_valid_range(options) and not are_valid(options) {
-    if options.max_gap >= 0.0 { fails :bad_min_buckets } else { fails :bad_max_gap }
+    if not (options.max_gap >= 0.0) {
+      fails :bad_max_gap
+    } else if options.min_buckets < 1 {
+      fails :bad_min_buckets
+    } else {
+      fails :bad_grid
+    }
   }
 
   claim every at in 0..xs.size {
@@ -222,19 +231,26 @@ pub fn select(xs: [F64], ys: [F64], options: Options) -> Selection fails Problem
   // Otherwise there are as many buckets as the rest of the budget pays for.
   spec spare = budget - early_count(xs, ys, options, xs.size)
 
-  claim if succeeds and not all_fit { result.boundaries.size == spare / bucket_cost(options) }
+  claim if succeeds and not all_fit and options.grid is none {
+    result.boundaries.size == spare / bucket_cost(options)
+  }
+
+  // On a grid, the boundaries are its lines inside the range, whatever the budget.
+  claim if succeeds and not all_fit and options.grid is some(grid) {
+    identical(result.boundaries[..], lines_inside(grid, options.from, options.to))
+  }
 
   // That's never fewer than were asked for.
   claim if succeeds and not all_fit { result.boundaries.size + 1 >= options.min_buckets }
 
-  // The buckets divide the visible range, and do so evenly. The prover can't follow rounding in
-  // numbers much larger than 1e40.
+  // The buckets divide the visible range, and do so evenly if there's no grid. The prover can't
+  // follow rounding in numbers much larger than 1e40.
   claim if succeeds { is_in_order(result.boundaries) }
   claim if succeeds {
     every boundary in result.boundaries { options.from <= boundary <= options.to }
   }
 
-  claim if succeeds and -1e40 <= options.from and options.to <= 1e40 {
+  claim if succeeds and options.grid is none and -1e40 <= options.from and options.to <= 1e40 {
     are_evenly_spaced(result.boundaries, options.from, options.to)
   }
 
@@ -271,6 +287,13 @@ pub fn select(xs: [F64], ys: [F64], options: Options) -> Selection fails Problem
   found = runs.find(xs, ys, options)
   outside = neighbors.find(xs, ys, options)
   readings = found.sum(run => run.size())
+  spec lines = if options.grid is some(grid) {
+    lines_inside(grid, options.from, options.to)
+  } else {
+    []
+  }
+
+  proof runs_cost_what_is_paid_for(xs, ys, options, found, lines)
   if readings + outside.count() <= options.budget {
     segments = found.map(run => run.positions())
 
@@ -299,6 +322,8 @@ pub fn select(xs: [F64], ys: [F64], options: Options) -> Selection fails Problem
 // Returns the boundaries of as many buckets as the budget pays for, after the neighbors.
 fn divide_evenly(found: [Span], options: Options, readings: Size, outside: Size) -> List<F64>
     fails Problem {
+  proved require are_valid(options)
+
   // This is what the runs cost in a single bucket. Each further bucket cuts at most one run in two.
   one_bucket = found.sum(run => min(run.size(), options.mode.points_per_segment))
   needed = outside + cost_of_min_buckets(options, one_bucket, readings)
@@ -317,6 +342,10 @@ fn divide_on_grid(
   readings: Size,
   outside: Size,
 ) -> List<F64> fails Problem {
+  proved require is_axis(xs),
+    runs.are_apart(found, xs.size),
+    is_good_grid(grid, options.from, options.to)
+
   boundaries = grids.boundaries(grid, options.from, options.to)
   if boundaries.size + 1 < options.min_buckets { fail :budget_too_small(outside + readings) }
 
@@ -327,10 +356,23 @@ fn divide_on_grid(
 
 // Returns what the runs cost in these very buckets.
 fn cost_of_buckets(xs: [F64], found: [Span], mode: Mode, boundaries: [F64]) -> Size {
-  found.sum(run => match mode {
-    :extremes => extremes.cost(xs, run, boundaries)
-    :triangles => triangles.cost(xs, run, boundaries)
-  })
+  proved require is_axis(xs), is_in_order(boundaries), runs.are_apart(found, xs.size)
+
+  claim result == found.sum(run => run_cost(xs, run, mode, boundaries))
+  claim result <= xs.size
+
+  var total = 0
+  for done, run in found {
+    invariant total == found[..done].sum(each => run_cost(xs, each, mode, boundaries))
+    invariant 0 <= total <= if done == 0 { 0 } else { found[done - 1].end }
+
+    total += match mode {
+      :extremes => extremes.cost(xs, run, boundaries)
+      :triangles => triangles.cost(xs, run, boundaries)
+    }
+  }
+
+  total
 }
 
 // Returns what the fewest buckets to accept cost, or what all the readings do if that's less.
@@ -382,9 +424,15 @@ fn thin(
     <= found.sum(run => min(run.size(), options.mode.points_per_segment))
       + options.mode.points_per_bucket * boundaries.size
 
+  claim result.sum(segment => segment.size)
+    <= found.sum(run => run_cost(xs, run, options.mode, boundaries))
+
   var segments = List<List<Int>>()
   for done, run in found {
     invariant segments.size == done
+
+    invariant segments.sum(segment => segment.size)
+      <= found[..done].sum(each => run_cost(xs, each, options.mode, boundaries))
 
     // The runs so far have only used the boundaries up to their last item.
     invariant segments.sum(segment => segment.size)

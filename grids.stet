@@ -1,6 +1,9 @@
 // Divides the visible range at the lines of a caller's grid, which stay put when the range moves.
 
 import ./fewerpoints { Grid }
+import ./rules { grid_line, is_good_grid, is_in_order, lines_inside }
+
+part proofs/lines
 
 // The origin and the range are each within 1e15 widths of zero, so no line in the range is this
 // many widths from the origin. An F64 holds every whole number up to here.
@@ -9,6 +12,8 @@ const furthest = 4_000_000_000_000_000
 // Whether a grid can divide from..=to. Within these limits its lines stay apart after rounding, and
 // there aren't too many to list.
 pub fn suits(grid: Grid, from: F64, to: F64) -> Bool {
+  claim result == is_good_grid(grid, from, to)
+
   reach = min(1e15 * grid.width, 1e40)
   grid.width.is_finite()
     and grid.width > 0.0
@@ -20,16 +25,33 @@ pub fn suits(grid: Grid, from: F64, to: F64) -> Bool {
 
 // Returns the lines that are strictly inside from..=to.
 pub fn boundaries(grid: Grid, from: F64, to: F64) -> List<F64> {
+  proved require is_good_grid(grid, from, to)
+
+  claim identical(result[..], lines_inside(grid, from, to))
+  claim is_in_order(result)
+  claim every boundary in result { from < boundary < to }
+
   first = first_line_where(grid, -furthest, x => x > from)
   end = first_line_where(grid, first, x => x >= to)
+  proof are_those_inside(grid, from, to, first, end)
   List.filled_by(end - first, i => line(grid, first + i))
 }
 
 // Returns the number of the first line from start on that's far enough to the right. Dividing by
 // the width would only estimate that, since it rounds differently from the lines themselves.
 fn first_line_where(grid: Grid, start: Int, is_far_enough: fn(F64) -> Bool) -> Int {
+  require -furthest <= start <= furthest
+
+  claim start <= result <= furthest
+  claim result == start or not is_far_enough(grid_line(grid, result - 1))
+  claim result == furthest or is_far_enough(grid_line(grid, result))
+
   var low = start, high = furthest
   while low < high {
+    invariant start <= low <= high <= furthest
+    invariant low == start or not is_far_enough(grid_line(grid, low - 1))
+    invariant high == furthest or is_far_enough(grid_line(grid, high))
+
     middle = low + (high - low) / 2
     if is_far_enough(line(grid, middle)) { high = middle } else { low = middle + 1 }
   }
@@ -38,4 +60,8 @@ fn first_line_where(grid: Grid, start: Int, is_far_enough: fn(F64) -> Bool) -> I
 }
 
 // Each line is measured from the origin, so its rounding doesn't depend on the range.
-fn line(grid: Grid, number: Int) -> F64 { grid.origin + F64(number) * grid.width }
+fn line(grid: Grid, number: Int) -> F64 {
+  claim identical(result, grid_line(grid, number))
+
+  grid.origin + F64(number) * grid.width
+}

@@ -4,8 +4,12 @@
 // reduce with the most general ones that it can. reduce can only copy an item and pass it to x and
 // y, so any caller's series looks to it like some list of these.
 
-import ./fewerpoints { Options, Problem, Selection, reduce, select }
-import ./rules { are_items_at, is_drawable, is_enclosed, least_budget, visible_parts }
+import ./fewerpoints { Grid, Options, Problem, Selection, reduce, select }
+import ./grids
+import ./rules {
+  are_items_at, grid_line, is_drawable, is_enclosed, is_good_grid, least_budget, lines_inside,
+  visible_parts,
+}
 
 // The coordinates can be any floats at all, and `rest` stands for whatever else an item holds.
 pub data Item { x: F64, y: F64, rest: Text }
@@ -81,6 +85,19 @@ pub proof fn needed_is_least(xs: [F64], ys: [F64], options: Options, budget: Int
 
   // What a call needs doesn't depend on the budget that it was given.
   prove least_budget(xs, ys, retry) == least_budget(xs, ys, options)
+}
+
+// No line inside the range is too far from the origin to be a boundary. The prover can't follow
+// rounding in a much smaller width.
+pub proof fn no_line_is_missed(grid: Grid, from: F64, to: F64, number: Int) {
+  require is_good_grid(grid, from, to), grid.width >= 1e-40
+
+  claim if from < grid_line(grid, number) < to {
+    lines_inside(grid, from, to).has(grid_line(grid, number))
+  }
+
+  grids.far_lines_are_outside(grid, from, to, number)
+  if from < grid_line(grid, number) < to { grids.near_line_is_listed(grid, from, to, number) }
 }
 
 spec fn is_on_chart(item: Item, options: Options) -> Bool {

@@ -1,7 +1,7 @@
 // The terms that the package's claims are written in. None of this is compiled, and none of it
 // calls the code that it describes.
 
-import ./fewerpoints { Options }
+import ./fewerpoints { Grid, Options }
 
 pub spec fn is_in_order(values: [F64]) -> Bool {
   every j in 0..values.size {
@@ -156,7 +156,38 @@ pub spec fn has_valid_range(options: Options) -> Bool {
 }
 
 pub spec fn are_valid(options: Options) -> Bool {
-  has_valid_range(options) and options.max_gap >= 0.0 and options.min_buckets >= 1
+  has_valid_range(options)
+    and options.max_gap >= 0.0
+    and options.min_buckets >= 1
+    and if options.grid is some(grid) { is_good_grid(grid, options.from, options.to) }
+}
+
+pub spec fn is_good_grid(grid: Grid, from: F64, to: F64) -> Bool {
+  grid.width.is_finite()
+    and grid.width > 0.0
+    and is_in_reach(grid, grid.origin)
+    and is_in_reach(grid, from)
+    and is_in_reach(grid, to)
+    and to - from <= 1e6 * grid.width
+}
+
+pub spec fn is_in_reach(grid: Grid, x: F64) -> Bool {
+  x.is_finite() and x.abs() <= 1e40 and x.abs() <= 1e15 * grid.width
+}
+
+// The place of the line that's this many widths from the origin, for any number that fits an Int.
+pub spec fn grid_line(grid: Grid, number: Int) -> F64 {
+  if not (Int.min_value() <= number <= Int.max_value()) { return F64.nan() }
+  grid.origin + F64(number) * grid.width
+}
+
+// The lines that are strictly inside a range, in order. Only those within 4e15 widths of the origin
+// are listed, and proved.stet shows that the others are outside it.
+pub spec fn lines_inside(grid: Grid, from: F64, to: F64) -> [F64] {
+  opaque
+  range_list(-4_000_000_000_000_000, 4_000_000_000_000_000)
+    .map(number => grid_line(grid, number))
+    .filter(x => from < x < to)
 }
 
 // Whether this item's x isn't finite or is out of order, while all those before it are good.
@@ -186,9 +217,49 @@ pub spec fn bucket_cost(options: Options) -> Int {
   if options.mode == :extremes { 4 } else { 1 }
 }
 
+// Whether an item costs a point on a grid. In extremes mode, those are a line's first four in each
+// bucket. In triangles mode, they're its two ends, and the first of its others in each bucket.
+pub spec fn is_paid_for(
+  xs: [F64],
+  ys: [F64],
+  options: Options,
+  boundaries: [F64],
+  at: Int,
+) -> Bool {
+  has_two_before = is_joined(xs, ys, options, at) and is_joined(xs, ys, options, at - 1)
+  is_free = if options.mode == :extremes {
+    has_two_before
+      and is_joined(xs, ys, options, at - 2)
+      and is_joined(xs, ys, options, at - 3)
+      and share_bucket(xs, ys, boundaries, at - 4, at)
+  } else {
+    has_two_before
+      and is_joined(xs, ys, options, at + 1)
+      and share_bucket(xs, ys, boundaries, at - 1, at)
+  }
+
+  is_drawable(xs, ys, options, at) and not is_free
+}
+
+// What the items before end cost on a grid with these boundaries.
+pub spec fn paid_count(xs: [F64], ys: [F64], options: Options, boundaries: [F64], end: Int) -> Int {
+  range_list(0, end).count(at => is_paid_for(xs, ys, options, boundaries, at))
+}
+
 // The least budget that pays for the fewest buckets to accept, or else for every visible reading,
-// and for the neighbors too.
+// and for the neighbors too. On a grid, it pays for the buckets that have data, if the grid has
+// enough buckets.
 pub spec fn least_budget(xs: [F64], ys: [F64], options: Options) -> Int {
+  if options.grid is some(grid) {
+    boundaries = lines_inside(grid, options.from, options.to)
+    return neighbor_count(xs, ys, options)
+      + if boundaries.size + 1 >= options.min_buckets {
+        paid_count(xs, ys, options, boundaries, xs.size)
+      } else {
+        drawable_count(xs, ys, options, xs.size)
+      }
+  }
+
   more_buckets = (options.min_buckets - 1) * bucket_cost(options)
   neighbor_count(xs, ys, options) + min(
     early_count(xs, ys, options, xs.size) + more_buckets,

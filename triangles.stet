@@ -17,6 +17,7 @@ pub fn keep(xs: [F64], ys: [F64], run: Span, boundaries: [F64], is_on_grid: Bool
 
   claim rises(result, run.start, run.end - 1)
   claim result.size <= min(run.size(), 3) + buckets.crossings(xs, run, boundaries)
+  claim result.size <= points_needed(xs, run, boundaries)
   claim every at in run.start + 1..run.end - 1 { has_stand_in(xs, ys, boundaries, result, at) }
 
   if run.size() <= 2 { return run.positions() }
@@ -51,6 +52,12 @@ pub fn keep(xs: [F64], ys: [F64], run: Span, boundaries: [F64], is_on_grid: Bool
 
 // Returns the points that one run needs, which are its ends and one for each bucket of its others.
 pub fn cost(xs: [F64], run: Span, boundaries: [F64]) -> Size {
+  require run.end <= xs.size
+  proved require is_axis(xs), is_in_order(boundaries)
+
+  claim result == points_needed(xs, run, boundaries)
+  claim result <= run.size()
+
   if run.size() <= 2 { return run.size() }
   2 + buckets.pieces(xs, Span { start: run.start + 1, end: run.end - 1 }, boundaries).size
 }
@@ -128,4 +135,8 @@ fn safe_scale(origin: F64, others: [F64]) -> F64 {
   if origin.abs() > 1e120 or others.any(other => other.abs() > 1e120) { return shrink }
   if origin.abs() < 1e-120 and others.all(other => other.abs() < 1e-120) { return stretch }
   1.0
+}
+
+pub spec fn points_needed(xs: [F64], run: Span, boundaries: [F64]) -> Int {
+  min(run.size(), 2) + buckets.leading_count(xs, run.start + 1, run.end - 1, boundaries, 1)
 }

@@ -1,0 +1,165 @@
+// Shows that what the runs cost on a grid is what the rules say that their items do.
+part of fewerpoints
+
+spec fn run_cost(xs: [F64], run: Span, mode: Mode, boundaries: [F64]) -> Int {
+  match mode {
+    :extremes => buckets.leading_count(xs, run.start, run.end, boundaries, 4)
+    :triangles => triangles.points_needed(xs, run, boundaries)
+  }
+}
+
+proof fn runs_cost_what_is_paid_for(
+  xs: [F64],
+  ys: [F64],
+  options: Options,
+  found: [Span],
+  boundaries: [F64],
+) {
+  require xs.size == ys.size, runs.are_apart(found, xs.size)
+  require every run in found { is_line(xs, ys, options, run.start, run.end - 1) }
+  require every at in 0..xs.size {
+    if is_drawable(xs, ys, options, at) {
+      any run in found { run.start <= at < run.end }
+    }
+  }
+
+  claim found.sum(run => run_cost(xs, run, options.mode, boundaries))
+    == paid_count(xs, ys, options, boundaries, xs.size)
+  claim paid_count(xs, ys, options, boundaries, xs.size) <= drawable_count(xs, ys, options, xs.size)
+
+  first_runs_cost(xs, ys, options, found, boundaries, xs.size)
+  fewer_are_paid_for(xs, ys, options, boundaries, xs.size)
+}
+
+// This is about the runs that hold all the visible readings before end.
+proof fn first_runs_cost(
+  xs: [F64],
+  ys: [F64],
+  options: Options,
+  found: [Span],
+  boundaries: [F64],
+  end: Int,
+) {
+  require xs.size == ys.size, 0 <= end <= xs.size, runs.are_apart(found, end)
+  require every run in found { is_line(xs, ys, options, run.start, run.end - 1) }
+  require every at in 0..end {
+    if is_drawable(xs, ys, options, at) {
+      any run in found { run.start <= at < run.end }
+    }
+  }
+
+  decreases found.size
+
+  claim found.sum(run => run_cost(xs, run, options.mode, boundaries))
+    == paid_count(xs, ys, options, boundaries, end)
+
+  if found.is_empty() {
+    hidden_items_are_free(xs, ys, options, boundaries, 0, end)
+  } else {
+    spec last = found[found.size - 1]
+    spec earlier = found[..found.size - 1]
+    prove every i in 0..found.size - 1 { found[i].end <= last.start } by {
+      runs_are_in_order(found, end, i, found.size - 1)
+    }
+
+    first_runs_cost(xs, ys, options, earlier, boundaries, last.start)
+    one_run_costs(xs, ys, options, last, boundaries)
+    hidden_items_are_free(xs, ys, options, boundaries, last.end, end)
+  }
+}
+
+proof fn runs_are_in_order(found: [Span], size: Int, i: Int, j: Int) {
+  require runs.are_apart(found, size), 0 <= i < j < found.size
+  decreases j - i
+
+  claim found[i].end <= found[j].start
+
+  if i + 1 < j { runs_are_in_order(found, size, i, j - 1) }
+}
+
+proof fn one_run_costs(xs: [F64], ys: [F64], options: Options, run: Span, boundaries: [F64]) {
+  require xs.size == ys.size, run.start < run.end <= xs.size
+  require is_line(xs, ys, options, run.start, run.end - 1)
+
+  claim paid_count(xs, ys, options, boundaries, run.end)
+    == paid_count(xs, ys, options, boundaries, run.start)
+      + run_cost(xs, run, options.mode, boundaries)
+
+  if options.mode == :extremes {
+    prove every at in run.start..run.end {
+      is_paid_for(xs, ys, options, boundaries, at)
+        == buckets.is_leading(xs, run.start, boundaries, 4, at)
+    }
+
+    leaders_are_paid_for(xs, ys, options, boundaries, run.start, run.end, 4)
+  } else {
+    prove is_paid_for(xs, ys, options, boundaries, run.start)
+    prove is_paid_for(xs, ys, options, boundaries, run.end - 1)
+    prove every at in run.start + 1..run.end - 1 {
+      is_paid_for(xs, ys, options, boundaries, at)
+        == buckets.is_leading(xs, run.start + 1, boundaries, 1, at)
+    }
+
+    prove paid_count(xs, ys, options, boundaries, run.start + 1)
+      == paid_count(xs, ys, options, boundaries, run.start) + 1
+    prove paid_count(xs, ys, options, boundaries, run.end)
+      == paid_count(xs, ys, options, boundaries, run.end - 1) + 1
+    if run.size() >= 2 {
+      leaders_are_paid_for(xs, ys, options, boundaries, run.start + 1, run.end - 1, 1)
+    }
+  }
+}
+
+proof fn leaders_are_paid_for(
+  xs: [F64],
+  ys: [F64],
+  options: Options,
+  boundaries: [F64],
+  start: Int,
+  end: Int,
+  most: Int,
+) {
+  require 0 <= start <= end
+  require every at in start..end {
+    is_paid_for(xs, ys, options, boundaries, at)
+      == buckets.is_leading(xs, start, boundaries, most, at)
+  }
+
+  decreases end - start
+
+  claim paid_count(xs, ys, options, boundaries, end)
+    == paid_count(xs, ys, options, boundaries, start)
+      + buckets.leading_count(xs, start, end, boundaries, most)
+
+  if start < end {
+    leaders_are_paid_for(xs, ys, options, boundaries, start, end - 1, most)
+  }
+}
+
+proof fn hidden_items_are_free(
+  xs: [F64],
+  ys: [F64],
+  options: Options,
+  boundaries: [F64],
+  start: Int,
+  end: Int,
+) {
+  require 0 <= start <= end, every at in start..end { not is_drawable(xs, ys, options, at) }
+  decreases end - start
+
+  claim paid_count(xs, ys, options, boundaries, end)
+    == paid_count(xs, ys, options, boundaries, start)
+
+  if start < end {
+    hidden_items_are_free(xs, ys, options, boundaries, start, end - 1)
+  }
+}
+
+proof fn fewer_are_paid_for(xs: [F64], ys: [F64], options: Options, boundaries: [F64], end: Int) {
+  require end >= 0
+  decreases end
+
+  claim paid_count(xs, ys, options, boundaries, end) <= drawable_count(xs, ys, options, end)
+
+  if end > 0 { fewer_are_paid_for(xs, ys, options, boundaries, end - 1) }
+}

@@ -1,0 +1,102 @@
+// Shows that a search for the first and last lines of a range finds all that are inside it.
+part of grids
+
+// Rounding never puts two lines out of order.
+proof fn lines_rise(grid: Grid, a: Int, b: Int) {
+  require grid.origin.is_finite(), grid.width.is_finite(), grid.width > 0.0
+  require Int.min_value() <= a <= b <= Int.max_value()
+
+  claim grid_line(grid, a) <= grid_line(grid, b)
+}
+
+proof fn are_those_inside(grid: Grid, from: F64, to: F64, first: Int, end: Int) {
+  require is_good_grid(grid, from, to), -furthest <= first <= end <= furthest
+  require first == -furthest or not (grid_line(grid, first - 1) > from)
+  require first == furthest or grid_line(grid, first) > from
+  require end == first or not (grid_line(grid, end - 1) >= to)
+  require end == furthest or grid_line(grid, end) >= to
+
+  spec found = range_list(first, end).map(number => grid_line(grid, number))
+
+  claim identical(found, lines_inside(grid, from, to))
+  claim is_in_order(found)
+  claim every x in found { from < x < to }
+
+  prove every number in -furthest..first { grid_line(grid, number) <= from } by {
+    lines_rise(grid, number, first - 1)
+  }
+
+  prove every number in first..end { from < grid_line(grid, number) < to } by {
+    lines_rise(grid, first, number)
+    lines_rise(grid, number, end - 1)
+  }
+
+  prove every number in end..furthest { grid_line(grid, number) >= to } by {
+    lines_rise(grid, end, number)
+  }
+
+  prove every j in 0..found.size {
+    every i in 0..j + 1 { found[i] <= found[j] }
+  } by {
+    lines_rise(grid, first + i, first + j)
+  }
+
+  spec before = range_list(-furthest, first).map(number => grid_line(grid, number))
+  spec after = range_list(end, furthest).map(number => grid_line(grid, number))
+  prove identical(
+    range_list(-furthest, furthest).map(number => grid_line(grid, number)),
+    before + found + after,
+  )
+  only_the_middle_is_inside(before, found, after, from, to)
+}
+
+proof fn only_the_middle_is_inside(before: [F64], middle: [F64], after: [F64], from: F64, to: F64) {
+  require every x in before { x <= from }
+  require every x in middle { from < x < to }
+  require every x in after { x >= to }
+
+  claim identical((before + middle + after).filter(x => from < x < to), middle)
+}
+
+pub proof fn far_lines_are_outside(grid: Grid, from: F64, to: F64, number: Int) {
+  require is_good_grid(grid, from, to), grid.width >= 1e-40
+
+  claim if from < grid_line(grid, number) < to { -furthest < number < furthest }
+
+  if grid.width <= 1e40 {
+    narrow_lines_reach(grid.origin, grid.width, from, to)
+  } else {
+    wide_lines_reach(grid.origin, grid.width)
+  }
+
+  prove grid_line(grid, -furthest) <= from and grid_line(grid, furthest) >= to
+  if Int.min_value() <= number <= -furthest { lines_rise(grid, number, -furthest) }
+  if furthest <= number <= Int.max_value() { lines_rise(grid, furthest, number) }
+}
+
+proof fn narrow_lines_reach(origin: F64, width: F64, from: F64, to: F64) {
+  require 1e-40 <= width <= 1e40
+  require origin.abs() <= 1e15 * width, from.abs() <= 1e15 * width, to.abs() <= 1e15 * width
+
+  claim origin + -4e15 * width <= from and origin + 4e15 * width >= to
+
+  prove 4e15 * width >= 3.0 * (1e15 * width)
+  prove -4e15 * width <= -3.0 * (1e15 * width)
+}
+
+proof fn wide_lines_reach(origin: F64, width: F64) {
+  require width >= 1e40, origin.abs() <= 1e40
+
+  claim origin + -4e15 * width <= -1e40 and origin + 4e15 * width >= 1e40
+
+  prove 4e15 * width >= 1e50 and -4e15 * width <= -1e50
+}
+
+pub proof fn near_line_is_listed(grid: Grid, from: F64, to: F64, number: Int) {
+  require -furthest <= number < furthest, from < grid_line(grid, number) < to
+
+  claim lines_inside(grid, from, to).has(grid_line(grid, number))
+
+  spec all = range_list(-furthest, furthest).map(each => grid_line(grid, each))
+  prove identical(all[number + furthest], grid_line(grid, number))
+}
