@@ -1,7 +1,9 @@
 // Divides the visible range into buckets of equal width. They're described by the boundaries
 // between them, and an x that's on a boundary belongs to the later bucket.
 
-import ./rules { are_evenly_spaced, bucket_of, is_at_share, is_axis, is_in_order }
+import ./rules {
+  are_evenly_spaced, bucket_end, bucket_of, bucket_start, is_at_share, is_axis, is_cut, is_in_order,
+}
 import ./span { Span }
 
 part proofs/pieces, proofs/rounding
@@ -60,6 +62,7 @@ pub fn pieces(xs: [F64], span: Span, boundaries: [F64]) -> List<Span> {
 
   claim covers(result, span.start, span.end)
   claim every piece in result { is_in_one_bucket(xs, piece, boundaries) }
+  claim every piece in result { is_whole(xs, span, piece, boundaries) }
   claim result.size <= 1 + crossings(xs, span, boundaries)
   claim result.size == leading_count(xs, span.start, span.end, boundaries, 1)
   claim result.sum(piece => min(piece.size(), 4))
@@ -69,6 +72,7 @@ pub fn pieces(xs: [F64], span: Span, boundaries: [F64]) -> List<Span> {
   while start < span.end {
     invariant every piece in found { is_in_one_bucket(xs, piece, boundaries) }
 
+    invariant every piece in found { is_whole(xs, span, piece, boundaries) }
     invariant span.start <= start <= span.end
     invariant if span.start < start < span.end {
       bucket_of(boundaries, xs[start - 1]) < bucket_of(boundaries, xs[start])
@@ -90,6 +94,7 @@ pub fn pieces(xs: [F64], span: Span, boundaries: [F64]) -> List<Span> {
     while end < span.end and xs[end] < limit { end += 1 }
     proof piece_adds_its_first(xs, span.start, Span { start, end }, boundaries, 1)
     proof piece_adds_its_first(xs, span.start, Span { start, end }, boundaries, 4)
+    proof piece_is_whole(xs, span, Span { start, end }, boundaries)
     found.push(Span { start, end })
     start = end
   }
@@ -110,6 +115,14 @@ pub spec fn covers(parts: [Span], start: Int, end: Int) -> Bool {
 pub spec fn is_in_one_bucket(xs: [F64], piece: Span, boundaries: [F64]) -> Bool {
   piece.end <= xs.size and every at in piece.start..piece.end {
     bucket_of(boundaries, xs[at]) == bucket_of(boundaries, xs[piece.start])
+  }
+}
+
+// Whether a piece has all of a span's items that are in its bucket.
+pub spec fn is_whole(xs: [F64], span: Span, piece: Span, boundaries: [F64]) -> Bool {
+  every at in piece.start..piece.end {
+    bucket_start(xs, boundaries, span.start, at) == piece.start
+      and bucket_end(xs, boundaries, span.end, at) == piece.end
   }
 }
 

@@ -1,7 +1,7 @@
 // Keeps each bucket's first, lowest, highest and last items, which is known as M4.
 
 import ./buckets
-import ./rules { is_axis, is_edge_kept, is_enclosed, is_in_order, rises }
+import ./rules { is_axis, is_edge_kept, is_enclosed, is_extreme, is_in_order, rises, stands_out }
 import ./span { Span }
 
 // Returns the positions to keep from one run.
@@ -15,6 +15,9 @@ pub fn keep(xs: [F64], ys: [F64], run: Span, boundaries: [F64]) -> List<Int> {
   claim result.size <= buckets.leading_count(xs, run.start, run.end, boundaries, 4)
   claim every at in run.start..run.end { is_enclosed(xs, ys, boundaries, result, at) }
   claim every at in run.start + 1..run.end { is_edge_kept(xs, ys, boundaries, result, at) }
+  claim every at in run.start..run.end {
+    result.has(at) == is_extreme(xs, ys, boundaries, run.start, run.end, at)
+  }
 
   pieces = buckets.pieces(xs, run, boundaries)
   var kept = List<Int>()
@@ -28,6 +31,12 @@ pub fn keep(xs: [F64], ys: [F64], run: Span, boundaries: [F64]) -> List<Int> {
 
     invariant every at in run.start + 1..run.end {
       if i > 0 and at < pieces[i - 1].end { is_edge_kept(xs, ys, boundaries, kept, at) }
+    }
+
+    invariant every at in run.start..run.end {
+      if i > 0 and at < pieces[i - 1].end {
+        kept.has(at) == is_extreme(xs, ys, boundaries, run.start, run.end, at)
+      }
     }
 
     (lowest, highest) = lowest_and_highest(ys, piece)
@@ -57,9 +66,16 @@ fn lowest_and_highest(ys: [F64], piece: Span) -> (Int, Int) {
 
   claim piece.start <= result.0 < piece.end and piece.start <= result.1 < piece.end
   claim every at in piece.start..piece.end { ys[result.0] <= ys[at] <= ys[result.1] }
+  claim every at in piece.start..piece.end {
+    stands_out(ys, piece.start, piece.end, at)
+      == (at == piece.start or at == piece.end - 1 or at == result.0 or at == result.1)
+  }
 
   var lowest = piece.start, highest = piece.start
   for at in piece.start + 1..piece.end {
+    invariant every i in piece.start..lowest { ys[i] > ys[lowest] }
+    invariant every i in piece.start..highest { ys[i] < ys[highest] }
+
     if ys[at] < ys[lowest] { lowest = at }
     if ys[at] > ys[highest] { highest = at }
   }

@@ -9,9 +9,9 @@ import ./neighbors
 import ./rules {
   are_evenly_spaced, are_items_at, are_valid, bucket_cost, bucket_of, drawable_count, early_count,
   has_stand_in, has_valid_range, is_first_bad_x, is_axis, is_drawable, is_good_grid, is_edge_kept,
-  is_enclosed, is_in_order, is_left_neighbor, is_line, is_linked, is_neighbor, is_outermost,
-  is_right_neighbor, is_subsequence, is_joined, is_paid_for, last_of, least_budget, lines_inside,
-  neighbor_count, paid_count, rises, visible_parts,
+  is_enclosed, is_extreme, is_in_order, is_left_neighbor, is_line, is_linked, is_neighbor,
+  is_outermost, is_right_neighbor, is_subsequence, is_joined, is_paid_for, last_of, least_budget,
+  lines_inside, neighbor_count, paid_count, rises, visible_parts,
 }
 import ./runs
 import ./span { Span }
@@ -272,11 +272,31 @@ pub fn select(xs: [F64], ys: [F64], options: Options) -> Selection fails Problem
     }
   }
 
+  // It keeps nothing else, and the earliest wins a tie.
+  claim if succeeds and not all_fit and options.mode == :extremes {
+    every segment in visible_parts(xs, ys, options, result.segments) {
+      every at in segment[0]..last_of(segment) + 1 {
+        segment.has(at)
+          == is_extreme(xs, ys, result.boundaries, segment[0], last_of(segment) + 1, at)
+      }
+    }
+  }
+
   // In triangles mode, a segment keeps an item of every bucket that it has any in between its ends.
   claim if succeeds and options.mode == :triangles {
     every segment in visible_parts(xs, ys, options, result.segments) {
       every at in segment[0] + 1..last_of(segment) {
         has_stand_in(xs, ys, result.boundaries, segment, at)
+      }
+    }
+  }
+
+  // On a grid, which item that is depends only on the bucket and those on either side of it.
+  claim if succeeds and not all_fit and options.mode == :triangles and options.grid is not none {
+    every segment in visible_parts(xs, ys, options, result.segments) {
+      every at in segment[0]..last_of(segment) + 1 {
+        segment.has(at)
+          == triangles.is_apex(xs, ys, result.boundaries, segment[0], last_of(segment) + 1, at)
       }
     }
   }
@@ -417,6 +437,22 @@ fn thin(
   claim if options.mode == :triangles {
     every i, run in found {
       every at in run.start + 1..run.end - 1 { has_stand_in(xs, ys, boundaries, result[i], at) }
+    }
+  }
+
+  claim if options.mode == :extremes {
+    every i, run in found {
+      every at in run.start..run.end {
+        result[i].has(at) == is_extreme(xs, ys, boundaries, run.start, run.end, at)
+      }
+    }
+  }
+
+  claim if options.mode == :triangles and options.grid is not none {
+    every i, run in found {
+      every at in run.start..run.end {
+        result[i].has(at) == triangles.is_apex(xs, ys, boundaries, run.start, run.end, at)
+      }
     }
   }
 

@@ -125,6 +125,53 @@ pub spec fn bucket_of(boundaries: [F64], x: F64) -> Int {
   boundaries.find_where(boundary => x < boundary) else boundaries.size
 }
 
+// Whether this item is in another bucket than the one before it.
+pub spec fn is_cut(xs: [F64], boundaries: [F64], at: Int) -> Bool {
+  not (0 < at < xs.size and bucket_of(boundaries, xs[at - 1]) == bucket_of(boundaries, xs[at]))
+}
+
+// Where the items of this one's bucket start, looking no further back than first.
+pub spec fn bucket_start(xs: [F64], boundaries: [F64], first: Int, at: Int) -> Int {
+  decreases at - first
+
+  claim min(first, at) <= result <= at and (result <= first or is_cut(xs, boundaries, result))
+  claim every i in result + 1..at + 1 { not is_cut(xs, boundaries, i) }
+
+  if at <= first or is_cut(xs, boundaries, at) { return at }
+  bucket_start(xs, boundaries, first, at - 1)
+}
+
+// Where the items of this one's bucket end, looking no further on than end.
+pub spec fn bucket_end(xs: [F64], boundaries: [F64], end: Int, at: Int) -> Int {
+  decreases end - at
+
+  claim at < result <= max(end, at + 1) and (result >= end or is_cut(xs, boundaries, result))
+  claim every i in at + 1..result { not is_cut(xs, boundaries, i) }
+
+  if at + 1 >= end or is_cut(xs, boundaries, at + 1) { return at + 1 }
+  bucket_end(xs, boundaries, end, at + 1)
+}
+
+// Whether an item is the first, last, lowest or highest of start..end. The earliest wins a tie.
+pub spec fn stands_out(ys: [F64], start: Int, end: Int, at: Int) -> Bool {
+  if not (0 <= start <= at < end <= ys.size) { return false }
+  is_lowest = (every i in start..at { ys[i] > ys[at] }) and every i in at..end { ys[i] >= ys[at] }
+  is_highest = (every i in start..at { ys[i] < ys[at] }) and every i in at..end { ys[i] <= ys[at] }
+  at == start or at == end - 1 or is_lowest or is_highest
+}
+
+// Whether an item of the line in first..end stands out among that line's items in its bucket.
+pub spec fn is_extreme(
+  xs: [F64],
+  ys: [F64],
+  boundaries: [F64],
+  first: Int,
+  end: Int,
+  at: Int,
+) -> Bool {
+  stands_out(ys, bucket_start(xs, boundaries, first, at), bucket_end(xs, boundaries, end, at), at)
+}
+
 // Whether an item's bucket has a kept item that's at least as low, and one that's at least as high.
 pub spec fn is_enclosed(xs: [F64], ys: [F64], boundaries: [F64], kept: [Int], at: Int) -> Bool {
   (any low in kept {

@@ -4,7 +4,7 @@
 // no choice rests on another.
 
 import ./buckets
-import ./rules { has_stand_in, is_axis, is_in_order, rises }
+import ./rules { bucket_end, bucket_start, has_stand_in, is_axis, is_in_order, rises }
 import ./span { Span }
 
 const shrink = 1.0.ldexp(-600)
@@ -19,6 +19,11 @@ pub fn keep(xs: [F64], ys: [F64], run: Span, boundaries: [F64], is_on_grid: Bool
   claim result.size <= min(run.size(), 3) + buckets.crossings(xs, run, boundaries)
   claim result.size <= points_needed(xs, run, boundaries)
   claim every at in run.start + 1..run.end - 1 { has_stand_in(xs, ys, boundaries, result, at) }
+  claim every at in run.start..run.end {
+    if is_on_grid {
+      result.has(at) == is_apex(xs, ys, boundaries, run.start, run.end, at)
+    }
+  }
 
   if run.size() <= 2 { return run.positions() }
 
@@ -34,6 +39,12 @@ pub fn keep(xs: [F64], ys: [F64], run: Span, boundaries: [F64], is_on_grid: Bool
       }
     }
 
+    invariant every at in run.start..last.start {
+      if is_on_grid and at < if i == 0 { run.start + 1 } else { pieces[i - 1].end } {
+        kept.has(at) == is_apex(xs, ys, boundaries, run.start, run.end, at)
+      }
+    }
+
     next = pieces.get(i + 1) else last
     if is_on_grid {
       start = if i == 0 { run.start } else { pieces[i - 1].start }
@@ -41,6 +52,12 @@ pub fn keep(xs: [F64], ys: [F64], run: Span, boundaries: [F64], is_on_grid: Bool
       kept.push(
         start + largest_between_means(near_xs, near_ys, piece.start - start, piece.end - start)
       )
+      prove kept[i + 1] == apex(xs, ys, start, piece.start, piece.end, next.end)
+      prove bucket_start(xs, boundaries, run.start + 1, piece.start - 1) == start
+      prove bucket_end(xs, boundaries, last.start, piece.end) == next.end
+      prove every at in piece.start..piece.end {
+        is_apex(xs, ys, boundaries, run.start, run.end, at) == (at == kept[i + 1])
+      }
     } else {
       kept.push(largest_triangle(xs, ys, kept[i], piece, next))
     }
@@ -96,6 +113,7 @@ fn largest_triangle(xs: [F64], ys: [F64], previous: Int, piece: Span, next: Span
 fn largest_between_means(xs: [F64], ys: [F64], start: Int, end: Int) -> Int {
   require xs.size == ys.size, 0 < start < end < xs.size
 
+  claim never panics
   claim start <= result < end
 
   // This measures from a candidate, since one item of a mean can be far from the whole triangle.
@@ -139,4 +157,31 @@ fn safe_scale(origin: F64, others: [F64]) -> F64 {
 
 pub spec fn points_needed(xs: [F64], run: Span, boundaries: [F64]) -> Int {
   min(run.size(), 2) + buckets.leading_count(xs, run.start + 1, run.end - 1, boundaries, 1)
+}
+
+// Whether an item of the run in first..end is kept on a grid. This says which items the choice
+// rests on, and leaves the choice among them to the code, so it doesn't belong in rules.stet.
+pub spec fn is_apex(
+  xs: [F64],
+  ys: [F64],
+  boundaries: [F64],
+  first: Int,
+  end: Int,
+  at: Int,
+) -> Bool {
+  if at == first or at == end - 1 { return true }
+  start = bucket_start(xs, boundaries, first + 1, at)
+  stop = bucket_end(xs, boundaries, end - 1, at)
+  before = bucket_start(xs, boundaries, first + 1, start - 1)
+  after = bucket_end(xs, boundaries, end - 1, stop)
+  at == apex(xs, ys, before, start, stop, after)
+}
+
+// The item that's chosen from start..stop, between the means of before..start and stop..after.
+pub spec fn apex(xs: [F64], ys: [F64], before: Int, start: Int, stop: Int, after: Int) -> Int {
+  opaque
+  fits = 0 <= before < start < stop < after <= min(xs.size, ys.size) and after <= 1 << 48
+  if not fits { return -1 }
+  before
+    + largest_between_means(xs[before..after], ys[before..after], start - before, stop - before)
 }

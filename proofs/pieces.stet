@@ -1,4 +1,4 @@
-// Shows what each piece adds to the cost of a span.
+// Shows that each piece is all of its bucket, and what it adds to the cost of a span.
 part of buckets
 
 // A later x is never in an earlier bucket.
@@ -51,4 +51,14 @@ proof fn counts_its_first(
   if start < end {
     counts_its_first(xs, first, start, end - 1, boundaries, most)
   }
+}
+
+proof fn piece_is_whole(xs: [F64], span: Span, piece: Span, boundaries: [F64]) {
+  require span.start <= piece.start < piece.end <= span.end, is_in_one_bucket(xs, piece, boundaries)
+  require piece.start == span.start or is_cut(xs, boundaries, piece.start)
+  require piece.end == span.end or is_cut(xs, boundaries, piece.end)
+
+  claim is_whole(xs, span, piece, boundaries)
+
+  prove every at in piece.start + 1..piece.end { not is_cut(xs, boundaries, at) }
 }
