@@ -4,12 +4,17 @@
 // reduce with the most general ones that it can. reduce can only copy an item and pass it to x and
 // y, so any caller's series looks to it like some list of these.
 
-import ./fewerpoints { Grid, Options, Problem, Selection, reduce, select }
+import ./fewerpoints { Grid, Mode, Options, Problem, Selection, reduce, select }
+import ./buckets
 import ./grids
 import ./rules {
-  are_items_at, grid_line, is_drawable, is_enclosed, is_good_grid, least_budget, lines_inside,
-  visible_parts,
+  is_in_order, is_subsequence, bucket_end, bucket_of, bucket_start, drawable_count, is_axis, is_cut,
+  is_extreme, is_joined, is_line, last_of, neighbor_count, stands_out, are_items_at, grid_line,
+  is_drawable, is_enclosed, is_good_grid, least_budget, lines_inside, visible_parts,
 }
+import ./triangles
+
+part proofs/steadiness
 
 // The coordinates can be any floats at all, and `rest` stands for whatever else an item holds.
 pub data Item { x: F64, y: F64, rest: Text }
@@ -85,6 +90,72 @@ pub proof fn needed_is_least(xs: [F64], ys: [F64], options: Options, budget: Int
 
   // What a call needs doesn't depend on the budget that it was given.
   prove least_budget(xs, ys, retry) == least_budget(xs, ys, options)
+}
+
+// A call of select on the items in start..end of a longer series.
+pub data Call { start: Size, end: Size, options: Options } where start <= end
+
+// On a grid, scrolling or new data never changes the points in the middle of a chart.
+pub proof fn the_middle_holds_still(xs: [F64], ys: [F64], a: Call, b: Call, at: Int) {
+  require xs.size == ys.size, is_axis(xs), a.end <= xs.size, b.end <= xs.size, 0 <= at < xs.size
+  require a.options.grid is not none, identical(a.options.grid, b.options.grid)
+  require a.options.mode == b.options.mode, a.options.max_gap == b.options.max_gap
+  require not a.all_fit(xs, ys), not b.all_fit(xs, ys)
+  require a.has_in_middle(xs, ys, at), b.has_in_middle(xs, ys, at)
+
+  claim if select(xs[a.start..a.end], ys[a.start..a.end], a.options) returns one {
+    if select(xs[b.start..b.end], ys[b.start..b.end], b.options) returns other {
+      is_kept(one.segments, at - a.start) == is_kept(other.segments, at - b.start)
+    }
+  }
+
+  if select(xs[a.start..a.end], ys[a.start..a.end], a.options) returns _ {
+    if select(xs[b.start..b.end], ys[b.start..b.end], b.options) returns _ {
+      what_is_kept(xs[a.start..a.end], ys[a.start..a.end], a.options, at - a.start)
+      what_is_kept(xs[b.start..b.end], ys[b.start..b.end], b.options, at - b.start)
+      calls_agree(xs, ys, a, b, at)
+    }
+  }
+}
+
+spec fn is_kept(segments: [List<Int>], at: Int) -> Bool {
+  any segment in segments { segment.has(at) }
+}
+
+spec fn Call.all_fit(self, xs: [F64], ys: [F64]) -> Bool {
+  if @end > min(xs.size, ys.size) { return false }
+  (own_xs, own_ys) = (xs[@start..@end], ys[@start..@end])
+  drawable_count(own_xs, own_ys, @options, own_xs.size) + neighbor_count(own_xs, own_ys, @options)
+    <= @options.budget
+}
+
+// Whether an item's bucket has another with visible readings on each side of it, or two in
+// triangles mode.
+spec fn Call.has_in_middle(self, xs: [F64], ys: [F64], at: Int) -> Bool {
+  (any i in @start..@end {
+    @shows(xs, ys, i)
+      and @bucket(xs, i) < @bucket(xs, at)
+      and (@options.mode == :extremes
+        or any j in @start..@end { @shows(xs, ys, j) and @bucket(xs, j) < @bucket(xs, i) })
+  })
+    and any i in @start..@end {
+      @shows(xs, ys, i)
+        and @bucket(xs, i) > @bucket(xs, at)
+        and (@options.mode == :extremes
+          or any j in @start..@end { @shows(xs, ys, j) and @bucket(xs, j) > @bucket(xs, i) })
+    }
+}
+
+spec fn Call.shows(self, xs: [F64], ys: [F64], at: Int) -> Bool {
+  is_drawable(xs, ys, @options, at)
+}
+
+spec fn Call.bucket(self, xs: [F64], at: Int) -> Int {
+  bucket_of(lines_of(@options), xs.get(at) else 0.0)
+}
+
+spec fn lines_of(options: Options) -> [F64] {
+  if options.grid is some(grid) { lines_inside(grid, options.from, options.to) } else { [] }
 }
 
 // No line inside the range is too far from the origin to be a boundary. The prover can't follow

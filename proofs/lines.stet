@@ -100,3 +100,17 @@ pub proof fn near_line_is_listed(grid: Grid, from: F64, to: F64, number: Int) {
   spec all = range_list(-furthest, furthest).map(each => grid_line(grid, each))
   prove identical(all[number + furthest], grid_line(grid, number))
 }
+
+// A line's place doesn't depend on the range.
+pub proof fn line_is_shared(
+  grid: Grid,
+  from: F64,
+  to: F64,
+  other_from: F64,
+  other_to: F64,
+  x: F64,
+) {
+  require lines_inside(grid, from, to).has(x), other_from < x < other_to
+
+  claim lines_inside(grid, other_from, other_to).has(x)
+}

@@ -1,0 +1,577 @@
+// Shows that two calls on one grid keep the same items in the middle. What a call keeps is first
+// put as a rule for one item. That rule only looks as far as two boundaries, one on each side of
+// the item, and between those the calls see the same items, breaks and buckets.
+part of proved
+
+// Where an item's line starts.
+spec fn line_start(xs: [F64], ys: [F64], options: Options, at: Int) -> Int {
+  decreases at
+
+  claim min(0, at) <= result <= at and not is_joined(xs, ys, options, result)
+  claim every i in result + 1..at + 1 { is_joined(xs, ys, options, i) }
+
+  if is_joined(xs, ys, options, at) { line_start(xs, ys, options, at - 1) } else { at }
+}
+
+spec fn line_end(xs: [F64], ys: [F64], options: Options, at: Int) -> Int {
+  decreases xs.size - at
+
+  claim at < result <= max(xs.size, at + 1) and not is_joined(xs, ys, options, result)
+  claim every i in at + 1..result { is_joined(xs, ys, options, i) }
+
+  if is_joined(xs, ys, options, at + 1) { line_end(xs, ys, options, at + 1) } else { at + 1 }
+}
+
+// Whether an item of the line in first..end is kept.
+spec fn is_chosen(
+  xs: [F64],
+  ys: [F64],
+  mode: Mode,
+  lines: [F64],
+  first: Int,
+  end: Int,
+  at: Int,
+) -> Bool {
+  match mode {
+    :extremes => is_extreme(xs, ys, lines, first, end, at)
+    :triangles => triangles.is_apex(xs, ys, lines, first, end, at)
+  }
+}
+
+spec fn should_keep(xs: [F64], ys: [F64], options: Options, at: Int) -> Bool {
+  opaque
+  (first, end) = (line_start(xs, ys, options, at), line_end(xs, ys, options, at))
+  is_drawable(xs, ys, options, at)
+    and is_chosen(xs, ys, options.mode, lines_of(options), first, end, at)
+}
+
+spec fn is_in_range(xs: [F64], options: Options, at: Int) -> Bool {
+  0 <= at < xs.size and options.from <= xs[at] <= options.to
+}
+
+proof fn what_is_kept(xs: [F64], ys: [F64], options: Options, at: Int) {
+  require xs.size == ys.size, options.grid is not none
+  require drawable_count(xs, ys, options, xs.size) + neighbor_count(xs, ys, options)
+    > options.budget
+
+  claim if select(xs, ys, options) returns chosen {
+    is_in_order(lines_of(options))
+      and if is_in_range(xs, options, at) {
+        is_kept(chosen.segments, at) == should_keep(xs, ys, options, at)
+      }
+  }
+
+  if select(xs, ys, options) returns chosen and is_in_range(xs, options, at) {
+    if is_drawable(xs, ys, options, at) {
+      spec parts = visible_parts(xs, ys, options, chosen.segments)
+      prove identical(chosen.boundaries[..], lines_of(options))
+      parts_have_it(xs, ys, options, chosen.segments, at)
+      prove every part in parts {
+        if part[0] <= at <= last_of(part) { part.has(at) == should_keep(xs, ys, options, at) }
+      } by {
+        line_is_found(xs, ys, options, part[0], last_of(part), at)
+      }
+
+      parts_are_spans(xs, ys, options, chosen.segments)
+    } else {
+      prove not is_kept(chosen.segments, at)
+    }
+  }
+}
+
+proof fn line_is_found(xs: [F64], ys: [F64], options: Options, first: Int, last: Int, at: Int) {
+  require is_line(xs, ys, options, first, last), first <= at <= last
+
+  claim line_start(xs, ys, options, at) == first and line_end(xs, ys, options, at) == last + 1
+}
+
+proof fn parts_have_it(xs: [F64], ys: [F64], options: Options, segments: [List<Int>], at: Int) {
+  require is_drawable(xs, ys, options, at)
+
+  claim is_kept(segments, at)
+    == any part in visible_parts(xs, ys, options, segments) { part.has(at) }
+}
+
+proof fn parts_are_spans(xs: [F64], ys: [F64], options: Options, segments: [List<Int>]) {
+  require is_subsequence(segments, xs.size)
+
+  claim every part in visible_parts(xs, ys, options, segments) { is_between_its_ends(part) }
+
+  prove every segment in segments {
+    is_between_its_ends(segment.filter(at => is_drawable(xs, ys, options, at)))
+  } by {
+    part_is_a_span(xs, ys, options, segment)
+  }
+}
+
+spec fn is_between_its_ends(positions: [Int]) -> Bool {
+  every at in positions { positions[0] <= at <= last_of(positions) }
+}
+
+proof fn part_is_a_span(xs: [F64], ys: [F64], options: Options, segment: [Int]) {
+  require every i in 1..segment.size { segment[i - 1] < segment[i] }
+  decreases segment.size
+
+  spec part = segment.filter(at => is_drawable(xs, ys, options, at))
+
+  claim is_between_its_ends(part) and every at in part { at <= last_of(segment) }
+
+  if segment.size > 0 { part_is_a_span(xs, ys, options, segment[..segment.size - 1]) }
+}
+
+// The furthest items on each side that the choice of this one can rest on are in start..end.
+spec fn near_start(xs: [F64], mode: Mode, lines: [F64], at: Int) -> Int {
+  own = bucket_start(xs, lines, 0, at)
+  if mode == :extremes { own } else { bucket_start(xs, lines, 0, own - 1) }
+}
+
+spec fn near_end(xs: [F64], mode: Mode, lines: [F64], at: Int) -> Int {
+  own = bucket_end(xs, lines, xs.size, at)
+  if mode == :extremes { own } else { bucket_end(xs, lines, xs.size, own) }
+}
+
+// Whether a call has the items in start..end in its range, and another beyond each end of them.
+spec fn Call.surrounds(self, xs: [F64], start: Int, end: Int) -> Bool {
+  @start < start < end < @end <= xs.size
+    and @options.from <= xs[start - 1]
+    and xs[end - 1] < @options.to
+    and xs[end] <= @options.to
+}
+
+proof fn middle_is_surrounded(xs: [F64], ys: [F64], call: Call, at: Int) {
+  require is_axis(xs), call.end <= xs.size, 0 <= at < xs.size, call.has_in_middle(xs, ys, at)
+
+  spec lines = lines_of(call.options)
+  spec start = near_start(xs, call.options.mode, lines, at)
+  spec end = near_end(xs, call.options.mode, lines, at)
+  spec own_start = bucket_start(xs, lines, 0, at)
+  spec own_end = bucket_end(xs, lines, xs.size, at)
+
+  claim call.surrounds(xs, start, end)
+
+  prove every i in 0..xs.size {
+    (if call.bucket(xs, i) < call.bucket(xs, at) { i < own_start })
+      and if call.bucket(xs, i) > call.bucket(xs, at) { i >= own_end }
+  } by {
+    is_beyond_bucket(xs, lines, at, i)
+  }
+
+  if call.options.mode == :triangles {
+    prove every i in 0..own_start {
+      every j in 0..xs.size {
+        if call.bucket(xs, j) < call.bucket(xs, i) { j < start }
+      }
+    } by {
+      buckets.buckets_rise(lines, xs[i], xs[own_start - 1])
+      is_beyond_bucket(xs, lines, own_start - 1, j)
+    }
+
+    prove every i in own_end..xs.size {
+      every j in 0..xs.size {
+        if call.bucket(xs, j) > call.bucket(xs, i) { j >= end }
+      }
+    } by {
+      buckets.buckets_rise(lines, xs[own_end], xs[i])
+      is_beyond_bucket(xs, lines, own_end, j)
+    }
+  }
+
+  prove any i in call.start..start { call.shows(xs, ys, i) }
+  prove any i in end..call.end { call.shows(xs, ys, i) }
+  prove is_cut(xs, lines, end) and xs[end - 1] <= xs[end] <= call.options.to
+  lines_are_inside(call.options)
+  cut_has_a_line(xs, lines, end)
+}
+
+proof fn is_beyond_bucket(xs: [F64], lines: [F64], at: Int, other: Int) {
+  require is_axis(xs), 0 <= at < xs.size, 0 <= other < xs.size
+
+  spec start = bucket_start(xs, lines, 0, at)
+  spec end = bucket_end(xs, lines, xs.size, at)
+
+  claim if bucket_of(lines, xs[other]) < bucket_of(lines, xs[at]) { other < start }
+  claim if bucket_of(lines, xs[other]) > bucket_of(lines, xs[at]) { other >= end }
+
+  uncut_items_share(xs, lines, start, at)
+  uncut_items_share(xs, lines, at, end - 1)
+  if other >= start { buckets.buckets_rise(lines, xs[start], xs[other]) }
+  if other < end { buckets.buckets_rise(lines, xs[other], xs[end - 1]) }
+}
+
+proof fn uncut_items_share(xs: [F64], lines: [F64], first: Int, last: Int) {
+  require 0 <= first <= last < xs.size, every i in first + 1..last + 1 { not is_cut(xs, lines, i) }
+  decreases last - first
+
+  claim bucket_of(lines, xs[first]) == bucket_of(lines, xs[last])
+
+  if first < last { uncut_items_share(xs, lines, first, last - 1) }
+}
+
+proof fn lines_are_inside(options: Options) {
+  claim every line in lines_of(options) { options.from < line < options.to }
+}
+
+proof fn cut_has_a_line(xs: [F64], lines: [F64], at: Int) {
+  require 0 < at < xs.size, xs[at - 1] <= xs[at], is_cut(xs, lines, at)
+
+  claim any line in lines { xs[at - 1] < line <= xs[at] }
+}
+
+// A boundary of one call is one of the other's too, if it's inside the other's range.
+proof fn cut_carries_over(xs: [F64], a: Options, b: Options, at: Int) {
+  require is_in_order(lines_of(b)), identical(a.grid, b.grid), 0 < at < xs.size
+  require b.from <= xs[at - 1] <= xs[at] < b.to
+
+  claim if is_cut(xs, lines_of(a), at) { is_cut(xs, lines_of(b), at) }
+
+  if is_cut(xs, lines_of(a), at) and b.grid is some(grid) {
+    cut_has_a_line(xs, lines_of(a), at)
+    prove every line in lines_of(a) {
+      if xs[at - 1] < line <= xs[at] { is_cut(xs, lines_of(b), at) }
+    } by {
+      grids.line_is_shared(grid, a.from, a.to, b.from, b.to, line)
+      line_cuts(lines_of(b), xs[at - 1], line, xs[at])
+    }
+  }
+}
+
+proof fn line_cuts(lines: [F64], before: F64, line: F64, after: F64) {
+  require is_in_order(lines), lines.has(line), before < line <= after
+
+  claim bucket_of(lines, before) != bucket_of(lines, after)
+}
+
+// Whether two series are the same in start..end, with the second's positions less by shift. The
+// same goes for the item on each side, and for where they're cut into buckets.
+spec fn are_alike(
+  xs: [F64],
+  ys: [F64],
+  lines: [F64],
+  other_xs: [F64],
+  other_ys: [F64],
+  other_lines: [F64],
+  shift: Int,
+  start: Int,
+  end: Int,
+) -> Bool {
+  max(0, shift) < start
+    and end < xs.size
+    and end - shift < other_xs.size
+    and xs.size == ys.size
+    and other_xs.size == other_ys.size
+    and max(xs.size, other_xs.size) <= 1 << 48
+    and (every i in start - 1..end + 1 {
+      identical(xs[i], other_xs[i - shift]) and identical(ys[i], other_ys[i - shift])
+    })
+    and every i in start..end + 1 {
+      is_cut(xs, lines, i) == is_cut(other_xs, other_lines, i - shift)
+    }
+}
+
+proof fn calls_agree(xs: [F64], ys: [F64], a: Call, b: Call, at: Int) {
+  require xs.size == ys.size <= 1 << 48,
+    is_axis(xs),
+    a.end <= xs.size,
+    b.end <= xs.size,
+    0 <= at < xs.size
+  require is_in_order(lines_of(a.options)),
+    is_in_order(lines_of(b.options)),
+    identical(a.options.grid, b.options.grid)
+  require a.options.mode == b.options.mode, a.options.max_gap == b.options.max_gap
+  require a.has_in_middle(xs, ys, at), b.has_in_middle(xs, ys, at)
+
+  spec mode = a.options.mode
+  spec a_lines = lines_of(a.options)
+  spec a_xs = xs[a.start..a.end]
+  spec a_ys = ys[a.start..a.end]
+  spec b_xs = xs[b.start..b.end]
+  spec b_ys = ys[b.start..b.end]
+
+  claim is_in_range(a_xs, a.options, at - a.start) and is_in_range(b_xs, b.options, at - b.start)
+  claim should_keep(a_xs, a_ys, a.options, at - a.start)
+    == should_keep(b_xs, b_ys, b.options, at - b.start)
+
+  middle_is_surrounded(xs, ys, a, at)
+  middle_is_surrounded(xs, ys, b, at)
+  same_reach(xs, a, b, at)
+
+  spec start = near_start(xs, mode, a_lines, at)
+  spec end = near_end(xs, mode, a_lines, at)
+  window_agrees(xs, ys, a, a.options, start, end, at)
+  window_agrees(xs, ys, b, a.options, start, end, at)
+}
+
+// Two calls cut the items that they both surround alike, so a choice reaches as far in both.
+proof fn same_reach(xs: [F64], a: Call, b: Call, at: Int) {
+  spec mode = a.options.mode
+  spec a_lines = lines_of(a.options)
+  spec b_lines = lines_of(b.options)
+  spec a_start = near_start(xs, mode, a_lines, at)
+  spec a_end = near_end(xs, mode, a_lines, at)
+  spec b_start = near_start(xs, mode, b_lines, at)
+  spec b_end = near_end(xs, mode, b_lines, at)
+
+  require is_axis(xs),
+    is_in_order(lines_of(a.options)),
+    is_in_order(lines_of(b.options)),
+    identical(a.options.grid, b.options.grid)
+  require a.surrounds(xs, a_start, a_end), b.surrounds(xs, b_start, b_end)
+
+  claim a_start == b_start and a_end == b_end
+  claim every i in a_start..a_end + 1 { is_cut(xs, a_lines, i) == is_cut(xs, b_lines, i) }
+
+  prove every i in b_start..b_end {
+    if is_cut(xs, a_lines, i) { is_cut(xs, b_lines, i) }
+  } by {
+    cut_carries_over(xs, a.options, b.options, i)
+  }
+
+  prove every i in a_start..a_end {
+    if is_cut(xs, b_lines, i) { is_cut(xs, a_lines, i) }
+  } by {
+    cut_carries_over(xs, b.options, a.options, i)
+  }
+
+  prove bucket_start(xs, a_lines, 0, at) == bucket_start(xs, b_lines, 0, at)
+  prove bucket_end(xs, a_lines, xs.size, at) == bucket_end(xs, b_lines, xs.size, at)
+}
+
+// A call keeps an item just if it would be kept from the whole series, with any options that see
+// the same breaks and buckets around it.
+proof fn window_agrees(
+  xs: [F64],
+  ys: [F64],
+  call: Call,
+  whole: Options,
+  start: Int,
+  end: Int,
+  at: Int,
+) {
+  spec lines = lines_of(whole)
+  spec own_lines = lines_of(call.options)
+
+  require xs.size == ys.size <= 1 << 48, is_axis(xs), call.surrounds(xs, start, end)
+  require whole.from <= xs[start - 1], xs[end] <= whole.to
+  require whole.mode == call.options.mode, whole.max_gap == call.options.max_gap
+  require start == near_start(xs, whole.mode, lines, at), end == near_end(xs, whole.mode, lines, at)
+  require every i in start..end + 1 { is_cut(xs, lines, i) == is_cut(xs, own_lines, i) }
+
+  spec own_xs = xs[call.start..call.end]
+  spec own_ys = ys[call.start..call.end]
+  spec shift = call.start
+
+  claim is_in_range(own_xs, call.options, at - shift)
+  claim should_keep(own_xs, own_ys, call.options, at - shift) == should_keep(xs, ys, whole, at)
+
+  prove start <= at < end
+  prove are_alike(xs, ys, lines, own_xs, own_ys, own_lines, shift, start, end)
+  prove every i in start - 1..end + 1 {
+    is_drawable(xs, ys, whole, i) == is_drawable(own_xs, own_ys, call.options, i - shift)
+  }
+
+  prove every i in start..end + 1 {
+    is_joined(xs, ys, whole, i) == is_joined(own_xs, own_ys, call.options, i - shift)
+  }
+
+  spec first = line_start(xs, ys, whole, at)
+  spec stop = line_end(xs, ys, whole, at)
+  spec own_first = line_start(own_xs, own_ys, call.options, at - shift)
+  spec own_stop = line_end(own_xs, own_ys, call.options, at - shift)
+  lines_agree(xs, ys, whole, own_xs, own_ys, call.options, shift, start, end, at)
+  choices_agree(
+    xs, ys, lines, own_xs, own_ys, own_lines, whole.mode, shift, start, end, first, stop, own_first,
+    own_stop, at,
+  )
+}
+
+proof fn lines_agree(
+  xs: [F64],
+  ys: [F64],
+  options: Options,
+  other_xs: [F64],
+  other_ys: [F64],
+  other: Options,
+  shift: Int,
+  start: Int,
+  end: Int,
+  at: Int,
+) {
+  require start <= at < end
+  require every i in start..end + 1 {
+    is_joined(xs, ys, options, i) == is_joined(other_xs, other_ys, other, i - shift)
+  }
+
+  spec first = line_start(xs, ys, options, at)
+  spec stop = line_end(xs, ys, options, at)
+  spec other_first = line_start(other_xs, other_ys, other, at - shift) + shift
+  spec other_stop = line_end(other_xs, other_ys, other, at - shift) + shift
+
+  claim max(first, start - 1) == max(other_first, start - 1)
+  claim min(stop, end + 1) == min(other_stop, end + 1)
+
+  prove if first >= start { not is_joined(other_xs, other_ys, other, first - shift) }
+  prove if other_first >= start { not is_joined(xs, ys, options, other_first) }
+  prove if stop <= end { not is_joined(other_xs, other_ys, other, stop - shift) }
+  prove if other_stop <= end { not is_joined(xs, ys, options, other_stop) }
+}
+
+proof fn choices_agree(
+  xs: [F64],
+  ys: [F64],
+  lines: [F64],
+  other_xs: [F64],
+  other_ys: [F64],
+  other_lines: [F64],
+  mode: Mode,
+  shift: Int,
+  start: Int,
+  end: Int,
+  first: Int,
+  stop: Int,
+  other_first: Int,
+  other_stop: Int,
+  at: Int,
+) {
+  require are_alike(xs, ys, lines, other_xs, other_ys, other_lines, shift, start, end)
+  require start == near_start(xs, mode, lines, at), end == near_end(xs, mode, lines, at)
+  require first <= at < stop
+  require max(first, start - 1) == max(other_first + shift, start - 1)
+  require min(stop, end + 1) == min(other_stop + shift, end + 1)
+
+  claim is_chosen(xs, ys, mode, lines, first, stop, at)
+    == is_chosen(other_xs, other_ys, mode, other_lines, other_first, other_stop, at - shift)
+
+  prove start <= at < end and is_cut(xs, lines, start) and is_cut(xs, lines, end)
+
+  if mode == :extremes {
+    starts_agree(xs, lines, other_xs, other_lines, shift, start, first, other_first, at)
+    ends_agree(xs, lines, other_xs, other_lines, shift, end, stop, other_stop, at)
+    extremes_agree(
+      ys,
+      other_ys,
+      shift,
+      bucket_start(xs, lines, first, at),
+      bucket_end(xs, lines, stop, at),
+      at,
+    )
+  } else if first < at < stop - 1 {
+    spec own_start = bucket_start(xs, lines, first + 1, at)
+    spec own_end = bucket_end(xs, lines, stop - 1, at)
+    prove start < own_start and own_end < end
+    starts_agree(xs, lines, other_xs, other_lines, shift, start, first + 1, other_first + 1, at)
+    ends_agree(xs, lines, other_xs, other_lines, shift, end, stop - 1, other_stop - 1, at)
+    starts_agree(
+      xs,
+      lines,
+      other_xs,
+      other_lines,
+      shift,
+      start,
+      first + 1,
+      other_first + 1,
+      own_start - 1,
+    )
+    ends_agree(xs, lines, other_xs, other_lines, shift, end, stop - 1, other_stop - 1, own_end)
+
+    spec before = bucket_start(xs, lines, first + 1, own_start - 1)
+    spec after = bucket_end(xs, lines, stop - 1, own_end)
+    apexes_agree(xs, ys, other_xs, other_ys, shift, before, own_start, own_end, after)
+  }
+}
+
+proof fn starts_agree(
+  xs: [F64],
+  lines: [F64],
+  other_xs: [F64],
+  other_lines: [F64],
+  shift: Int,
+  start: Int,
+  first: Int,
+  other_first: Int,
+  at: Int,
+) {
+  require start <= at,
+    is_cut(xs, lines, start),
+    max(first, start) == max(other_first + shift, start)
+  require every i in start..at + 1 {
+    is_cut(xs, lines, i) == is_cut(other_xs, other_lines, i - shift)
+  }
+
+  decreases at - start
+
+  claim bucket_start(xs, lines, first, at) >= start
+  claim bucket_start(xs, lines, first, at)
+    == bucket_start(other_xs, other_lines, other_first, at - shift) + shift
+
+  if start < at {
+    starts_agree(xs, lines, other_xs, other_lines, shift, start, first, other_first, at - 1)
+  }
+}
+
+proof fn ends_agree(
+  xs: [F64],
+  lines: [F64],
+  other_xs: [F64],
+  other_lines: [F64],
+  shift: Int,
+  end: Int,
+  stop: Int,
+  other_stop: Int,
+  at: Int,
+) {
+  require at < end, is_cut(xs, lines, end), min(stop, end) == min(other_stop + shift, end)
+  require every i in at + 1..end + 1 {
+    is_cut(xs, lines, i) == is_cut(other_xs, other_lines, i - shift)
+  }
+
+  decreases end - at
+
+  claim bucket_end(xs, lines, stop, at) <= end
+  claim bucket_end(xs, lines, stop, at)
+    == bucket_end(other_xs, other_lines, other_stop, at - shift) + shift
+
+  if at + 1 < end {
+    ends_agree(xs, lines, other_xs, other_lines, shift, end, stop, other_stop, at + 1)
+  }
+}
+
+proof fn extremes_agree(ys: [F64], other_ys: [F64], shift: Int, start: Int, end: Int, at: Int) {
+  require max(0, shift) <= start <= at < end <= min(ys.size, other_ys.size + shift)
+  require every i in start..end { identical(ys[i], other_ys[i - shift]) }
+
+  claim stands_out(ys, start, end, at)
+    == stands_out(other_ys, start - shift, end - shift, at - shift)
+
+  prove every i in start - shift..end - shift { identical(ys[i + shift], other_ys[i]) }
+}
+
+proof fn apexes_agree(
+  xs: [F64],
+  ys: [F64],
+  other_xs: [F64],
+  other_ys: [F64],
+  shift: Int,
+  before: Int,
+  start: Int,
+  stop: Int,
+  after: Int,
+) {
+  require xs.size == ys.size <= 1 << 48, other_xs.size == other_ys.size <= 1 << 48
+  require max(0, shift) <= before < start < stop < after <= min(xs.size, other_xs.size + shift)
+  require every i in before..after {
+    identical(xs[i], other_xs[i - shift]) and identical(ys[i], other_ys[i - shift])
+  }
+
+  claim triangles.apex(xs, ys, before, start, stop, after)
+    == triangles.apex(
+      other_xs,
+      other_ys,
+      before - shift,
+      start - shift,
+      stop - shift,
+      after - shift,
+    ) + shift
+
+  prove identical(xs[before..after], other_xs[before - shift..after - shift])
+  prove identical(ys[before..after], other_ys[before - shift..after - shift])
+}
