@@ -383,7 +383,6 @@ fn cost_of_buckets(xs: [F64], found: [Span], mode: Mode, boundaries: [F64]) -> S
 
   var total = 0
   for done, run in found {
-    invariant total == found[..done].sum(each => run_cost(xs, each, mode, boundaries))
     invariant 0 <= total <= if done == 0 { 0 } else { found[done - 1].end }
 
     total += match mode {

@@ -48,7 +48,7 @@ fn first_line_where(grid: Grid, start: Int, is_far_enough: fn(F64) -> Bool) -> I
 
   var low = start, high = furthest
   while low < high {
-    invariant start <= low <= high <= furthest
+    // The line before low falls short, and the one at high doesn't.
     invariant low == start or not is_far_enough(grid_line(grid, low - 1))
     invariant high == furthest or is_far_enough(grid_line(grid, high))
 

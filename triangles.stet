@@ -55,9 +55,6 @@ pub fn keep(xs: [F64], ys: [F64], run: Span, boundaries: [F64], is_on_grid: Bool
       prove kept[i + 1] == apex(xs, ys, start, piece.start, piece.end, next.end)
       prove bucket_start(xs, boundaries, run.start + 1, piece.start - 1) == start
       prove bucket_end(xs, boundaries, last.start, piece.end) == next.end
-      prove every at in piece.start..piece.end {
-        is_apex(xs, ys, boundaries, run.start, run.end, at) == (at == kept[i + 1])
-      }
     } else {
       kept.push(largest_triangle(xs, ys, kept[i], piece, next))
     }

@@ -28,7 +28,6 @@ proof fn runs_cost_what_is_paid_for(
   claim paid_count(xs, ys, options, boundaries, xs.size) <= drawable_count(xs, ys, options, xs.size)
 
   first_runs_cost(xs, ys, options, found, boundaries, xs.size)
-  fewer_are_paid_for(xs, ys, options, boundaries, xs.size)
 }
 
 // This is about the runs that hold all the visible readings before end.
@@ -53,28 +52,14 @@ proof fn first_runs_cost(
   claim found.sum(run => run_cost(xs, run, options.mode, boundaries))
     == paid_count(xs, ys, options, boundaries, end)
 
-  if found.is_empty() {
-    hidden_items_are_free(xs, ys, options, boundaries, 0, end)
-  } else {
+  if not found.is_empty() {
     spec last = found[found.size - 1]
     spec earlier = found[..found.size - 1]
-    prove every i in 0..found.size - 1 { found[i].end <= last.start } by {
-      runs_are_in_order(found, end, i, found.size - 1)
-    }
 
     first_runs_cost(xs, ys, options, earlier, boundaries, last.start)
     one_run_costs(xs, ys, options, last, boundaries)
     hidden_items_are_free(xs, ys, options, boundaries, last.end, end)
   }
-}
-
-proof fn runs_are_in_order(found: [Span], size: Int, i: Int, j: Int) {
-  require runs.are_apart(found, size), 0 <= i < j < found.size
-  decreases j - i
-
-  claim found[i].end <= found[j].start
-
-  if i + 1 < j { runs_are_in_order(found, size, i, j - 1) }
 }
 
 proof fn one_run_costs(xs: [F64], ys: [F64], options: Options, run: Span, boundaries: [F64]) {
@@ -153,13 +138,4 @@ proof fn hidden_items_are_free(
   if start < end {
     hidden_items_are_free(xs, ys, options, boundaries, start, end - 1)
   }
-}
-
-proof fn fewer_are_paid_for(xs: [F64], ys: [F64], options: Options, boundaries: [F64], end: Int) {
-  require end >= 0
-  decreases end
-
-  claim paid_count(xs, ys, options, boundaries, end) <= drawable_count(xs, ys, options, end)
-
-  if end > 0 { fewer_are_paid_for(xs, ys, options, boundaries, end - 1) }
 }

@@ -63,25 +63,12 @@ pub proof fn far_lines_are_outside(grid: Grid, from: F64, to: F64, number: Int) 
 
   claim if from < grid_line(grid, number) < to { -furthest < number < furthest }
 
-  if grid.width <= 1e40 {
-    narrow_lines_reach(grid.origin, grid.width, from, to)
-  } else {
-    wide_lines_reach(grid.origin, grid.width)
-  }
+  if grid.width > 1e40 { wide_lines_reach(grid.origin, grid.width) }
 
-  prove grid_line(grid, -furthest) <= from and grid_line(grid, furthest) >= to
   if Int.min_value() <= number <= -furthest { lines_rise(grid, number, -furthest) }
+
+  // The same goes for the lines to the right.
   if furthest <= number <= Int.max_value() { lines_rise(grid, furthest, number) }
-}
-
-proof fn narrow_lines_reach(origin: F64, width: F64, from: F64, to: F64) {
-  require 1e-40 <= width <= 1e40
-  require origin.abs() <= 1e15 * width, from.abs() <= 1e15 * width, to.abs() <= 1e15 * width
-
-  claim origin + -4e15 * width <= from and origin + 4e15 * width >= to
-
-  prove 4e15 * width >= 3.0 * (1e15 * width)
-  prove -4e15 * width <= -3.0 * (1e15 * width)
 }
 
 proof fn wide_lines_reach(origin: F64, width: F64) {

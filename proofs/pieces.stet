@@ -17,16 +17,6 @@ proof fn piece_adds_its_first(xs: [F64], first: Int, piece: Span, boundaries: [F
   claim leading_count(xs, first, piece.end, boundaries, most)
     == leading_count(xs, first, piece.start, boundaries, most) + min(piece.size(), most)
 
-  prove every at in first..piece.start {
-    bucket_of(boundaries, xs[at]) < bucket_of(boundaries, xs[piece.start])
-  } by {
-    buckets_rise(boundaries, xs[at], xs[piece.start - 1])
-  }
-
-  prove every at in piece.start..piece.end {
-    is_leading(xs, first, boundaries, most, at) == (at < piece.start + most)
-  }
-
   counts_its_first(xs, first, piece.start, piece.end, boundaries, most)
 }
 
@@ -59,6 +49,4 @@ proof fn piece_is_whole(xs: [F64], span: Span, piece: Span, boundaries: [F64]) {
   require piece.end == span.end or is_cut(xs, boundaries, piece.end)
 
   claim is_whole(xs, span, piece, boundaries)
-
-  prove every at in piece.start + 1..piece.end { not is_cut(xs, boundaries, at) }
 }

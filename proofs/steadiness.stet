@@ -68,21 +68,11 @@ proof fn what_is_kept(xs: [F64], ys: [F64], options: Options, at: Int) {
       parts_have_it(xs, ys, options, chosen.segments, at)
       prove every part in parts {
         if part[0] <= at <= last_of(part) { part.has(at) == should_keep(xs, ys, options, at) }
-      } by {
-        line_is_found(xs, ys, options, part[0], last_of(part), at)
       }
 
       parts_are_spans(xs, ys, options, chosen.segments)
-    } else {
-      prove not is_kept(chosen.segments, at)
     }
   }
-}
-
-proof fn line_is_found(xs: [F64], ys: [F64], options: Options, first: Int, last: Int, at: Int) {
-  require is_line(xs, ys, options, first, last), first <= at <= last
-
-  claim line_start(xs, ys, options, at) == first and line_end(xs, ys, options, at) == last + 1
 }
 
 proof fn parts_have_it(xs: [F64], ys: [F64], options: Options, segments: [List<Int>], at: Int) {
@@ -179,8 +169,6 @@ proof fn middle_is_surrounded(xs: [F64], ys: [F64], call: Call, at: Int) {
   prove any i in call.start..start { call.shows(xs, ys, i) }
   prove any i in end..call.end { call.shows(xs, ys, i) }
   prove is_cut(xs, lines, end) and xs[end - 1] <= xs[end] <= call.options.to
-  lines_are_inside(call.options)
-  cut_has_a_line(xs, lines, end)
 }
 
 proof fn is_beyond_bucket(xs: [F64], lines: [F64], at: Int, other: Int) {
@@ -191,30 +179,6 @@ proof fn is_beyond_bucket(xs: [F64], lines: [F64], at: Int, other: Int) {
 
   claim if bucket_of(lines, xs[other]) < bucket_of(lines, xs[at]) { other < start }
   claim if bucket_of(lines, xs[other]) > bucket_of(lines, xs[at]) { other >= end }
-
-  uncut_items_share(xs, lines, start, at)
-  uncut_items_share(xs, lines, at, end - 1)
-  if other >= start { buckets.buckets_rise(lines, xs[start], xs[other]) }
-  if other < end { buckets.buckets_rise(lines, xs[other], xs[end - 1]) }
-}
-
-proof fn uncut_items_share(xs: [F64], lines: [F64], first: Int, last: Int) {
-  require 0 <= first <= last < xs.size, every i in first + 1..last + 1 { not is_cut(xs, lines, i) }
-  decreases last - first
-
-  claim bucket_of(lines, xs[first]) == bucket_of(lines, xs[last])
-
-  if first < last { uncut_items_share(xs, lines, first, last - 1) }
-}
-
-proof fn lines_are_inside(options: Options) {
-  claim every line in lines_of(options) { options.from < line < options.to }
-}
-
-proof fn cut_has_a_line(xs: [F64], lines: [F64], at: Int) {
-  require 0 < at < xs.size, xs[at - 1] <= xs[at], is_cut(xs, lines, at)
-
-  claim any line in lines { xs[at - 1] < line <= xs[at] }
 }
 
 // A boundary of one call is one of the other's too, if it's inside the other's range.
@@ -225,20 +189,12 @@ proof fn cut_carries_over(xs: [F64], a: Options, b: Options, at: Int) {
   claim if is_cut(xs, lines_of(a), at) { is_cut(xs, lines_of(b), at) }
 
   if is_cut(xs, lines_of(a), at) and b.grid is some(grid) {
-    cut_has_a_line(xs, lines_of(a), at)
     prove every line in lines_of(a) {
       if xs[at - 1] < line <= xs[at] { is_cut(xs, lines_of(b), at) }
     } by {
       grids.line_is_shared(grid, a.from, a.to, b.from, b.to, line)
-      line_cuts(lines_of(b), xs[at - 1], line, xs[at])
     }
   }
-}
-
-proof fn line_cuts(lines: [F64], before: F64, line: F64, after: F64) {
-  require is_in_order(lines), lines.has(line), before < line <= after
-
-  claim bucket_of(lines, before) != bucket_of(lines, after)
 }
 
 // Whether two series are the same in start..end, with the second's positions less by shift. The
@@ -292,7 +248,7 @@ proof fn calls_agree(xs: [F64], ys: [F64], a: Call, b: Call, at: Int) {
     == should_keep(b_xs, b_ys, b.options, at - b.start)
 
   middle_is_surrounded(xs, ys, a, at)
-  middle_is_surrounded(xs, ys, b, at)
+  middle_is_surrounded(xs, ys, b, at)  // Both calls have to see all that the choice rests on.
   same_reach(xs, a, b, at)
 
   spec start = near_start(xs, mode, a_lines, at)
@@ -332,7 +288,6 @@ proof fn same_reach(xs: [F64], a: Call, b: Call, at: Int) {
     cut_carries_over(xs, b.options, a.options, i)
   }
 
-  prove bucket_start(xs, a_lines, 0, at) == bucket_start(xs, b_lines, 0, at)
   prove bucket_end(xs, a_lines, xs.size, at) == bucket_end(xs, b_lines, xs.size, at)
 }
 
@@ -363,8 +318,6 @@ proof fn window_agrees(
   claim is_in_range(own_xs, call.options, at - shift)
   claim should_keep(own_xs, own_ys, call.options, at - shift) == should_keep(xs, ys, whole, at)
 
-  prove start <= at < end
-  prove are_alike(xs, ys, lines, own_xs, own_ys, own_lines, shift, start, end)
   prove every i in start - 1..end + 1 {
     is_drawable(xs, ys, whole, i) == is_drawable(own_xs, own_ys, call.options, i - shift)
   }
@@ -377,42 +330,10 @@ proof fn window_agrees(
   spec stop = line_end(xs, ys, whole, at)
   spec own_first = line_start(own_xs, own_ys, call.options, at - shift)
   spec own_stop = line_end(own_xs, own_ys, call.options, at - shift)
-  lines_agree(xs, ys, whole, own_xs, own_ys, call.options, shift, start, end, at)
   choices_agree(
     xs, ys, lines, own_xs, own_ys, own_lines, whole.mode, shift, start, end, first, stop, own_first,
     own_stop, at,
   )
-}
-
-proof fn lines_agree(
-  xs: [F64],
-  ys: [F64],
-  options: Options,
-  other_xs: [F64],
-  other_ys: [F64],
-  other: Options,
-  shift: Int,
-  start: Int,
-  end: Int,
-  at: Int,
-) {
-  require start <= at < end
-  require every i in start..end + 1 {
-    is_joined(xs, ys, options, i) == is_joined(other_xs, other_ys, other, i - shift)
-  }
-
-  spec first = line_start(xs, ys, options, at)
-  spec stop = line_end(xs, ys, options, at)
-  spec other_first = line_start(other_xs, other_ys, other, at - shift) + shift
-  spec other_stop = line_end(other_xs, other_ys, other, at - shift) + shift
-
-  claim max(first, start - 1) == max(other_first, start - 1)
-  claim min(stop, end + 1) == min(other_stop, end + 1)
-
-  prove if first >= start { not is_joined(other_xs, other_ys, other, first - shift) }
-  prove if other_first >= start { not is_joined(xs, ys, options, other_first) }
-  prove if stop <= end { not is_joined(other_xs, other_ys, other, stop - shift) }
-  prove if other_stop <= end { not is_joined(xs, ys, options, other_stop) }
 }
 
 proof fn choices_agree(
@@ -441,11 +362,7 @@ proof fn choices_agree(
   claim is_chosen(xs, ys, mode, lines, first, stop, at)
     == is_chosen(other_xs, other_ys, mode, other_lines, other_first, other_stop, at - shift)
 
-  prove start <= at < end and is_cut(xs, lines, start) and is_cut(xs, lines, end)
-
   if mode == :extremes {
-    starts_agree(xs, lines, other_xs, other_lines, shift, start, first, other_first, at)
-    ends_agree(xs, lines, other_xs, other_lines, shift, end, stop, other_stop, at)
     extremes_agree(
       ys,
       other_ys,
@@ -457,9 +374,7 @@ proof fn choices_agree(
   } else if first < at < stop - 1 {
     spec own_start = bucket_start(xs, lines, first + 1, at)
     spec own_end = bucket_end(xs, lines, stop - 1, at)
-    prove start < own_start and own_end < end
     starts_agree(xs, lines, other_xs, other_lines, shift, start, first + 1, other_first + 1, at)
-    ends_agree(xs, lines, other_xs, other_lines, shift, end, stop - 1, other_stop - 1, at)
     starts_agree(
       xs,
       lines,
@@ -541,8 +456,6 @@ proof fn extremes_agree(ys: [F64], other_ys: [F64], shift: Int, start: Int, end:
 
   claim stands_out(ys, start, end, at)
     == stands_out(other_ys, start - shift, end - shift, at - shift)
-
-  prove every i in start - shift..end - shift { identical(ys[i + shift], other_ys[i]) }
 }
 
 proof fn apexes_agree(
@@ -571,7 +484,4 @@ proof fn apexes_agree(
       stop - shift,
       after - shift,
     ) + shift
-
-  prove identical(xs[before..after], other_xs[before - shift..after - shift])
-  prove identical(ys[before..after], other_ys[before - shift..after - shift])
 }
