@@ -49,11 +49,12 @@ The items must be in order of x, and may share an x. A y that's NaN or infinite 
 | `budget` | The most points to return, over all segments and counting any neighbors. If all the visible readings fit, they're all returned. |
 | `mode` | `:extremes`, the default, or `:triangles`. |
 | `max_gap` | The line breaks where two consecutive items of the input are further apart in x than this. By default no gap breaks it. Leave room for jitter and rounding, as with 0.15 for readings 0.1 apart. |
-| `min_buckets` | The fewest buckets to accept, 1 by default. A budget that pays for fewer is refused, unless all the visible readings fit. It never changes an accepted call's answer. |
+| `min_buckets` | The fewest buckets to accept, 1 by default. A call that would get fewer is refused, unless all the visible readings fit. It never changes an accepted call's answer. |
 | `keep_neighbors` | Whether a line that crosses an edge of the range also gets its item just outside that edge. It's off by default. |
+| `grid` | A `Grid { width, origin }` whose lines divide the range, so that the buckets hold still as it scrolls. The origin is 0 by default, and by default there's no grid. |
 
 ## Modes and budgets
-The range is divided into buckets of equal width. Each segment keeps its first and last items, and is reduced by itself, so a bucket with a break in it keeps items on both sides.
+Without a grid, the range is divided into as many buckets of equal width as the budget pays for. Each segment keeps its first and last items, and is reduced by itself, so a bucket with a break in it keeps items on both sides.
 
 | Mode | A bucket keeps | A segment needs | Each bucket after the first costs |
 |-|-|-|-|
@@ -63,6 +64,58 @@ The range is divided into buckets of equal width. Each segment keeps its first a
 A shorter segment needs only as many points as it has. What's left of the budget goes to buckets, so in extremes mode 3200 gives unbroken data 800 buckets, and data with two breaks 798. An empty bucket's share isn't spent.
 
 **The default accepts one bucket, so many breaks can make the whole chart coarse with no warning.** With 799 breaks, 3200 may pay for just one, and a long stretch that has no break is then drawn with four points. Set `min_buckets` to the fewest that you'd draw, and such a call is refused instead. Then one retry with `needed` as the budget gets you that many buckets, or every visible reading. Or have fewer breaks, by removing the missing readings and raising `max_gap`.
+
+## A scrolling chart
+Without a grid, the buckets move with the range, so a scrolling chart shimmers, and a break moves them off your pixels. Give it a grid with a bucket for each pixel.
+
+```stet
+import charts/fewerpoints { Grid, Options }
+
+const pixels = 800
+const seconds_per_pixel = 625.0
+const most_breaks = 10
+
+fn main() {
+  xs = List.filled_by(1_000_000, i => F64(i))
+  ys = List.filled_by(1_000_000, i => if i == 300_100 { F64.nan() } else { F64(i * i % 1009) })
+
+  for from in [0.0, 625.0, 700.0] {
+    options = Options {
+      from,
+      to: from + F64(pixels) * seconds_per_pixel,
+      grid: Grid { width: seconds_per_pixel },
+      keep_neighbors: true,
+
+      // Four points for each bucket and each break, and two neighbors. A range that starts between
+      // two lines reaches into one more bucket than it has pixels.
+      budget: 4 * (pixels + 1) + 4 * most_breaks + 2,
+    }
+
+    chosen = fewerpoints.select(xs, ys, options)
+    middle = chosen.segments[0].filter(at => 250_000 <= at < 250_625)
+    Console.print("{chosen.boundaries.size + 1} buckets, and one in the middle keeps {middle}")
+  }
+}
+```
+```text
+800 buckets, and one in the middle keeps [250000, 250177, 250232, 250624]
+800 buckets, and one in the middle keeps [250000, 250177, 250232, 250624]
+801 buckets, and one in the middle keeps [250000, 250177, 250232, 250624]
+```
+
+In triangles mode, the same chart needs at most `(pixels + 1) + 2 + 3 * most_breaks + 2`. If the width or the range is rounded, as with 0.1, allow one more bucket. If there are more breaks than you allowed for, the call may be refused, and one retry with `needed` is accepted. To have each bucket fill exactly one pixel, scroll by whole widths from the origin.
+
+- **Buckets.** The grid has a line at its origin plus each whole multiple of its width, and the boundaries are those strictly inside the range. So the first and last buckets may be narrower. An item on a boundary belongs to the later bucket.
+- **Budget.** It pays only for the buckets with data, as in the table below, and a point for each neighbor. A smaller budget is refused, and the grid is never coarsened. A larger one changes nothing, until all the visible readings fit and are all returned.
+- **`min_buckets`.** If the grid gives the range fewer, counting empty ones, only a budget that fits every visible reading and the neighbors is accepted.
+- **Triangles** start at the mean of the segment's previous bucket that has items, or at its first visible item if there's none. So no choice rests on another.
+
+| Mode | A segment needs | Buckets that may change, at each end |
+|-|-|-|
+| `:extremes` | In each bucket, a point for each of its visible items there, up to four | 1 |
+| `:triangles` | Its first and last visible items, and a point for each bucket that has any of its others | 2 |
+
+**The middle holds still.** Take two accepted calls with the same grid, mode and `max_gap`, in neither of which everything fits. They may differ in range, budget and neighbors, and in items added to or dropped from either end of the input. A bucket with visible readings in both keeps the same items in both, unless it's among either call's outermost buckets with visible readings, as the table counts them.
 
 ## Reaching the edges
 By default a line stops at its last visible reading, and a chart that's zoomed in between two readings is empty. Set `keep_neighbors: true` to carry the line to the edges, and clip it when you draw.
@@ -77,20 +130,21 @@ Both calls fail with a `Problem`.
 
 | Problem | When |
 |-|-|
-| `:budget_too_small(needed)` | The budget pays neither for `min_buckets` buckets nor for all the visible readings, once any neighbors are paid for. `needed` is the least that the same call would accept. With the default `min_buckets`, that buys just one bucket. |
+| `:budget_too_small(needed)` | The budget pays neither for `min_buckets` buckets nor for all the visible readings, once any neighbors are paid for. `needed` is the least that the same call would accept. With the default `min_buckets`, that buys just one bucket. On a grid, the budget is less than the grid needs, as described above. |
 | `:x_out_of_order(at)`, `:x_not_finite(at)` | The item at that position has a bad x, even outside the visible range. |
 | `:bad_range` | `from` or `to` isn't finite, or `from` is greater than `to`. |
 | `:bad_max_gap` | `max_gap` is negative or NaN. |
 | `:bad_min_buckets` | `min_buckets` is less than 1. |
+| `:bad_grid` | The width isn't finite and above zero, or the origin isn't finite. Or the origin, `from` or `to` is beyond ±1e40, or more than 1e15 widths from zero. Or the range is more than a million widths long. It's refused even if everything would fit. |
 
 ## Speed
-On one core, bench/main.stet reduces a million readings to 3200 points in about 10 ms. `reduce` holds 16 bytes for each item while it runs. To redraw one series often, keep its xs and ys and call `select`, which skips that and takes 4 to 6 ms.
+On one core, bench/main.stet reduces a million readings to 3200 points in about 10 ms. `reduce` holds 16 bytes for each item while it runs. To redraw one series often, keep its xs and ys and call `select`, which skips that and takes 4 to 6 ms. A grid takes about as long in extremes mode, and a third longer in triangles mode.
 
 ## What's proved
-These hold for every call of `select` whose two lists have the same size, with any options.
+These hold for every call of `select` whose two lists have the same size, with any options, including a grid.
 - The output is a subsequence of the input, and has only items with readings. They're all visible, apart from the neighbors.
 - It never has more points than the budget, counting the neighbors.
-- A call is refused exactly when an option or an x is bad, or the budget is too small as the table of refusals says. The problem is always the right one, with the right `at` or `needed`. A bad range is reported first, then a bad `max_gap`, then a bad `min_buckets`, then the earliest bad x.
+- A call is refused exactly when an option or an x is bad, or the budget is too small as the table of refusals says. The problem is always the right one, with the right `at` or `needed`. A bad range is reported first, then a bad `max_gap`, then a bad `min_buckets`, then a bad grid, then the earliest bad x.
 - After a refusal of its budget, the same call is accepted with `needed` or more, and refused with any less.
 - No segment crosses a gap that's longer than `max_gap`, or a missing reading, even to reach a neighbor. A gap is the difference of two xs, rounded to an F64.
 - With `keep_neighbors`, each edge that a line crosses gets its neighbor, as the first or the last point. A neighbor is never a segment by itself. Without it, there are none.
@@ -98,11 +152,15 @@ These hold for every call of `select` whose two lists have the same size, with a
 
 These hold of the same calls' segments with any neighbors taken off, and of the budget that the neighbors leave. So a neighbor never takes the place of a visible item, such as a bucket's highest or lowest.
 - No break is made up. Each segment starts and ends where its stretch of visible data does, and no stretch is left out.
-- In extremes mode, each segment keeps its first and last items and its highest and lowest values in every bucket, where the buckets are those in `boundaries`.
+- In extremes mode, each segment keeps its first and last items and its highest and lowest values in every bucket, where the buckets are those in `boundaries`. Unless everything fits, it keeps nothing else, and the earliest wins a tie.
 - The boundaries are in order, and inside the visible range.
-- If `from` and `to` are within ±1e40, the buckets have equal widths, apart from rounding. Each boundary is within `1e-14 * (|from| + |to|) + 1e-30` of its even share of the range, which is 0.04 ms for today's Unix timestamps.
+- Without a grid, if `from` and `to` are within ±1e40, the buckets have equal widths, apart from rounding. Each boundary is within `1e-14 * (|from| + |to|) + 1e-30` of its even share of the range, which is 0.04 ms for today's Unix timestamps.
 - In triangles mode, each segment keeps an item of every bucket that it has any in, not counting its two ends.
-- If all the visible readings fit the budget, they're all returned. Otherwise there are as many buckets as the table of modes says, and never fewer than `min_buckets`.
+- If all the visible readings fit the budget, they're all returned. Otherwise there are never fewer buckets than `min_buckets`. Without a grid, there are as many as the table of modes says.
+- On a grid, unless everything fits, the boundaries are its lines strictly inside the range, each at `origin + F64(k) * width`. That none is left out is proved for widths of 1e-40 and up.
+
+This holds of two calls of `select` on stretches of one series that's in order of x.
+- On a grid, the middle holds still, in both modes, just as "A scrolling chart" says.
 
 `reduce` is proved to return the items at `select`'s positions, to fail just when `select` does and with the same problem, to end, and never to panic. So all of the above carries over to it, for the types and functions that it's proved for.
 
@@ -118,12 +176,13 @@ fn points(readings: [Reading], options: Options) -> List<List<Reading>> {
 ```
 
 ## What's only tested
-- That triangles mode keeps the largest triangle. The proofs would let it keep any item of the bucket.
-- How ties are settled, and that a bucket keeps nothing more than its mode says.
-- That two calls keep the very same visible items if they differ only in `min_buckets`, or in having neighbors and the budget to pay for them. The proofs cover each call by itself.
+- That triangles mode keeps the largest triangle, from the right corners. The proofs would let it keep any item of the bucket, so long as on a grid the choice rests only on that bucket and the two beside it.
+- How ties between triangles are settled, and that without a grid a bucket keeps no more than one.
+- That two calls keep the very same visible items if they differ only in `min_buckets`, or in having neighbors and the budget to pay for them, or on a grid, in a budget that doesn't fit everything. Apart from the middle of a grid, the proofs cover each call by itself.
 - That buckets have equal widths in a range beyond ±1e40, or in one so narrow that the bound above says little. The tests hold each boundary to a few roundings.
+- That a grid's lines stay apart and within a few roundings of their exact places, and that none is left out when the width is under 1e-40.
 - That `reduce` calls `x` and `y` once for each item.
 
-tests/model.tests compares the choice of items with a slow model in exact integers, on whole numbers, binary fractions, timestamps from seconds to nanoseconds, and huge and tiny units. tests/rounding.tests draws series whose arithmetic rounds, with values of every size that an F64 holds, and judges them in big integers. There a triangle may miss the largest by 1e-13 of the box around its candidates.
+tests/model.tests compares the choice of items with a slow model in exact integers, on whole numbers, binary fractions, timestamps from seconds to nanoseconds, and huge and tiny units. tests/rounding.tests draws series whose arithmetic rounds, with values of every size that an F64 holds, and judges them in big integers. There a triangle may miss the largest by 1e-13 of the box around its candidates and the items that make its other corners. Both cover grids too, and tests/steadiness.tests looks at random series through many ranges.
 
 That `xs` and `ys` have the same size is checked at run time, and `select` panics if they don't.
