@@ -6,12 +6,13 @@ import ./buckets
 import ./extremes
 import ./grids
 import ./neighbors
+import ./readings
 import ./rules {
   are_evenly_spaced, are_items_at, are_valid, bucket_cost, bucket_of, drawable_count, early_count,
   has_stand_in, has_valid_range, is_first_bad_x, is_axis, is_drawable, is_good_grid, is_edge_kept,
   is_enclosed, is_extreme, is_in_order, is_left_neighbor, is_line, is_linked, is_neighbor,
   is_outermost, is_right_neighbor, is_subsequence, is_joined, is_paid_for, last_of, least_budget,
-  lines_inside, neighbor_count, paid_count, rises, visible_parts,
+  lines_inside, neighbor_count, paid_count, rises, used, visible_parts,
 }
 import ./runs
 import ./span { Span }
@@ -39,7 +40,8 @@ pub data Options {
   budget: Int,
   mode: Mode = :extremes,
 
-  // The line breaks wherever two consecutive items are further apart in x than this.
+  // The line breaks wherever two consecutive items are further apart in x than this. With
+  // skip_missing, it's measured from one reading to the next.
   max_gap: F64 = F64.infinity(),
 
   // A call that would get fewer buckets than this is refused, unless every visible reading fits.
@@ -52,6 +54,10 @@ pub data Options {
   // With a grid, its lines divide the range, so the buckets hold still as the range moves. The
   // budget then only pays for the buckets that have data.
   grid: Grid? = none,
+
+  // Whether the line goes on through missing readings, as if their items weren't there. Their xs
+  // are still checked, and they still count in positions.
+  skip_missing: Bool = false,
 }
 
 pub type Problem =
@@ -87,8 +93,8 @@ pub data Selection {
 }
 
 // Returns the items to draw, with one list for each unbroken line. The items must be in order of x.
-// A y that isn't finite is a missing reading, which breaks the line. It calls x and y once for each
-// item.
+// A y that isn't finite is a missing reading, which breaks the line unless the options skip it. It
+// calls x and y once for each item.
 pub fn reduce<T: Copy>(
   items: [T],
   x: fn(T) -> F64,
@@ -132,7 +138,9 @@ pub fn select(xs: [F64], ys: [F64], options: Options) -> Selection fails Problem
   claim terminates
 
   // Valid input is refused just when the budget is too small, and the refusal says what would do.
-  spec least = least_budget(xs, ys, options)
+  spec used_xs = used(xs, ys, options)
+  spec used_ys = used(ys, ys, options)
+  spec least = least_budget(used_xs, used_ys, options)
   spec is_valid = are_valid(options) and is_axis(xs)
 
   claim succeeds == (is_valid and options.budget >= least)
@@ -162,6 +170,28 @@ pub fn select(xs: [F64], ys: [F64], options: Options) -> Selection fails Problem
   claim if succeeds { is_subsequence(result.segments, xs.size) }
 
   // The budget covers all the segments together.
+  claim if succeeds {
+    result.segments.sum(segment => segment.size) <= options.budget
+  }
+
+  check_options(options)
+  check_xs(xs)
+  if not options.skip_missing { return choose(xs, ys, options) }
+
+  positions = readings.positions(ys)
+  chosen = choose(positions.map(at => xs[at]), positions.map(at => ys[at]), options)
+  Selection { ..chosen, segments: items_at(positions, chosen.segments) }
+}
+
+// Chooses from a valid series, in which every missing reading breaks the line.
+fn choose(xs: [F64], ys: [F64], options: Options) -> Selection fails Problem {
+  require xs.size == ys.size
+  proved require are_valid(options), is_axis(xs)
+
+  spec least = least_budget(xs, ys, options)
+
+  claim if options.budget < least { fails :budget_too_small(least) } else { succeeds }
+  claim if succeeds { is_subsequence(result.segments, xs.size) }
   claim if succeeds {
     result.segments.sum(segment => segment.size) <= options.budget
   }
@@ -221,7 +251,7 @@ pub fn select(xs: [F64], ys: [F64], options: Options) -> Selection fails Problem
   // If all the visible readings fit that budget, they're all returned.
   spec all_fit = drawable_count(xs, ys, options, xs.size) <= budget
 
-  claim if is_valid and all_fit { succeeds and result.boundaries.is_empty() }
+  claim if all_fit { succeeds and result.boundaries.is_empty() }
   claim every at in 0..xs.size {
     if succeeds and all_fit and is_drawable(xs, ys, options, at) {
       any segment in visible_parts(xs, ys, options, result.segments) { segment.has(at) }
@@ -300,9 +330,6 @@ pub fn select(xs: [F64], ys: [F64], options: Options) -> Selection fails Problem
       }
     }
   }
-
-  check_options(options)
-  check_xs(xs)
 
   found = runs.find(xs, ys, options)
   outside = neighbors.find(xs, ys, options)

@@ -14,6 +14,17 @@ pub spec fn is_axis(xs: [F64]) -> Bool {
   is_in_order(xs) and every x in xs { x.is_finite() }
 }
 
+// The positions of the items that have readings, in order.
+pub spec fn reading_positions(ys: [F64]) -> [Int] {
+  range_list(0, ys.size).filter(at => ys[at].is_finite())
+}
+
+// The xs or the ys that a call chooses from, which leave out missing readings if it skips them.
+pub spec fn used(values: [F64], ys: [F64], options: Options) -> [F64] {
+  if not options.skip_missing { return values }
+  reading_positions(ys).map(at => values.get(at) else 0.0)
+}
+
 // Whether there's an item at this position that's visible and has a reading.
 pub spec fn is_drawable(xs: [F64], ys: [F64], options: Options, at: Int) -> Bool {
   0 <= at < min(xs.size, ys.size) and options.from <= xs[at] <= options.to and ys[at].is_finite()

@@ -1,0 +1,16 @@
+// Finds the items that have readings, so that a series can be drawn as if the others weren't there.
+
+import ./rules { reading_positions }
+
+// Returns the positions of the items whose y is finite, in order.
+pub fn positions(ys: [F64]) -> List<Int> {
+  claim result == reading_positions(ys)
+
+  var found = List<Int>()
+  found.reserve(ys.size)
+  for at, y in ys {
+    if y.is_finite() { found.push(at) }
+  }
+
+  found
+}
