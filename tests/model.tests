@@ -15,6 +15,7 @@ data Request {
   min_buckets: Int = 1,
   keep_neighbors: Bool = false,
   grid: Lattice? = none,
+  skip_missing: Bool = false,
 }
 
 // The square of either is beyond an F64.
@@ -43,7 +44,7 @@ fn unbroken_lines(items: [Item], request: Request) -> List<List<Point>> {
   for item in items.filter(item => request.from <= item.x <= request.to) {
     y = item.y else continue
     continues = lines.last()?.last() is some(before)
-      and before.id == item.id - 1
+      and (request.skip_missing or before.id == item.id - 1)
       and item.x - before.x <= request.max_gap
 
     if not continues { lines.push([]) }
@@ -118,6 +119,7 @@ fn actual_ids(items: [Item], request: Request, units: Units) -> List<List<Int>> 
     grid: request.grid.map(grid => {
       Grid { width: F64(grid.width) * units.x_step, origin: units.x(grid.origin) }
     }),
+    skip_missing: request.skip_missing,
   }
 
   segments = reduce(
@@ -165,6 +167,12 @@ fn least_budget(lines: [List<Point>], request: Request) -> Int {
 // Returns the ids of the two items whose line crosses an edge, if neighbors are wanted.
 fn pair_across(items: [Item], request: Request, edge: Int) -> (Int, Int)? {
   if not request.keep_neighbors { return none }
+  if request.skip_missing {
+    a = try items.last_where(item => item.x <= edge and item.y is not none)
+    b = try items.first_where(item => item.x >= edge and item.y is not none)
+    return if a.x < edge < b.x and b.x - a.x <= request.max_gap { (a.id, b.id) } else { none }
+  }
+
   for i in 1..items.size {
     (a, b) = (items[i - 1], items[i])
     if a.x < edge < b.x and a.y is not none and b.y is not none and b.x - a.x <= request.max_gap {
@@ -267,6 +275,55 @@ test "random series on a grid agree with the model, in any units" (seed: Int, mo
   }
 }
 
+test "random series with many readings skipped agree with the model" (seed: Int, mode: Mode) {
+  var rng = random.new(seed)
+  for _ in 0..5 {
+    // Anything from a few of the readings to all of them are missing.
+    tenths = rng.below(11)
+    items = random_items(edit rng).map(item => {
+      if rng.below(10) < tenths { Item { ..item, y: none } } else { item }
+    })
+
+    from = rng.below(80) - 70
+    even = Request {
+      from,
+      to: from + rng.below(300),
+      budget: 0,
+      mode,
+      max_gap: if rng.below(3) == 0 { 10_000 } else { rng.below(12) },
+      min_buckets: 1 + rng.below(2) * rng.below(20),
+      keep_neighbors: rng.below(2) == 0,
+      skip_missing: true,
+    }
+
+    grid = Lattice { width: 1 + rng.below(25), origin: rng.below(2000) - 1000 }
+    for request in [even, Request { ..even, grid }] {
+      least = least_budget(unbroken_lines(items, request), request)
+      for budget in [least - 1, least, least + 1, least + 2, rng.below(200)] {
+        compare(items, Request { ..request, budget }, :whole)
+        compare(items, Request { ..request, budget }, :nanoseconds)
+      }
+    }
+  }
+}
+
+test "every way for six items to be missing agrees with the model, in every range" {
+  // Two of the items share an x, and a range can fit between any others.
+  for code in 0..1 << 6 {
+    items = List.filled_by(6, id => {
+      Item { id, x: [0, 2, 4, 4, 6, 8][id], y: if (code >> id) % 2 == 0 { id % 3 } else { none } }
+    })
+
+    for from in -1..=9 {
+      for to in from..=9 {
+        usual = Request { from, to, budget: 5, mode: :extremes, max_gap: 4, skip_missing: true }
+        compare(items, usual, :whole)
+        compare(items, Request { ..usual, keep_neighbors: true }, :whole)
+      }
+    }
+  }
+}
+
 test "every series of five items agrees with the model, at every budget" {
   // Each item is one of six kinds: it's 0, 1 or 3 after the one before, and is low or high.
   for code in 0..6.pow(5) {
@@ -309,6 +366,8 @@ test "every range over a short series agrees with the model, with both options" 
 
       grid = Lattice { width: 1 + rng.below(12), origin: rng.below(12) }
       compare(items, Request { ..request, grid }, :whole)
+      compare(items, Request { ..request, skip_missing: true }, :whole)
+      compare(items, Request { ..request, grid, skip_missing: true }, :whole)
     }
   }
 }

@@ -71,6 +71,7 @@ fn middle_buckets(
 test "a bucket in the middle keeps the same items, whatever the range and the ends of the input" (
   seed: Int,
   mode: Mode,
+  skip_missing: Bool,
 ) {
   var rng = random.new(seed), compared = 0
 
@@ -79,7 +80,8 @@ test "a bucket in the middle keeps the same items, whatever the range and the en
     (origin, step) = [(0.0, 1.0), (-7.3, 0.1), (1_799_280_000.1, 0.001)][rng.below(3)]
     series = random_series(edit rng, origin, step)
     grid = Grid { width: step * F64(2 + rng.below(15)), origin }
-    usual = Options { from: 0.0, to: 0.0, budget: 0, mode, max_gap: step * F64(2 + rng.below(50)) }
+    max_gap = step * F64(2 + rng.below(50))
+    usual = Options { from: 0.0, to: 0.0, budget: 0, mode, max_gap, skip_missing }
 
     var seen = Map<Int, List<Int>>()
     for _ in 0..8 {
