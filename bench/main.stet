@@ -12,6 +12,7 @@ fn main() {
   readings = List.filled_by(count, i => Reading { time: F64(i), value: rng.float() })
   xs = readings.map(reading => reading.time)
   ys = readings.map(reading => reading.value)
+  patchy_ys = List.filled_by(count, i => if i % 1000 == 500 { F64.nan() } else { ys[i] })
 
   report = timing.run((edit bench) => {
     for mode in Mode.all {
@@ -25,6 +26,11 @@ fn main() {
 
       on_grid = timing.inputs([Options { ..usual, grid: Grid { width: 1250.0 } }])
       bench.time("select, {mode.name}, on a grid", on_grid, options => select(xs, ys, options))
+
+      skipping = timing.inputs([Options { ..usual, skip_missing: true }])
+      bench.time("select, {mode.name}, skipping", skipping, options => {
+        select(xs, patchy_ys, options)
+      })
 
       // This makes as many buckets as there can be.
       largest = timing.inputs([Options { ..usual, budget: count - 1 }])

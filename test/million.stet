@@ -1,5 +1,5 @@
 // Reduces a million readings in a built program, at the smallest, a usual and the largest budget,
-// and on grids.
+// on grids, and with missing readings skipped.
 import fewerpoints { Grid, Mode, Options, reduce, select }
 import random
 
@@ -101,6 +101,51 @@ fn check_longest_grid(readings: [Reading], mode: Mode, per_bucket: Int) {
   insist(chosen.segments[0].size <= needed, "the longest grid is within the budget")
 }
 
+// One reading in a thousand is missing.
+fn check_skipping(readings: [Reading]) {
+  xs = readings.map(reading => F64(reading.second))
+  ys = readings.map(reading => if reading.second % 1000 == 500 { F64.nan() } else { reading.value })
+  breaking = Options { from: 0.0, to: F64(count), budget: 3200 }
+  skipping = Options { ..breaking, skip_missing: true }
+  insist(needed_by(xs, ys, breaking) == 4004, "each break costs four points")
+
+  grid = Grid { width: 1250.0 }
+  insist(needed_by(xs, ys, Options { ..breaking, grid }) == 6400, "breaks cost points on a grid")
+  insist(needed_by(xs, ys, Options { ..skipping, grid, budget: 0 }) == 3200, "skipping is free")
+
+  full = outline(readings.filter(reading => ys[reading.second].is_finite()))
+  for options in [skipping, Options { ..skipping, grid }] {
+    chosen = select(xs, ys, options)
+    insist(chosen.segments.size == 1, "the line goes on through missing readings")
+    insist(chosen.boundaries.size + 1 == width, "missing readings cost no buckets")
+
+    drawn = reduce(readings, each => xs[each.second], each => ys[each.second], options)[0]
+    insist(drawn.map(each => each.second) == chosen.segments[0], "both calls skip alike")
+    insist(outline(drawn) == full, "the chart that skips looks the same")
+  }
+}
+
+// Only the first and last items have readings, and the range is between them.
+fn check_longest_outage(readings: [Reading], mode: Mode) {
+  xs = readings.map(reading => F64(reading.second))
+  var ys = List.filled(count, F64.nan())
+  (ys[0], ys[count - 1]) = (1.0, 2.0)
+  options = Options {
+    from: 4e5,
+    to: 6e5,
+    budget: 2,
+    mode,
+    keep_neighbors: true,
+    skip_missing: true,
+  }
+
+  insist(select(xs, ys, options).segments == [[0, count - 1]], "a neighbor can be far away")
+  insist(
+    select(xs, ys, Options { ..options, max_gap: 60.0 }).segments.is_empty(),
+    "an outage that's longer than max_gap isn't bridged",
+  )
+}
+
 fn main() {
   var rng = random.new(7)
   readings = List.filled_by(count, second => Reading { second, value: rng.float() })
@@ -108,6 +153,7 @@ fn main() {
   drawn = reduced(readings, :extremes, 4 * width)
   insist(drawn.size == 1 and outline(drawn[0]) == outline(readings), "the chart looks the same")
 
+  check_skipping(readings)
   check_grid_with_breaks(readings)
   check_panning(readings, :extremes, (3200, 3204), 1250, 499_374)
   check_panning(readings, :triangles, (802, 803), 1875, 498_749)
@@ -116,6 +162,7 @@ fn main() {
 
   with_gaps = readings.filter(reading => reading.second % 10_000 != 9_999)
   for mode in Mode.all {
+    check_longest_outage(readings, mode)
     for min_buckets in [1, width, 200_000, Int.max_value()] {
       check_both_options(with_gaps, mode, min_buckets)
     }
