@@ -8,17 +8,19 @@ import ./grids
 import ./neighbors
 import ./readings
 import ./rules {
-  are_evenly_spaced, are_items_at, are_valid, bucket_cost, bucket_of, drawable_count, early_count,
-  has_stand_in, has_valid_range, is_first_bad_x, is_axis, is_drawable, is_good_grid, is_edge_kept,
-  is_enclosed, is_extreme, is_in_order, is_left_neighbor, is_line, is_linked, is_neighbor,
-  is_outermost, is_right_neighbor, is_subsequence, is_joined, is_paid_for, last_of, least_budget,
-  lines_inside, neighbor_count, paid_count, rises, used, visible_parts,
+  are_evenly_spaced, are_items_at, are_valid, at_readings, are_consecutive_readings, spans,
+  is_visibly_enclosed, may_be_joined, keeps_extremes, has_only_readings, crosses_no_break,
+  makes_up_no_break, bucket_cost, bucket_of, drawable_count, early_count, has_stand_in,
+  has_valid_range, is_first_bad_x, is_axis, is_drawable, is_good_grid, is_edge_kept, is_enclosed,
+  is_extreme, is_in_order, is_left_neighbor, is_line, is_linked, is_neighbor, is_outermost,
+  is_right_neighbor, is_subsequence, is_joined, is_paid_for, last_of, least_budget, lines_inside,
+  neighbor_count, paid_count, reading_positions, rises, visible_parts,
 }
 import ./runs
 import ./span { Span }
 import ./triangles
 
-part proofs/costs
+part proofs/costs, proofs/skipping
 
 // Says which items a bucket keeps.
 // - extremes keeps its first, last, lowest and highest items, so no spike is lost.
@@ -138,9 +140,13 @@ pub fn select(xs: [F64], ys: [F64], options: Options) -> Selection fails Problem
   claim terminates
 
   // Valid input is refused just when the budget is too small, and the refusal says what would do.
-  spec used_xs = used(xs, ys, options)
-  spec used_ys = used(ys, ys, options)
-  spec least = least_budget(used_xs, used_ys, options)
+  spec plain = Options { ..options, skip_missing: false }
+  spec least = if options.skip_missing {
+    least_budget(at_readings(xs, ys), at_readings(ys, ys), plain)
+  } else {
+    least_budget(xs, ys, options)
+  }
+
   spec is_valid = are_valid(options) and is_axis(xs)
 
   claim succeeds == (is_valid and options.budget >= least)
@@ -174,19 +180,54 @@ pub fn select(xs: [F64], ys: [F64], options: Options) -> Selection fails Problem
     result.segments.sum(segment => segment.size) <= options.budget
   }
 
+  // Whether or not missing readings are skipped, none is drawn, the line breaks just where it
+  // should, and no spike is lost. These are in terms of the whole input.
+  claim if succeeds { has_only_readings(xs, ys, options, result.segments) }
+  claim if succeeds { crosses_no_break(xs, ys, options, result.segments) }
+  claim if succeeds { makes_up_no_break(xs, ys, options, result.segments) }
+  claim if succeeds and options.mode == :extremes {
+    keeps_extremes(xs, ys, options, result.boundaries, result.segments)
+  }
+
+  // It returns choose's answer, so all of choose's claims carry over.
+  claim if is_valid and not options.skip_missing and choose(xs, ys, options) returns chosen {
+    succeeds and identical(result, chosen)
+  }
+
+  // With skip_missing, that's its answer for the readings alone, at their positions in the input.
+  claim if is_valid and options.skip_missing {
+    if choose(at_readings(xs, ys), at_readings(ys, ys), plain) returns chosen {
+      succeeds
+        and are_items_at(result.segments, reading_positions(ys), chosen.segments)
+        and identical(result.boundaries, chosen.boundaries)
+    }
+  }
+
   check_options(options)
   check_xs(xs)
-  if not options.skip_missing { return choose(xs, ys, options) }
+  if not options.skip_missing {
+    proof choice_is_sound(xs, ys, options)
+    return choose(xs, ys, options)
+  }
 
   positions = readings.positions(ys)
-  chosen = choose(positions.map(at => xs[at]), positions.map(at => ys[at]), options)
-  Selection { ..chosen, segments: items_at(positions, chosen.segments) }
+  (reading_xs, reading_ys) = (positions.map(at => xs[at]), positions.map(at => ys[at]))
+  prove identical(reading_xs[..], at_readings(xs, ys))
+  prove identical(reading_ys[..], at_readings(ys, ys))
+  chosen = choose(reading_xs, reading_ys, Options { ..options, skip_missing: false })
+  segments = items_at(positions, chosen.segments)
+  proof choice_is_sound(reading_xs, reading_ys, plain)
+  proof skipping_is_sound(xs, ys, options, chosen, segments)
+  Selection { ..chosen, segments }
 }
 
 // Chooses from a valid series, in which every missing reading breaks the line.
 fn choose(xs: [F64], ys: [F64], options: Options) -> Selection fails Problem {
   require xs.size == ys.size
   proved require are_valid(options), is_axis(xs)
+
+  claim never panics
+  claim terminates
 
   spec least = least_budget(xs, ys, options)
 

@@ -10,7 +10,8 @@ import ./grids
 import ./rules {
   is_in_order, is_subsequence, bucket_end, bucket_of, bucket_start, drawable_count, is_axis, is_cut,
   is_extreme, is_joined, is_line, last_of, neighbor_count, stands_out, are_items_at, grid_line,
-  is_drawable, is_enclosed, is_good_grid, least_budget, lines_inside, visible_parts,
+  is_drawable, is_visibly_enclosed, at_readings, reading_positions, are_valid, is_good_grid,
+  least_budget, lines_inside, visible_parts,
 }
 import ./triangles
 
@@ -63,10 +64,6 @@ pub fn reduce_items(items: [Item], options: Options) -> List<List<Item>> fails P
   } by {
     if select(xs, ys, options) returns chosen {
       prove is_drawable(xs, ys, options, at)
-      prove any kept in visible_parts(xs, ys, options, chosen.segments) {
-        is_enclosed(xs, ys, chosen.boundaries, kept, at)
-      }
-
       enclosed_is_reached(items, xs, ys, options, chosen, segments, at)
     }
   }
@@ -90,6 +87,31 @@ pub proof fn needed_is_least(xs: [F64], ys: [F64], options: Options, budget: Int
 
   // What a call needs doesn't depend on the budget that it was given.
   prove least_budget(xs, ys, retry) == least_budget(xs, ys, options)
+  prove least_budget(at_readings(xs, ys), at_readings(ys, ys), Options {
+    ..retry,
+    skip_missing: false,
+  })
+    == least_budget(at_readings(xs, ys), at_readings(ys, ys), Options {
+      ..options,
+      skip_missing: false,
+    })
+}
+
+// Skipping missing readings is the same as removing them, so none ever costs a point.
+pub proof fn skipping_is_removing(xs: [F64], ys: [F64], options: Options) {
+  require xs.size == ys.size, is_axis(xs), are_valid(options), options.skip_missing
+
+  spec plain = Options { ..options, skip_missing: false }
+
+  claim if select(at_readings(xs, ys), at_readings(ys, ys), plain) returns removed {
+    select(xs, ys, options) returns skipped
+      and are_items_at(skipped.segments, reading_positions(ys), removed.segments)
+      and identical(skipped.boundaries, removed.boundaries)
+  }
+
+  claim if select(at_readings(xs, ys), at_readings(ys, ys), plain) fails problem {
+    select(xs, ys, options) fails problem
+  }
 }
 
 // A call of select on the items in start..end of a longer series.
@@ -100,6 +122,7 @@ pub proof fn the_middle_holds_still(xs: [F64], ys: [F64], a: Call, b: Call, at: 
   require xs.size == ys.size, is_axis(xs), a.end <= xs.size, b.end <= xs.size, 0 <= at < xs.size
   require a.options.grid is not none, identical(a.options.grid, b.options.grid)
   require a.options.mode == b.options.mode, a.options.max_gap == b.options.max_gap
+  require not a.options.skip_missing, not b.options.skip_missing
   require not a.all_fit(xs, ys), not b.all_fit(xs, ys)
   require a.has_in_middle(xs, ys, at), b.has_in_middle(xs, ys, at)
 
@@ -195,8 +218,8 @@ proof fn enclosed_is_reached(
     identical(xs, items.map(item => item.x)),
     identical(ys, items.map(item => item.y))
   require are_items_at(segments, items, chosen.segments)
-  require any kept in visible_parts(xs, ys, options, chosen.segments) {
-    is_enclosed(xs, ys, chosen.boundaries, kept, at)
+  require any kept in chosen.segments {
+    is_visibly_enclosed(xs, ys, options, chosen.boundaries, kept, at)
   }
 
   claim reaches(segments, options, items[at].y)

@@ -16,12 +16,25 @@ pub spec fn is_axis(xs: [F64]) -> Bool {
 
 // The positions of the items that have readings, in order.
 pub spec fn reading_positions(ys: [F64]) -> [Int] {
+  opaque
+
+  claim result.size <= ys.size
+  claim every at in result { 0 <= at < ys.size and ys[at].is_finite() }
+  claim every at in 0..ys.size {
+    if ys[at].is_finite() { result.has(at) }
+  }
+
+  claim every j in 0..result.size {
+    every i in 0..j { result[i] < result[j] }
+  }
+
   range_list(0, ys.size).filter(at => ys[at].is_finite())
 }
 
-// The xs or the ys that a call chooses from, which leave out missing readings if it skips them.
-pub spec fn used(values: [F64], ys: [F64], options: Options) -> [F64] {
-  if not options.skip_missing { return values }
+// A series' xs or ys, with the missing readings' items removed.
+pub spec fn at_readings(values: [F64], ys: [F64]) -> [F64] {
+  claim if values.size == ys.size and is_axis(values) { is_axis(result) }
+
   reading_positions(ys).map(at => values.get(at) else 0.0)
 }
 
@@ -96,6 +109,114 @@ pub spec fn visible_parts(
   segments
     .map(segment => segment.filter(at => is_drawable(xs, ys, options, at)))
     .filter(part => part.size > 0)
+}
+
+// Whether the items at a and b have readings, and none between them does.
+pub spec fn are_consecutive_readings(ys: [F64], a: Int, b: Int) -> Bool {
+  0 <= a < b < ys.size
+    and ys[a].is_finite()
+    and ys[b].is_finite()
+    and every at in a + 1..b { not ys[at].is_finite() }
+}
+
+// Whether a line can go from one reading to the next.
+pub spec fn may_be_joined(xs: [F64], options: Options, a: Int, b: Int) -> Bool {
+  0 <= a < b < xs.size and (options.skip_missing or b == a + 1) and xs[b] - xs[a] <= options.max_gap
+}
+
+// Whether every point has a reading, and is visible unless it's where a neighbor may be.
+pub spec fn has_only_readings(
+  xs: [F64],
+  ys: [F64],
+  options: Options,
+  segments: [List<Int>],
+) -> Bool {
+  every i, segment in segments {
+    every j, at in segment {
+      0 <= at < ys.size
+        and ys[at].is_finite()
+        and (is_drawable(xs, ys, options, at)
+          or (options.keep_neighbors and is_outermost(i, segments.size, j, segment.size)))
+    }
+  }
+}
+
+// Whether a segment starts no later than a, and ends no earlier than b.
+pub spec fn spans(segment: [Int], a: Int, b: Int) -> Bool {
+  segment.size > 0 and segment[0] <= a and b <= last_of(segment)
+}
+
+pub spec fn crosses_no_break(
+  xs: [F64],
+  ys: [F64],
+  options: Options,
+  segments: [List<Int>],
+) -> Bool {
+  every segment in segments {
+    every a in 0..ys.size {
+      every b in 0..ys.size {
+        if are_consecutive_readings(ys, a, b) and spans(segment, a, b) {
+          may_be_joined(xs, options, a, b)
+        }
+      }
+    }
+  }
+}
+
+pub spec fn makes_up_no_break(
+  xs: [F64],
+  ys: [F64],
+  options: Options,
+  segments: [List<Int>],
+) -> Bool {
+  every a in 0..ys.size {
+    every b in 0..ys.size {
+      if is_drawable(xs, ys, options, a)
+          and is_drawable(xs, ys, options, b)
+          and are_consecutive_readings(ys, a, b)
+          and may_be_joined(xs, options, a, b) {
+        any segment in segments { spans(segment, a, b) }
+      }
+    }
+  }
+}
+
+// Whether each visible reading's bucket keeps one that's at least as low, and one at least as high.
+pub spec fn keeps_extremes(
+  xs: [F64],
+  ys: [F64],
+  options: Options,
+  boundaries: [F64],
+  segments: [List<Int>],
+) -> Bool {
+  every at in 0..xs.size {
+    if is_drawable(xs, ys, options, at) {
+      any segment in segments {
+        is_visibly_enclosed(xs, ys, options, boundaries, segment, at)
+      }
+    }
+  }
+}
+
+// This is like is_enclosed, but a neighbor doesn't count.
+pub spec fn is_visibly_enclosed(
+  xs: [F64],
+  ys: [F64],
+  options: Options,
+  boundaries: [F64],
+  kept: [Int],
+  at: Int,
+) -> Bool {
+  (any low in kept {
+    is_drawable(xs, ys, options, low)
+      and share_bucket(xs, ys, boundaries, low, at)
+      and ys[low] <= ys[at]
+  })
+    and any high in kept {
+      is_drawable(xs, ys, options, high)
+        and share_bucket(xs, ys, boundaries, high, at)
+        and ys[high] >= ys[at]
+    }
 }
 
 // Whether some positions go from first to last, in order and with no repeats.

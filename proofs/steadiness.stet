@@ -50,7 +50,7 @@ spec fn is_in_range(xs: [F64], options: Options, at: Int) -> Bool {
 }
 
 proof fn what_is_kept(xs: [F64], ys: [F64], options: Options, at: Int) {
-  require xs.size == ys.size, options.grid is not none
+  require xs.size == ys.size, options.grid is not none, not options.skip_missing
   require drawable_count(xs, ys, options, xs.size) + neighbor_count(xs, ys, options)
     > options.budget
 

@@ -102,9 +102,13 @@ fn check_longest_grid(readings: [Reading], mode: Mode, per_bucket: Int) {
 }
 
 // One reading in a thousand is missing.
+fn patchy_value(reading: Reading) -> F64 {
+  if reading.second % 1000 == 500 { F64.nan() } else { reading.value }
+}
+
 fn check_skipping(readings: [Reading]) {
   xs = readings.map(reading => F64(reading.second))
-  ys = readings.map(reading => if reading.second % 1000 == 500 { F64.nan() } else { reading.value })
+  ys = readings.map(patchy_value)
   breaking = Options { from: 0.0, to: F64(count), budget: 3200 }
   skipping = Options { ..breaking, skip_missing: true }
   insist(needed_by(xs, ys, breaking) == 4004, "each break costs four points")
@@ -119,8 +123,8 @@ fn check_skipping(readings: [Reading]) {
     insist(chosen.segments.size == 1, "the line goes on through missing readings")
     insist(chosen.boundaries.size + 1 == width, "missing readings cost no buckets")
 
-    drawn = reduce(readings, each => xs[each.second], each => ys[each.second], options)[0]
-    insist(drawn.map(each => each.second) == chosen.segments[0], "both calls skip alike")
+    drawn = reduce(readings, reading => F64(reading.second), patchy_value, options)[0]
+    insist(drawn.map(reading => reading.second) == chosen.segments[0], "both calls skip alike")
     insist(outline(drawn) == full, "the chart that skips looks the same")
   }
 }

@@ -1,0 +1,170 @@
+// Shows that what's right for a series' readings alone is right for the whole series, if its
+// missing readings are skipped.
+part of fewerpoints
+
+spec fn is_sound(
+  xs: [F64],
+  ys: [F64],
+  options: Options,
+  boundaries: [F64],
+  segments: [List<Int>],
+) -> Bool {
+  is_subsequence(segments, xs.size)
+    and has_only_readings(xs, ys, options, segments)
+    and crosses_no_break(xs, ys, options, segments)
+    and makes_up_no_break(xs, ys, options, segments)
+    and if options.mode == :extremes { keeps_extremes(xs, ys, options, boundaries, segments) }
+}
+
+proof fn choice_is_sound(xs: [F64], ys: [F64], options: Options) {
+  require xs.size == ys.size <= 1 << 48, are_valid(options), is_axis(xs), not options.skip_missing
+
+  claim if choose(xs, ys, options) returns chosen {
+    is_sound(xs, ys, options, chosen.boundaries, chosen.segments)
+  }
+
+  if choose(xs, ys, options) returns chosen {
+    prove has_only_readings(xs, ys, options, chosen.segments)
+    prove every segment in chosen.segments {
+      every a in 0..ys.size {
+        if spans(segment, a, a + 1) { is_linked(xs, ys, options, a + 1) }
+      }
+    }
+
+    prove crosses_no_break(xs, ys, options, chosen.segments)
+    parts_are_within(xs, ys, options, chosen.segments)
+    prove every at in 0..ys.size {
+      if is_joined(xs, ys, options, at + 1) {
+        any part in visible_parts(xs, ys, options, chosen.segments) { spans(part, at, at + 1) }
+      }
+    }
+
+    prove makes_up_no_break(xs, ys, options, chosen.segments)
+    prove every at in 0..xs.size {
+      if options.mode == :extremes and is_drawable(xs, ys, options, at) {
+        any segment in chosen.segments {
+          is_visibly_enclosed(xs, ys, options, chosen.boundaries, segment, at)
+        }
+      }
+    } by {
+      part_encloses(xs, ys, options, chosen.boundaries, chosen.segments, at)
+    }
+  }
+}
+
+proof fn part_encloses(
+  xs: [F64],
+  ys: [F64],
+  options: Options,
+  boundaries: [F64],
+  segments: [List<Int>],
+  at: Int,
+) {
+  require any part in visible_parts(xs, ys, options, segments) {
+    is_enclosed(xs, ys, boundaries, part, at)
+  }
+
+  claim any segment in segments {
+    is_visibly_enclosed(xs, ys, options, boundaries, segment, at)
+  }
+
+  prove every segment in segments {
+    if is_enclosed(
+      xs,
+      ys,
+      boundaries,
+      segment.filter(each => is_drawable(xs, ys, options, each)),
+      at,
+    ) {
+      is_visibly_enclosed(xs, ys, options, boundaries, segment, at)
+    }
+  }
+}
+
+proof fn parts_are_within(xs: [F64], ys: [F64], options: Options, segments: [List<Int>]) {
+  require is_subsequence(segments, xs.size)
+
+  claim every part in visible_parts(xs, ys, options, segments) {
+    any segment in segments { spans(segment, part[0], last_of(part)) }
+  }
+}
+
+// An item's position among the readings alone.
+spec fn rank(ys: [F64], at: Int) -> Int {
+  claim if 0 <= at < ys.size and ys[at].is_finite() {
+    0 <= result < reading_positions(ys).size and reading_positions(ys)[result] == at
+  }
+
+  reading_positions(ys).find_where(position => position >= at) else reading_positions(ys).size
+}
+
+proof fn ranks_are_consecutive(ys: [F64], a: Int, b: Int) {
+  require are_consecutive_readings(ys, a, b)
+
+  claim rank(ys, b) == rank(ys, a) + 1
+  claim are_consecutive_readings(at_readings(ys, ys), rank(ys, a), rank(ys, b))
+
+  prove rank(ys, a) < rank(ys, b)
+  prove a < reading_positions(ys)[rank(ys, a) + 1] <= b
+}
+
+proof fn skipping_is_sound(
+  xs: [F64],
+  ys: [F64],
+  options: Options,
+  chosen: Selection,
+  segments: [List<Int>],
+) {
+  spec plain = Options { ..options, skip_missing: false }
+  spec own_xs = at_readings(xs, ys)
+  spec own_ys = at_readings(ys, ys)
+
+  require xs.size == ys.size, options.skip_missing
+  require is_sound(own_xs, own_ys, plain, chosen.boundaries, chosen.segments)
+  require are_items_at(segments, reading_positions(ys), chosen.segments)
+
+  claim is_sound(xs, ys, options, chosen.boundaries, segments)
+
+  prove is_subsequence(segments, xs.size)
+  prove has_only_readings(xs, ys, options, segments)
+  prove every i, segment in segments {
+    every a in 0..ys.size {
+      every b in 0..ys.size {
+        if are_consecutive_readings(ys, a, b) {
+          spans(segment, a, b) == spans(chosen.segments[i], rank(ys, a), rank(ys, b))
+        }
+      }
+    }
+  }
+
+  prove every a in 0..ys.size {
+    every b in 0..ys.size {
+      if are_consecutive_readings(ys, a, b) {
+        are_consecutive_readings(own_ys, rank(ys, a), rank(ys, b))
+          and may_be_joined(xs, options, a, b)
+            == may_be_joined(own_xs, plain, rank(ys, a), rank(ys, b))
+      }
+    }
+  } by {
+    ranks_are_consecutive(ys, a, b)
+  }
+
+  prove crosses_no_break(xs, ys, options, segments)
+  prove makes_up_no_break(xs, ys, options, segments)
+  if options.mode == :extremes {
+    prove every at in 0..xs.size {
+      if is_drawable(xs, ys, options, at) {
+        any segment in segments {
+          is_visibly_enclosed(xs, ys, options, chosen.boundaries, segment, at)
+        }
+      }
+    } by {
+      prove is_drawable(own_xs, own_ys, plain, rank(ys, at))
+      prove every i, kept in chosen.segments {
+        if is_visibly_enclosed(own_xs, own_ys, plain, chosen.boundaries, kept, rank(ys, at)) {
+          is_visibly_enclosed(xs, ys, options, chosen.boundaries, segments[i], at)
+        }
+      }
+    }
+  }
+}
