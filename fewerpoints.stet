@@ -222,7 +222,7 @@ pub fn select(xs: [F64], ys: [F64], options: Options) -> Selection fails Problem
 }
 
 // Chooses from a valid series, in which every missing reading breaks the line.
-fn choose(xs: [F64], ys: [F64], options: Options) -> Selection fails Problem {
+internal fn choose(xs: [F64], ys: [F64], options: Options) -> Selection fails Problem {
   require xs.size == ys.size
   proved require are_valid(options), is_axis(xs)
 

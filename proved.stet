@@ -4,9 +4,10 @@
 // reduce with the most general ones that it can. reduce can only copy an item and pass it to x and
 // y, so any caller's series looks to it like some list of these.
 
-import ./fewerpoints { Grid, Mode, Options, Problem, Selection, reduce, select }
+import ./fewerpoints { Grid, Mode, Options, Problem, Selection, choose, reduce, select }
 import ./buckets
 import ./grids
+import ./readings
 import ./rules {
   is_in_order, is_subsequence, bucket_end, bucket_of, bucket_start, drawable_count, is_axis, is_cut,
   is_extreme, is_joined, is_line, last_of, neighbor_count, stands_out, are_items_at, grid_line,
@@ -15,7 +16,7 @@ import ./rules {
 }
 import ./triangles
 
-part proofs/steadiness
+part proofs/steadiness, proofs/steady_skipping
 
 // The coordinates can be any floats at all, and `rest` stands for whatever else an item holds.
 pub data Item { x: F64, y: F64, rest: Text }
@@ -122,7 +123,7 @@ pub proof fn the_middle_holds_still(xs: [F64], ys: [F64], a: Call, b: Call, at: 
   require xs.size == ys.size, is_axis(xs), a.end <= xs.size, b.end <= xs.size, 0 <= at < xs.size
   require a.options.grid is not none, identical(a.options.grid, b.options.grid)
   require a.options.mode == b.options.mode, a.options.max_gap == b.options.max_gap
-  require not a.options.skip_missing, not b.options.skip_missing
+  require a.options.skip_missing == b.options.skip_missing
   require not a.all_fit(xs, ys), not b.all_fit(xs, ys)
   require a.has_in_middle(xs, ys, at), b.has_in_middle(xs, ys, at)
 
@@ -132,11 +133,20 @@ pub proof fn the_middle_holds_still(xs: [F64], ys: [F64], a: Call, b: Call, at: 
     }
   }
 
-  if select(xs[a.start..a.end], ys[a.start..a.end], a.options) returns _ {
-    if select(xs[b.start..b.end], ys[b.start..b.end], b.options) returns _ {
-      what_is_kept(xs[a.start..a.end], ys[a.start..a.end], a.options, at - a.start)
-      what_is_kept(xs[b.start..b.end], ys[b.start..b.end], b.options, at - b.start)
-      calls_agree(xs, ys, a, b, at)
+  if select(xs[a.start..a.end], ys[a.start..a.end], a.options) returns one {
+    if select(xs[b.start..b.end], ys[b.start..b.end], b.options) returns other {
+      if not a.options.skip_missing {
+        what_is_kept(xs[a.start..a.end], ys[a.start..a.end], a.options, at - a.start)
+        what_is_kept(xs[b.start..b.end], ys[b.start..b.end], b.options, at - b.start)
+        calls_agree(xs, ys, a, b, at)
+      } else if ys[at].is_finite() {
+        what_skipping_keeps(xs, ys, a, at)
+        what_skipping_keeps(xs, ys, b, at)
+        skipping_calls_agree(xs, ys, a, b, at)
+      } else {
+        prove not is_kept(one.segments, at - a.start)
+        prove not is_kept(other.segments, at - b.start)
+      }
     }
   }
 }
@@ -148,8 +158,15 @@ spec fn is_kept(segments: [List<Int>], at: Int) -> Bool {
 spec fn Call.all_fit(self, xs: [F64], ys: [F64]) -> Bool {
   if @end > min(xs.size, ys.size) { return false }
   (own_xs, own_ys) = (xs[@start..@end], ys[@start..@end])
-  drawable_count(own_xs, own_ys, @options, own_xs.size) + neighbor_count(own_xs, own_ys, @options)
-    <= @options.budget
+  if not @options.skip_missing { return fits_whole(own_xs, own_ys, @options) }
+  fits_whole(at_readings(own_xs, own_ys), at_readings(own_ys, own_ys), Options {
+    ..@options,
+    skip_missing: false,
+  })
+}
+
+spec fn fits_whole(xs: [F64], ys: [F64], options: Options) -> Bool {
+  drawable_count(xs, ys, options, xs.size) + neighbor_count(xs, ys, options) <= options.budget
 }
 
 // Whether an item's bucket has another with visible readings on each side of it, or two in

@@ -1,6 +1,8 @@
 // Finds the items that have readings, so that a series can be drawn as if the others weren't there.
 
-import ./rules { reading_positions }
+import ./rules { are_consecutive_readings, at_readings, reading_positions }
+
+part proofs/ranks
 
 // Returns the positions of the items whose y is finite, in order.
 pub fn positions(ys: [F64]) -> List<Int> {

@@ -89,25 +89,6 @@ proof fn parts_are_within(xs: [F64], ys: [F64], options: Options, segments: [Lis
   }
 }
 
-// An item's position among the readings alone.
-spec fn rank(ys: [F64], at: Int) -> Int {
-  claim if 0 <= at < ys.size and ys[at].is_finite() {
-    0 <= result < reading_positions(ys).size and reading_positions(ys)[result] == at
-  }
-
-  reading_positions(ys).find_where(position => position >= at) else reading_positions(ys).size
-}
-
-proof fn ranks_are_consecutive(ys: [F64], a: Int, b: Int) {
-  require are_consecutive_readings(ys, a, b)
-
-  claim rank(ys, b) == rank(ys, a) + 1
-  claim are_consecutive_readings(at_readings(ys, ys), rank(ys, a), rank(ys, b))
-
-  prove rank(ys, a) < rank(ys, b)
-  prove a < reading_positions(ys)[rank(ys, a) + 1] <= b
-}
-
 proof fn skipping_is_sound(
   xs: [F64],
   ys: [F64],
@@ -131,7 +112,8 @@ proof fn skipping_is_sound(
     every a in 0..ys.size {
       every b in 0..ys.size {
         if are_consecutive_readings(ys, a, b) {
-          spans(segment, a, b) == spans(chosen.segments[i], rank(ys, a), rank(ys, b))
+          spans(segment, a, b)
+            == spans(chosen.segments[i], readings.rank(ys, a), readings.rank(ys, b))
         }
       }
     }
@@ -140,13 +122,13 @@ proof fn skipping_is_sound(
   prove every a in 0..ys.size {
     every b in 0..ys.size {
       if are_consecutive_readings(ys, a, b) {
-        are_consecutive_readings(own_ys, rank(ys, a), rank(ys, b))
+        are_consecutive_readings(own_ys, readings.rank(ys, a), readings.rank(ys, b))
           and may_be_joined(xs, options, a, b)
-            == may_be_joined(own_xs, plain, rank(ys, a), rank(ys, b))
+            == may_be_joined(own_xs, plain, readings.rank(ys, a), readings.rank(ys, b))
       }
     }
   } by {
-    ranks_are_consecutive(ys, a, b)
+    readings.ranks_are_consecutive(ys, a, b)
   }
 
   prove crosses_no_break(xs, ys, options, segments)
@@ -159,12 +141,36 @@ proof fn skipping_is_sound(
         }
       }
     } by {
-      prove is_drawable(own_xs, own_ys, plain, rank(ys, at))
-      prove every i, kept in chosen.segments {
-        if is_visibly_enclosed(own_xs, own_ys, plain, chosen.boundaries, kept, rank(ys, at)) {
-          is_visibly_enclosed(xs, ys, options, chosen.boundaries, segments[i], at)
-        }
-      }
+      stays_enclosed(xs, ys, options, chosen, segments, at)
+    }
+  }
+}
+
+proof fn stays_enclosed(
+  xs: [F64],
+  ys: [F64],
+  options: Options,
+  chosen: Selection,
+  segments: [List<Int>],
+  at: Int,
+) {
+  spec plain = Options { ..options, skip_missing: false }
+  spec own_xs = at_readings(xs, ys)
+  spec own_ys = at_readings(ys, ys)
+  spec rank = readings.rank(ys, at)
+
+  require xs.size == ys.size, is_drawable(xs, ys, options, at)
+  require keeps_extremes(own_xs, own_ys, plain, chosen.boundaries, chosen.segments)
+  require are_items_at(segments, reading_positions(ys), chosen.segments)
+
+  claim any segment in segments {
+    is_visibly_enclosed(xs, ys, options, chosen.boundaries, segment, at)
+  }
+
+  prove is_drawable(own_xs, own_ys, plain, rank)
+  prove every i, kept in chosen.segments {
+    if is_visibly_enclosed(own_xs, own_ys, plain, chosen.boundaries, kept, rank) {
+      is_visibly_enclosed(xs, ys, options, chosen.boundaries, segments[i], at)
     }
   }
 }

@@ -50,18 +50,18 @@ spec fn is_in_range(xs: [F64], options: Options, at: Int) -> Bool {
 }
 
 proof fn what_is_kept(xs: [F64], ys: [F64], options: Options, at: Int) {
-  require xs.size == ys.size, options.grid is not none, not options.skip_missing
+  require xs.size == ys.size, is_axis(xs), are_valid(options), options.grid is not none
   require drawable_count(xs, ys, options, xs.size) + neighbor_count(xs, ys, options)
     > options.budget
 
-  claim if select(xs, ys, options) returns chosen {
+  claim if choose(xs, ys, options) returns chosen {
     is_in_order(lines_of(options))
       and if is_in_range(xs, options, at) {
         is_kept(chosen.segments, at) == should_keep(xs, ys, options, at)
       }
   }
 
-  if select(xs, ys, options) returns chosen and is_in_range(xs, options, at) {
+  if choose(xs, ys, options) returns chosen and is_in_range(xs, options, at) {
     if is_drawable(xs, ys, options, at) {
       spec parts = visible_parts(xs, ys, options, chosen.segments)
       prove identical(chosen.boundaries[..], lines_of(options))
