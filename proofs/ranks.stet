@@ -17,9 +17,6 @@ pub proof fn ranks_are_consecutive(ys: [F64], a: Int, b: Int) {
 
   claim rank(ys, b) == rank(ys, a) + 1
   claim are_consecutive_readings(at_readings(ys, ys), rank(ys, a), rank(ys, b))
-
-  prove rank(ys, a) < rank(ys, b)
-  prove a < reading_positions(ys)[rank(ys, a) + 1] <= b
 }
 
 // The readings of a stretch of a series are a stretch of its readings.
@@ -35,17 +32,9 @@ pub proof fn stretch_has_its_readings(xs: [F64], ys: [F64], start: Int, end: Int
   claim identical(at_readings(xs[start..end], ys[start..end]), at_readings(xs, ys)[first..stop])
   claim identical(at_readings(ys[start..end], ys[start..end]), at_readings(ys, ys)[first..stop])
 
-  prove first <= stop
   spec shifted = own.map(at => start + at)
   spec middle = reading_positions(ys)[first..stop]
-  prove every at in shifted { middle.has(at) } by {
-    prove reading_positions(ys)[rank(ys, at)] == middle[rank(ys, at) - first]
-  }
 
-  prove every at in middle { shifted.has(at) } by {
-    prove shifted[rank(ys[start..end], at - start)] == at
-  }
-
+  // Both lists rise, and have just the positions in the stretch that have readings.
   same_members_sorted(shifted, middle, (a, b) => a < b)
-  prove every i in 0..own.size { shifted[i] == middle[i] }
 }

@@ -67,18 +67,6 @@ proof fn part_encloses(
   claim any segment in segments {
     is_visibly_enclosed(xs, ys, options, boundaries, segment, at)
   }
-
-  prove every segment in segments {
-    if is_enclosed(
-      xs,
-      ys,
-      boundaries,
-      segment.filter(each => is_drawable(xs, ys, options, each)),
-      at,
-    ) {
-      is_visibly_enclosed(xs, ys, options, boundaries, segment, at)
-    }
-  }
 }
 
 proof fn parts_are_within(xs: [F64], ys: [F64], options: Options, segments: [List<Int>]) {
@@ -106,8 +94,6 @@ proof fn skipping_is_sound(
 
   claim is_sound(xs, ys, options, chosen.boundaries, segments)
 
-  prove is_subsequence(segments, xs.size)
-  prove has_only_readings(xs, ys, options, segments)
   prove every i, segment in segments {
     every a in 0..ys.size {
       every b in 0..ys.size {

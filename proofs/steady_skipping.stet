@@ -44,10 +44,6 @@ proof fn what_skipping_keeps(xs: [F64], ys: [F64], call: Call, at: Int) {
   spec rank = readings.rank(ys, at) - own.start
   readings.stretch_has_its_readings(xs, ys, call.start, call.end)
   prove identical(own.options, Options { ..call.options, skip_missing: false })
-  prove if call.verdict(xs, ys, at) is some(verdict) {
-    is_in_range(own_xs, own.options, rank)
-      and verdict == should_keep(own_xs, own_ys, own.options, rank)
-  }
 
   if select(seen_xs, seen_ys, call.options) returns skipped {
     prove is_axis(seen_xs) and are_valid(own.options)
@@ -98,8 +94,6 @@ proof fn kept_alike(
   require every i, position in positions { (position == at) == (i == rank) }
 
   claim is_kept(segments, at) == is_kept(ranks, rank)
-
-  prove every i, segment in segments { segment.has(at) == ranks[i].has(rank) }
 }
 
 proof fn middle_is_the_same(xs: [F64], ys: [F64], call: Call, at: Int) {
@@ -114,7 +108,6 @@ proof fn middle_is_the_same(xs: [F64], ys: [F64], call: Call, at: Int) {
   claim identical(own.options, Options { ..call.options, skip_missing: false })
   claim own.has_in_middle(own_xs, own_ys, readings.rank(ys, at))
 
-  readings.stretch_has_its_readings(xs, ys, call.start, call.end)
   prove own.bucket(own_xs, readings.rank(ys, at)) == call.bucket(xs, at)
   prove every i in call.start..call.end {
     if call.shows(xs, ys, i) {
