@@ -41,17 +41,18 @@ demo/main.stet draws a million readings in both modes. To see them, run `stet bu
 | `reduce(items, x, y, options)` | A list of segments, each a list of copies of your items. It calls `x` and `y` once for each item. |
 | `select(xs, ys, options)` | The same choice for two `[F64]` of equal size. Its `segments` hold positions, and its `boundaries` are the xs between the buckets. |
 
-The items must be in order of x, and may share an x. A y that's NaN or infinite is a missing reading, which is left out and breaks the line. A segment can have just one item, so draw that as a dot.
+The items must be in order of x, and may share an x. A y that's NaN or infinite is a missing reading, which is left out and breaks the line, unless you set `skip_missing`. A segment can have just one item, so draw that as a dot.
 
 | Option | Meaning |
 |-|-|
 | `from`, `to` | The visible range of x, with both ends. Nothing outside it is returned, unless you set `keep_neighbors`. |
 | `budget` | The most points to return, over all segments and counting any neighbors. If all the visible readings fit, they're all returned. |
 | `mode` | `:extremes`, the default, or `:triangles`. |
-| `max_gap` | The line breaks where two consecutive items of the input are further apart in x than this. By default no gap breaks it. Leave room for jitter and rounding, as with 0.15 for readings 0.1 apart. |
+| `max_gap` | The line breaks where two consecutive items of the input are further apart in x than this, or with `skip_missing`, two consecutive readings. By default no gap breaks it. Leave room for jitter and rounding, as with 0.15 for readings 0.1 apart. |
 | `min_buckets` | The fewest buckets to accept, 1 by default. A call that would get fewer is refused, unless all the visible readings fit. It never changes an accepted call's answer. |
 | `keep_neighbors` | Whether a line that crosses an edge of the range also gets its item just outside that edge. It's off by default. |
 | `grid` | A `Grid { width, origin }` whose lines divide the range, so that the buckets hold still as it scrolls. The origin is 0 by default, and by default there's no grid. |
+| `skip_missing` | Whether the line goes on through missing readings, from the reading before to the reading after. It's off by default. |
 
 ## Modes and budgets
 Without a grid, the range is divided into as many buckets of equal width as the budget pays for. Each segment keeps its first and last items, and is reduced by itself, so a bucket with a break in it keeps items on both sides.
@@ -63,7 +64,38 @@ Without a grid, the range is divided into as many buckets of equal width as the 
 
 A shorter segment needs only as many points as it has. What's left of the budget goes to buckets, so in extremes mode 3200 gives unbroken data 800 buckets, and data with two breaks 798. An empty bucket's share isn't spent.
 
-**The default accepts one bucket, so many breaks can make the whole chart coarse with no warning.** With 799 breaks, 3200 may pay for just one, and a long stretch that has no break is then drawn with four points. Set `min_buckets` to the fewest that you'd draw, and such a call is refused instead. Then one retry with `needed` as the budget gets you that many buckets, or every visible reading. Or have fewer breaks, by removing the missing readings and raising `max_gap`.
+**The default accepts one bucket, so many breaks can make the whole chart coarse with no warning.** With 799 breaks, 3200 may pay for just one, and a long stretch that has no break is then drawn with four points. Set `min_buckets` to the fewest that you'd draw, and such a call is refused instead. Then one retry with `needed` as the budget gets you that many buckets, or every visible reading. Or have fewer breaks, by setting `skip_missing` and raising `max_gap`.
+
+## Drawing through missing readings
+Each missing reading breaks the line, and a break costs points even if it's far narrower than a pixel. Set `skip_missing: true`, and you get the chart that you would if you'd removed those items yourself.
+
+```stet
+import charts/fewerpoints { Options }
+
+fn main() {
+  xs = List.filled_by(1_000_000, i => F64(i))
+  ys = List.filled_by(1_000_000, i => if i % 1000 == 500 { F64.nan() } else { F64(i % 100) })
+
+  options = Options {
+    from: 0.0,
+    to: 1_000_000.0,
+    budget: 3200,        // The thousand breaks would need 4004, for just one bucket.
+    skip_missing: true,
+    max_gap: 60.0,       // Over a minute with no reading still breaks the line.
+  }
+
+  chosen = fewerpoints.select(xs, ys, options)
+  Console.print("{chosen.segments.size} segment, in {chosen.boundaries.size + 1} buckets")
+}
+```
+```text
+1 segment, in 800 buckets
+```
+
+- A missing reading is never returned, and no value is made up for it. It counts for nothing in the budget or in `needed`, and is in no bucket, mean or triangle. A bucket with only missing readings is empty.
+- **`max_gap` still holds,** and is measured from one reading to the next. So leave room for those that you want to skip. With a reading each second, 1.5 breaks the line at every missing one, and 3.5 draws through two in a row.
+- A neighbor is the nearest item outside the edge that has a reading. Missing readings are passed over, even one that's exactly on the edge.
+- Every x is still checked, and the positions in answers and problems are those of your whole input.
 
 ## A scrolling chart
 Without a grid, the buckets move with the range, so a scrolling chart shimmers, and a break moves them off your pixels. Give it a grid with a bucket for each pixel.
@@ -115,12 +147,12 @@ In triangles mode, the same chart needs at most `(pixels + 1) + 2 + 3 * most_bre
 | `:extremes` | In each bucket, a point for each of its visible items there, up to four | 1 |
 | `:triangles` | Its first and last visible items, and a point for each bucket that has any of its others | 2 |
 
-**The middle holds still.** Take two accepted calls with the same grid, mode and `max_gap`, in neither of which everything fits. They may differ in range, budget and neighbors, and in items added to or dropped from either end of the input. A bucket with visible readings in both keeps the same items in both, unless it's among either call's outermost buckets with visible readings, as the table counts them.
+**The middle holds still.** Take two accepted calls with the same grid, mode, `max_gap` and `skip_missing`, in neither of which everything fits. They may differ in range, budget and neighbors, and in items added to or dropped from either end of the input. A bucket with visible readings in both keeps the same items in both, unless it's among either call's outermost buckets with visible readings, as the table counts them.
 
 ## Reaching the edges
 By default a line stops at its last visible reading, and a chart that's zoomed in between two readings is empty. Set `keep_neighbors: true` to carry the line to the edges, and clip it when you draw.
 
-- A line crosses an edge where two consecutive items lie strictly on either side of it, both have readings, and they're no further apart than `max_gap`. So an item exactly on an edge needs no neighbor there, and none is sought beyond a missing reading.
+- A line crosses an edge where two consecutive items lie strictly on either side of it, both have readings, and they're no further apart than `max_gap`. So an item exactly on an edge needs no neighbor there, and none is sought beyond a missing reading. With `skip_missing`, only the items that have readings count here.
 - The left neighbor begins the first segment, and the right one ends the last. If the range lies between the two, they're the only segment.
 - Each neighbor takes one point of the budget, and is never dropped to make a call fit. So in extremes mode, 800 buckets of unbroken data with both neighbors cost 3202.
 - A neighbor is in no bucket and no triangle. The visible items are those that you'd get without neighbors, from the budget that they leave.
@@ -138,19 +170,20 @@ Both calls fail with a `Problem`.
 | `:bad_grid` | The width isn't finite and above zero, or the origin isn't finite. Or the origin, `from` or `to` is beyond ±1e40, or more than 1e15 widths from zero. Or the range is more than a million widths long. It's refused even if everything would fit. |
 
 ## Speed
-On one core, bench/main.stet reduces a million readings to 3200 points in about 10 ms. `reduce` holds 16 bytes for each item while it runs. To redraw one series often, keep its xs and ys and call `select`, which skips that and takes 4 to 6 ms. A grid takes about as long in extremes mode, and a third longer in triangles mode.
+On one core, bench/main.stet reduces a million readings to 3200 points in about 10 ms. `reduce` holds 16 bytes for each item while it runs. To redraw one series often, keep its xs and ys and call `select`, which skips that and takes 4 to 6 ms. A grid takes about as long in extremes mode, and a third longer in triangles mode. With `skip_missing`, either call copies the readings first, visible or not. That holds 24 more bytes for each item, and takes about 8 ms more for a million.
 
 ## What's proved
-These hold for every call of `select` whose two lists have the same size, with any options, including a grid.
+These hold for every call of `select` whose two lists have the same size, with any options, including a grid and `skip_missing`.
 - The output is a subsequence of the input, and has only items with readings. They're all visible, apart from the neighbors.
 - It never has more points than the budget, counting the neighbors.
 - A call is refused exactly when an option or an x is bad, or the budget is too small as the table of refusals says. The problem is always the right one, with the right `at` or `needed`. A bad range is reported first, then a bad `max_gap`, then a bad `min_buckets`, then a bad grid, then the earliest bad x.
 - After a refusal of its budget, the same call is accepted with `needed` or more, and refused with any less.
-- No segment crosses a gap that's longer than `max_gap`, or a missing reading, even to reach a neighbor. A gap is the difference of two xs, rounded to an F64.
+- No segment crosses a gap that's longer than `max_gap`, or a missing reading unless those are skipped, even to reach a neighbor. A gap is the difference of two consecutive readings' xs, rounded to an F64. Nothing else breaks the line between two visible readings.
 - With `keep_neighbors`, each edge that a line crosses gets its neighbor, as the first or the last point. A neighbor is never a segment by itself. Without it, there are none.
+- With `skip_missing`, and no bad option or x, a call keeps the same items and has the same boundaries as one without it on the readings alone, or is refused with the same `needed`. So a missing reading costs no more than if its item weren't there.
 - It always ends, and never panics.
 
-These hold of the same calls' segments with any neighbors taken off, and of the budget that the neighbors leave. So a neighbor never takes the place of a visible item, such as a bucket's highest or lowest.
+These hold of the same calls' segments with any neighbors taken off, and of the budget that the neighbors leave. So a neighbor never takes the place of a visible item, such as a bucket's highest or lowest. With `skip_missing`, "item" here means one that has a reading.
 - No break is made up. Each segment starts and ends where its stretch of visible data does, and no stretch is left out.
 - In extremes mode, each segment keeps its first and last items and its highest and lowest values in every bucket, where the buckets are those in `boundaries`. Unless everything fits, it keeps nothing else, and the earliest wins a tie.
 - The boundaries are in order, and inside the visible range.
@@ -160,7 +193,7 @@ These hold of the same calls' segments with any neighbors taken off, and of the 
 - On a grid, unless everything fits, the boundaries are its lines strictly inside the range, each at `origin + F64(k) * width`. That none is left out is proved for widths of 1e-40 and up.
 
 This holds of two calls of `select` on stretches of one series that's in order of x.
-- On a grid, the middle holds still, in both modes, just as "A scrolling chart" says.
+- On a grid, the middle holds still, in both modes and with or without `skip_missing`, just as "A scrolling chart" says.
 
 `reduce` is proved to return the items at `select`'s positions, to fail just when `select` does and with the same problem, to end, and never to panic. So all of the above carries over to it, for the types and functions that it's proved for.
 
@@ -183,6 +216,6 @@ fn points(readings: [Reading], options: Options) -> List<List<Reading>> {
 - That a grid's lines stay apart and within a few roundings of their exact places, and that none is left out when the width is under 1e-40.
 - That `reduce` calls `x` and `y` once for each item.
 
-tests/model.tests compares the choice of items with a slow model in exact integers, on whole numbers, binary fractions, timestamps from seconds to nanoseconds, and huge and tiny units. tests/rounding.tests draws series whose arithmetic rounds, with values of every size that an F64 holds, and judges them in big integers. There a triangle may miss the largest by 1e-13 of the box around its candidates and the items that make its other corners. Both cover grids too, and tests/steadiness.tests looks at random series through many ranges.
+tests/model.tests compares the choice of items with a slow model in exact integers, on whole numbers, binary fractions, timestamps from seconds to nanoseconds, and huge and tiny units. tests/rounding.tests draws series whose arithmetic rounds, with values of every size that an F64 holds, and judges them in big integers. There a triangle may miss the largest by 1e-13 of the box around its candidates and the items that make its other corners. Both cover grids too, and tests/steadiness.tests looks at random series through many ranges. The model and the steadiness test cover `skip_missing` too.
 
 That `xs` and `ys` have the same size is checked at run time, and `select` panics if they don't.
