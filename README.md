@@ -173,31 +173,37 @@ Both calls fail with a `Problem`.
 On one core, bench/main.stet reduces a million readings to 3200 points in about 10 ms. `reduce` holds 16 bytes for each item while it runs. To redraw one series often, keep its xs and ys and call `select`, which skips that and takes 4 to 6 ms. A grid takes about as long in extremes mode, and a third longer in triangles mode. With `skip_missing`, either call copies the readings first, visible or not. That holds 24 more bytes for each item, and takes about 8 ms more for a million.
 
 ## What's proved
-These hold for every call of `select` whose two lists have the same size, with any options, including a grid and `skip_missing`.
-- The output is a subsequence of the input, and has only items with readings. They're all visible, apart from the neighbors.
-- It never has more points than the budget, counting the neighbors.
-- A call is refused exactly when an option or an x is bad, or the budget is too small as the table of refusals says. The problem is always the right one, with the right `at` or `needed`. A bad range is reported first, then a bad `max_gap`, then a bad `min_buckets`, then a bad grid, then the earliest bad x.
+These hold for every call of `select`, with any options, so long as `xs` and `ys` have the same size. If they don't, it panics.
+
+**Points and breaks**
+- You get only your own items, in order and each at most once. All have readings, and all but the neighbors are visible.
+- You never get more points than the budget, counting the neighbors.
+- No segment crosses a gap that's longer than `max_gap`, or a missing reading unless those are skipped, even to reach a neighbor. A gap is between two consecutive readings of your input, and is computed in F64. Two points that you get back can be further apart.
+- Nothing else breaks the line. Each stretch of unbroken visible data gets one segment, which keeps its first and last readings.
+- With `keep_neighbors`, each edge that a line crosses gets its neighbor, as the first or the last point, and never as a segment by itself. Without it, there are none.
+- With `skip_missing`, you get the items, the boundaries or the `needed` that you would if you'd removed the missing readings yourself, provided that their xs are good. So they can still leave a gap that's longer than `max_gap`.
+
+**Refusals**
+- A call is refused exactly when the table of refusals says, with the right problem and the right `at` or `needed`. A bad range is reported first, then a bad `max_gap`, `min_buckets` or grid, in that order, then the earliest bad x.
 - After a refusal of its budget, the same call is accepted with `needed` or more, and refused with any less.
-- No segment crosses a gap that's longer than `max_gap`, or a missing reading unless those are skipped, even to reach a neighbor. A gap is the difference of two consecutive readings' xs, rounded to an F64. Nothing else breaks the line between two visible readings.
-- With `keep_neighbors`, each edge that a line crosses gets its neighbor, as the first or the last point. A neighbor is never a segment by itself. Without it, there are none.
-- With `skip_missing`, and no bad option or x, a call keeps the same items and has the same boundaries as one without it on the readings alone, or is refused with the same `needed`. So a missing reading costs no more than if its item weren't there.
-- It always ends, and never panics.
+- A call always ends, and never panics.
 
-These hold of the same calls' segments with any neighbors taken off, and of the budget that the neighbors leave. So a neighbor never takes the place of a visible item, such as a bucket's highest or lowest. With `skip_missing`, "item" here means one that has a reading.
-- No break is made up. Each segment starts and ends where its stretch of visible data does, and no stretch is left out.
-- In extremes mode, each segment keeps its first and last items and its highest and lowest values in every bucket, where the buckets are those in `boundaries`. Unless everything fits, it keeps nothing else, and the earliest wins a tie.
+**Buckets**
+
+Neighbors are paid for first, and are in no bucket, so one never stands in for a bucket's highest or lowest. If the rest of the budget fits all the visible readings, you get them all. Otherwise `boundaries` divides the range into buckets, and these hold.
+- In extremes mode, each segment keeps its first, last, lowest and highest readings in every bucket, and no other visible ones. The earliest wins a tie.
+- In triangles mode, a segment keeps its first and last visible readings, and at least one of its others from each bucket that has any. Which one is only tested.
+- There are never fewer buckets than `min_buckets`, counting empty ones. Without a grid, there are as many as the table of modes says.
 - The boundaries are in order, and inside the visible range.
-- Without a grid, if `from` and `to` are within ±1e40, the buckets have equal widths, apart from rounding. Each boundary is within `1e-14 * (|from| + |to|) + 1e-30` of its even share of the range, which is 0.04 ms for today's Unix timestamps.
-- In triangles mode, each segment keeps an item of every bucket that it has any in, not counting its two ends.
-- If all the visible readings fit the budget, they're all returned. Otherwise there are never fewer buckets than `min_buckets`. Without a grid, there are as many as the table of modes says.
-- On a grid, unless everything fits, the boundaries are its lines strictly inside the range, each at `origin + F64(k) * width`. That none is left out is proved for widths of 1e-40 and up.
+- Without a grid, the buckets have equal widths, apart from rounding. That's proved for a range within ±1e40, where each boundary is off by at most `1e-14 * (|from| + |to|) + 1e-30`. For today's Unix timestamps, that's 0.04 ms.
+- On a grid, the boundaries are its lines strictly inside the range, each at `origin + F64(k) * width`. That none is left out is proved for widths of 1e-40 and up.
+- On a grid, the middle holds still from one call to the next, just as "A scrolling chart" says. That's in both modes, with or without `skip_missing`.
 
-This holds of two calls of `select` on stretches of one series that's in order of x.
-- On a grid, the middle holds still, in both modes and with or without `skip_missing`, just as "A scrolling chart" says.
+**`reduce`**
 
-`reduce` is proved to return the items at `select`'s positions, to fail just when `select` does and with the same problem, to end, and never to panic. So all of the above carries over to it, for the types and functions that it's proved for.
+It returns the items at `select`'s positions, or fails with the same problem. It always ends, and never panics. So all of the above holds for it too.
 
-Stet proves a generic function for one type and pair of functions at a time. proved.stet does that for items that hold any two floats and any text, read by functions that just return the floats. `reduce` can only copy an item and pass it to `x` and `y`, so other types should behave alike, but that step is an argument and not a proof. Nothing is proved of an `x` or a `y` that panics, never ends or has effects. To get the proof for your own type and functions, put a claim on the function that calls `reduce`:
+But Stet proves a generic function for one type and pair of functions at a time. proved.stet does that for items that hold any two floats and any text, where `x` and `y` just return the floats. Other types should behave alike, since `reduce` only copies an item and passes it to `x` and `y`, but that isn't proved. Nor is anything about an `x` or a `y` that panics, never ends or has effects. To get the proof for your own type and functions, put a claim on the function that calls `reduce`:
 
 ```stet
 fn points(readings: [Reading], options: Options) -> List<List<Reading>> {
@@ -209,13 +215,10 @@ fn points(readings: [Reading], options: Options) -> List<List<Reading>> {
 ```
 
 ## What's only tested
-- That triangles mode keeps the largest triangle, from the right corners. The proofs would let it keep any item of the bucket, so long as on a grid the choice rests only on that bucket and the two beside it.
-- How ties between triangles are settled, and that without a grid a bucket keeps no more than one.
-- That two calls keep the very same visible items if they differ only in `min_buckets`, or in having neighbors and the budget to pay for them, or on a grid, in a budget that doesn't fit everything. Apart from the middle of a grid, the proofs cover each call by itself.
-- That buckets have equal widths in a range beyond ±1e40, or in one so narrow that the bound above says little. The tests hold each boundary to a few roundings.
-- That a grid's lines stay apart and within a few roundings of their exact places, and that none is left out when the width is under 1e-40.
+- Which item of a bucket triangles mode keeps: that it makes the largest triangle, from the right corners, and that the earliest wins a tie. Without a grid, also that a segment keeps just one in each bucket, besides its ends.
+- That the visible items stay the very same if you change only `min_buckets`, or add neighbors and the budget for them, or on a grid, change a budget that doesn't fit everything.
+- The boundaries, past the limits given above, or in a range so narrow that the bound on their error says little. The tests hold each one to a few roundings.
+- That a grid's lines stay apart, and within a few roundings of their exact places.
 - That `reduce` calls `x` and `y` once for each item.
 
 tests/model.tests compares the choice of items with a slow model in exact integers, on whole numbers, binary fractions, timestamps from seconds to nanoseconds, and huge and tiny units. tests/rounding.tests draws series whose arithmetic rounds, with values of every size that an F64 holds, and judges them in big integers. There a triangle may miss the largest by 1e-13 of the box around its candidates and the items that make its other corners. Both cover grids too, and tests/steadiness.tests looks at random series through many ranges. The model and the steadiness test cover `skip_missing` too.
-
-That `xs` and `ys` have the same size is checked at run time, and `select` panics if they don't.
