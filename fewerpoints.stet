@@ -70,6 +70,7 @@ pub type Problem =
   | x_not_finite(Int)
   | x_out_of_order(Int)
   | budget_too_small(Int)
+  | too_few_buckets(Int)
 
 Problem is Shown {
   fn text(self) -> Text {
@@ -82,6 +83,8 @@ Problem is Shown {
       :x_not_finite(at) => "the x of item {at} isn't finite"
       :x_out_of_order(at) => "the x of item {at} is less than the x of the item before it"
       :budget_too_small(needed) => "the budget is too small: this range needs at least {needed}"
+      :too_few_buckets(count) => "the grid gives this range too few buckets, just {count}: "
+        + "narrow the grid's width or accept fewer buckets"
     }
   }
 }

@@ -101,6 +101,25 @@ fn check_longest_grid(readings: [Reading], mode: Mode, per_bucket: Int) {
   insist(chosen.segments[0].size <= needed, "the longest grid is within the budget")
 }
 
+// Zooms in until the grid has fewer buckets than were asked for.
+fn check_coarse_grid() {
+  xs = List.filled_by(count, i => F64(i))
+  ys = List.filled_by(count, i => F64(i % 100))
+  grid = Grid { width: 1250.0 }
+  options = Options { from: 0.0, to: 400_000.0, budget: 3200, min_buckets: 400, grid }
+  for budget in [3200, 400_000] {
+    var buckets = 0
+    _ = select(xs, ys, Options { ..options, budget }) catch :too_few_buckets(n) { buckets = n }
+    insist(buckets == 320, "the grid is blamed")
+  }
+
+  whole = select(xs, ys, Options { ..options, budget: 400_001 }).segments
+  insist(whole == [List.filled_by(400_001, i => i)], "readings that fit need no buckets")
+
+  thinned = select(xs, ys, Options { ..options, min_buckets: 320 }).segments
+  insist(thinned.size == 1 and thinned[0].size == 1120, "fewer buckets can be accepted")
+}
+
 // One reading in a thousand is missing.
 fn patchy_value(reading: Reading) -> F64 {
   if reading.second % 1000 == 500 { F64.nan() } else { reading.value }
@@ -158,6 +177,7 @@ fn main() {
   insist(drawn.size == 1 and outline(drawn[0]) == outline(readings), "the chart looks the same")
 
   check_skipping(readings)
+  check_coarse_grid()
   check_grid_with_breaks(readings)
   check_panning(readings, :extremes, (3200, 3204), 1250, 499_374)
   check_panning(readings, :triangles, (802, 803), 1875, 498_749)

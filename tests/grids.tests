@@ -82,7 +82,7 @@ test "a grid with too few buckets is refused until every reading fits" {
   expect kept(Options { ..sixes, min_buckets: 4 }) == [usual_ten]
 
   options = Options { ..sixes, min_buckets: each(5, Int.max_value()) }
-  expect kept(Options { ..options, budget: each(14, 19) }) fails :budget_too_small(20)
+  expect kept(Options { ..options, budget: each(14, 19) }) fails :too_few_buckets(4)
   expect kept(Options { ..options, budget: 20 }) == [List.filled_by(20, i => i)]
 }
 
@@ -90,7 +90,7 @@ test "a neighbor costs a point, and is in no bucket" {
   options = Options { ..sixes, from: 0.5, to: 18.5, keep_neighbors: true }
   expect kept(options) fails :budget_too_small(15)
   expect kept(Options { ..options, budget: 15 }) == [usual_ten]
-  expect kept(Options { ..options, budget: 15, min_buckets: 5 }) fails :budget_too_small(20)
+  expect kept(Options { ..options, budget: 15, min_buckets: 5 }) fails :too_few_buckets(4)
 }
 
 test "a range can be a million widths long, or have no length" {

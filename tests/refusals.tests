@@ -86,4 +86,42 @@ test "each problem says what's wrong" {
   expect "{Problem.x_not_finite(3)}" == "the x of item 3 isn't finite"
   expect "{Problem.x_out_of_order(3)}" == "the x of item 3 is less than the x of the item before it"
   expect "{Problem.budget_too_small(8)}" == "the budget is too small: this range needs at least 8"
+  expect "{Problem.too_few_buckets(320)}"
+    == "the grid gives this range too few buckets, just 320: narrow the grid's width or accept "
+      + "fewer buckets"
+}
+
+// An item's x is also its position, and the grid gives the range three buckets.
+const forty_xs = List.filled_by(40, i => F64(i))
+const forty_ys = List.filled_by(40, i => F64(i * i % 17))
+
+const coarse = Options {
+  from: 0.0,
+  to: 29.0,
+  budget: 12,
+  min_buckets: 4,
+  grid: Grid { width: 10.0 },
+}
+
+fn of_forty(options: Options) -> List<List<Int>> { select(forty_xs, forty_ys, options).segments }
+
+test "a grid with too few buckets is blamed, unless every visible reading fits" {
+  expect of_forty(Options { ..coarse, budget: each(0, 12, 29) }) fails :too_few_buckets(3)
+  expect of_forty(Options { ..coarse, budget: 30 }) == [List.filled_by(30, i => i)]
+}
+
+test "the budget is blamed if the grid has enough buckets, or there's no grid" {
+  enough = Options { ..coarse, min_buckets: 3 }
+  expect of_forty(Options { ..enough, budget: 3 }) fails :budget_too_small(12)
+  expect of_forty(enough) == [[0, 4, 9, 10, 13, 17, 19, 20, 21, 23, 29]]
+  expect of_forty(Options { ..coarse, grid: none }) fails :budget_too_small(16)
+}
+
+test "too few buckets are refused until the neighbors fit too, and after a bad x" {
+  options = Options { ..coarse, from: 0.5, to: 29.5, keep_neighbors: true }
+  expect of_forty(Options { ..options, budget: 30 }) fails :too_few_buckets(3)
+  expect of_forty(Options { ..options, budget: 31 }) == [List.filled_by(31, i => i)]
+
+  xs = forty_xs.map(x => if x == 35.0 { 2.0 } else { x })
+  expect select(xs, forty_ys, Options { ..options, budget: each(30, 31) }) fails :x_out_of_order(35)
 }
