@@ -14,7 +14,7 @@ import ./rules {
   has_valid_range, is_first_bad_x, is_axis, is_drawable, is_good_grid, is_edge_kept, is_enclosed,
   is_extreme, is_in_order, is_left_neighbor, is_line, is_linked, is_neighbor, is_outermost,
   is_right_neighbor, is_subsequence, is_joined, is_paid_for, last_of, least_budget, lines_inside,
-  neighbor_count, paid_count, reading_positions, rises, visible_parts,
+  neighbor_count, paid_count, reading_positions, rises, short_bucket_count, visible_parts,
 }
 import ./runs
 import ./span { Span }
@@ -142,7 +142,7 @@ pub fn select(xs: [F64], ys: [F64], options: Options) -> Selection fails Problem
   claim never panics
   claim terminates
 
-  // Valid input is refused just when the budget is too small, and the refusal says what would do.
+  // Valid input is refused just when the budget is below the least that would do.
   spec plain = Options { ..options, skip_missing: false }
   spec least = if options.skip_missing {
     least_budget(at_readings(xs, ys), at_readings(ys, ys), plain)
@@ -153,8 +153,27 @@ pub fn select(xs: [F64], ys: [F64], options: Options) -> Selection fails Problem
   spec is_valid = are_valid(options) and is_axis(xs)
 
   claim succeeds == (is_valid and options.budget >= least)
-  claim if is_valid and options.budget < least { fails :budget_too_small(least) }
-  claim if fails :budget_too_small(_) { is_valid }
+
+  // The refusal blames a grid that has too few buckets, and otherwise says what budget would do.
+  claim if is_valid and options.budget < least {
+    if short_bucket_count(options) is some(count) {
+      fails :too_few_buckets(count)
+    } else {
+      fails :budget_too_small(least)
+    }
+  }
+
+  // Neither is blamed for the other's fault.
+  claim if fails :too_few_buckets(count) {
+    is_valid and options.grid is not none and 1 <= count < options.min_buckets
+  }
+
+  claim if fails :budget_too_small(_) {
+    is_valid
+      and if options.grid is some(grid) {
+        lines_inside(grid, options.from, options.to).size + 1 >= options.min_buckets
+      }
+  }
 
   // Invalid input is refused for its first fault: the range, then max_gap, then min_buckets, then
   // the grid, then the earliest bad x.
@@ -234,7 +253,14 @@ internal fn choose(xs: [F64], ys: [F64], options: Options) -> Selection fails Pr
 
   spec least = least_budget(xs, ys, options)
 
-  claim if options.budget < least { fails :budget_too_small(least) } else { succeeds }
+  claim if options.budget >= least {
+    succeeds
+  } else if short_bucket_count(options) is some(count) {
+    fails :too_few_buckets(count)
+  } else {
+    fails :budget_too_small(least)
+  }
+
   claim if succeeds { is_subsequence(result.segments, xs.size) }
   claim if succeeds {
     result.segments.sum(segment => segment.size) <= options.budget

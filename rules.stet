@@ -425,6 +425,13 @@ pub spec fn paid_count(xs: [F64], ys: [F64], options: Options, boundaries: [F64]
   range_list(0, end).count(at => is_paid_for(xs, ys, options, boundaries, at))
 }
 
+// How many buckets a grid gives the range, counting empty ones, if that's fewer than are accepted.
+pub spec fn short_bucket_count(options: Options) -> Int? {
+  grid = try options.grid
+  count = lines_inside(grid, options.from, options.to).size + 1
+  if count < options.min_buckets { count } else { none }
+}
+
 // The least budget that pays for the fewest buckets to accept, or else for every visible reading,
 // and for the neighbors too. On a grid, it pays for the buckets that have data, if the grid has
 // enough buckets.

@@ -204,6 +204,14 @@ fn compare(items: [Item], request: Request, units: Units) {
     (pair_across(items, request, request.from), pair_across(items, request, request.to))
   neighbors = [left, right].count(pair => pair is not none)
   budget = request.budget - neighbors
+  if request.grid is some(grid) and lines.flatten().size > budget {
+    buckets = lines_inside(grid, request).size + 1
+    if buckets < request.min_buckets {
+      expect actual_ids(items, request, units) fails :too_few_buckets(buckets)
+      return
+    }
+  }
+
   needed = least_budget(lines, request) + neighbors
   if request.budget < needed {
     expect actual_ids(items, request, units) fails :budget_too_small(needed)
