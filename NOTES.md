@@ -6,14 +6,14 @@
 ## Rules that must always hold
 1. I get back only my own items, each at most once, in the order that I gave them. None is outside my visible range, except the neighbors that I asked for.
 2. I never get more points than my budget, counting the neighbors, with or without a grid.
-3. A budget that's too small is refused, and one that's large enough never is. `needed` is exactly the least budget that's accepted, with or without a grid.
+3. A budget that's too small is refused, and one that's large enough never is. I'm told that it's too small only when my grid, if I have one, has enough buckets. Then `needed` is exactly the least budget that's accepted.
 4. In extremes mode, no spike disappears: every bucket's highest and lowest values survive, on a grid too, and so do its first and last items. A neighbor never takes the place of one.
 5. No line is drawn across a gap that's longer than I allow, or across a missing reading unless I skip those, not even to reach a neighbor.
 6. No break is made up, and no stretch of visible data vanishes or is cut short.
 7. The buckets divide my visible range evenly, or on a grid, at just its lines that are strictly inside the range. A grid is never coarsened to fit. No bucket that has data is left without a point.
 8. If all my visible readings fit the budget that the neighbors leave, I get them all.
 9. `reduce` makes the same choice as `select`, and refuses for the same reason.
-10. I never get fewer buckets than I asked for, unless I get every visible reading. Asking for them only refuses, and never changes an answer.
+10. I never get fewer buckets than I asked for, unless I get every visible reading. Asking for them only refuses, and never changes an answer. If my grid gives the range too few, the refusal says so, with their number.
 11. If I ask for the neighbors, I get one at each edge that my line crosses. None is dropped to make a call fit, or is a segment by itself.
 12. On a grid, scrolling or new data never changes the points in the middle of my chart. Take two accepted calls with the same grid, mode, `max_gap` and `skip_missing`, in neither of which everything fits. They may differ in range, budget and neighbors, and in items added to or dropped from either end of the input. A bucket with visible readings in both keeps the same items in both, unless it's either call's first or last such bucket, or one of its first two or last two in triangles mode.
 13. With `skip_missing`, a missing reading is never drawn, and never costs me a point. I get the items, the boundaries and the `needed` that I'd get if I'd removed the missing readings myself. But their xs are still checked, and positions are still those of my whole input.

@@ -64,7 +64,7 @@ Without a grid, the range is divided into as many buckets of equal width as the 
 
 A shorter segment needs only as many points as it has. What's left of the budget goes to buckets, so in extremes mode 3200 gives unbroken data 800 buckets, and data with two breaks 798. An empty bucket's share isn't spent.
 
-**The default accepts one bucket, so many breaks can make the whole chart coarse with no warning.** With 799 breaks, 3200 may pay for just one, and a long stretch that has no break is then drawn with four points. Set `min_buckets` to the fewest that you'd draw, and such a call is refused instead. Then one retry with `needed` as the budget gets you that many buckets, or every visible reading. Or have fewer breaks, by setting `skip_missing` and raising `max_gap`.
+**The default accepts one bucket, so many breaks can make the whole chart coarse with no warning.** With 799 breaks, 3200 may pay for just one, and a long stretch that has no break is then drawn with four points. Set `min_buckets` to the fewest that you'd draw, and such a call's budget is refused instead. Then one retry with `needed` as the budget gets you that many buckets, or every visible reading. Or have fewer breaks, by setting `skip_missing` and raising `max_gap`.
 
 ## Drawing through missing readings
 Each missing reading breaks the line, and a break costs points even if it's far narrower than a pixel. Set `skip_missing: true`, and you get the chart that you would if you'd removed those items yourself.
@@ -139,7 +139,7 @@ In triangles mode, the same chart needs at most `(pixels + 1) + 2 + 3 * most_bre
 
 - **Buckets.** The grid has a line at its origin plus each whole multiple of its width, and the boundaries are those strictly inside the range. So the first and last buckets may be narrower. An item on a boundary belongs to the later bucket.
 - **Budget.** It pays only for the buckets with data, as in the table below, and a point for each neighbor. A smaller budget is refused, and the grid is never coarsened. A larger one changes nothing, until all the visible readings fit and are all returned.
-- **`min_buckets`.** If the grid gives the range fewer, counting empty ones, only a budget that fits every visible reading and the neighbors is accepted.
+- **`min_buckets`.** If the grid gives the range fewer, counting empty ones, the call fails with `:too_few_buckets`, unless the budget fits every visible reading and the neighbors. So as you zoom in, narrow the grid's width, or accept fewer buckets.
 - **Triangles** start at the mean of the segment's previous bucket that has items, or at its first visible item if there's none. So no choice rests on another.
 
 | Mode | A segment needs | Buckets that may change, at each end |
@@ -162,7 +162,8 @@ Both calls fail with a `Problem`.
 
 | Problem | When |
 |-|-|
-| `:budget_too_small(needed)` | The budget pays neither for `min_buckets` buckets nor for all the visible readings, once any neighbors are paid for. `needed` is the least that the same call would accept. With the default `min_buckets`, that buys just one bucket. On a grid, the budget is less than the grid needs, as described above. |
+| `:budget_too_small(needed)` | The budget pays neither for `min_buckets` buckets nor for all the visible readings, once any neighbors are paid for. `needed` is the least that the same call would accept. With the default `min_buckets`, that buys just one bucket. On a grid, there are enough buckets, but the budget is less than they need, as described above. |
+| `:too_few_buckets(count)` | The grid gives the range only `count` buckets, counting empty ones, which is fewer than `min_buckets`, and the budget doesn't fit all the visible readings and any neighbors. Narrow the grid's width, or lower `min_buckets`. |
 | `:x_out_of_order(at)`, `:x_not_finite(at)` | The item at that position has a bad x, even outside the visible range. |
 | `:bad_range` | `from` or `to` isn't finite, or `from` is greater than `to`. |
 | `:bad_max_gap` | `max_gap` is negative or NaN. |
@@ -184,8 +185,8 @@ These hold for every call of `select`, with any options, so long as `xs` and `ys
 - With `skip_missing`, you get the items, the boundaries or the `needed` that you would if you'd removed the missing readings yourself, provided that their xs are good. So they can still leave a gap that's longer than `max_gap`.
 
 **Refusals**
-- A call is refused exactly when the table of refusals says, with the right problem and the right `at` or `needed`. A bad range is reported first, then a bad `max_gap`, `min_buckets` or grid, in that order, then the earliest bad x.
-- After a refusal of its budget, the same call is accepted with `needed` or more, and refused with any less.
+- A call is refused exactly when the table of refusals says, with the right problem and the right `at`, `count` or `needed`. A bad range is reported first, then a bad `max_gap`, `min_buckets` or grid, in that order, then the earliest bad x.
+- You're told that the budget is too small only if your grid, if you have one, has enough buckets. Then the same call is accepted with `needed` or more, and refused with any less.
 - A call always ends, and never panics.
 
 **Buckets**

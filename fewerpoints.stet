@@ -426,7 +426,7 @@ internal fn choose(xs: [F64], ys: [F64], options: Options) -> Selection fails Pr
   }
 
   boundaries = if options.grid is some(grid) {
-    divide_on_grid(xs, found, options, grid, readings, outside.count())
+    divide_on_grid(xs, found, options, grid, outside.count())
   } else {
     divide_evenly(found, options, readings, outside.count())
   }
@@ -456,7 +456,6 @@ fn divide_on_grid(
   found: [Span],
   options: Options,
   grid: Grid,
-  readings: Size,
   outside: Size,
 ) -> List<F64> fails Problem {
   proved require is_axis(xs),
@@ -464,7 +463,7 @@ fn divide_on_grid(
     is_good_grid(grid, options.from, options.to)
 
   boundaries = grids.boundaries(grid, options.from, options.to)
-  if boundaries.size + 1 < options.min_buckets { fail :budget_too_small(outside + readings) }
+  if boundaries.size + 1 < options.min_buckets { fail :too_few_buckets(boundaries.size + 1) }
 
   needed = outside + cost_of_buckets(xs, found, options.mode, boundaries)
   if options.budget < needed { fail :budget_too_small(needed) }
