@@ -1,4 +1,4 @@
-import fewerpoints { Options, select }
+import fewerpoints { Grid, Options, select }
 
 const nan = F64.nan()
 
@@ -58,4 +58,38 @@ test "a reading at the largest F64 doesn't make the bucket before it keep the wr
   var ys = List.filled(12, 20.0)
   ys[6] = each(1e6, F64.max_value(), -F64.max_value())
   expect segments(ys, 4) == [[0, 5, 6, 11]]
+}
+
+// Returns the one segment of a range that runs from the first item to the last.
+fn whole_line(xs: [F64], ys: [F64], budget: Int, grid: Grid?) -> List<Int> {
+  options = Options { from: xs[0], to: xs[xs.size - 1], budget, mode: :triangles, grid }
+  lines = select(xs, ys, options).segments
+  expect lines.size == 1
+  lines[0]
+}
+
+test "overload marks that cancel don't make the bucket before them keep a smaller triangle" {
+  (mark, unit) = (each(1e6, 9.9e37, 1.7e308), each(1.0, 1e-300))
+  xs = [0.0, 1.0, 2.0, 3.0, 4.0, 5.0, 8.0]
+  ys = [20.0 * unit, 20.0 * unit, 25.0 * unit, 10.0 * unit, mark, -mark, 20.0 * unit]
+
+  // The areas at the two marks differ only by rounding.
+  expect whole_line(xs, ys, 4, each(none, Grid { width: 4.0 })) is [0, 2, 4 | 5, 6]
+}
+
+// These go between two ordinary buckets, of five items each.
+fn with_middle(middle: [F64], grid: Grid?) -> List<Int> {
+  ys = [20.0, 20.0, 20.0, 25.0, 10.0] + middle + [10.0, 25.0, 20.0, 20.0, 20.0, 20.0]
+  whole_line(List.filled_by(16, i => F64(i)), ys, 5, grid)
+}
+
+test "the readings between huge values that cancel still count in a mean" {
+  middle = [2e30, -40.0, -1e30, -10.0, -1e30]
+  expect with_middle(middle, none) == [0, 3, 5, 10, 15]
+  expect with_middle(middle, Grid { width: 5.0 }) == [0, 3, 5, 11, 15]
+}
+
+test "huge values of several sizes can cancel in one mean" {
+  expect with_middle([1e60, 1e30, -50.0, -1e60, -1e30], Grid { width: 5.0 })
+    is [0, 3, 5 | 8, 11, 15]
 }
