@@ -94,8 +94,21 @@ fn spread(values: [F64]) -> Integer {
   exact(sorted[sorted.size - 1]).sub(exact(sorted[0]))
 }
 
-// A triangle may fall short of the largest by 1e-13 of the box that holds all the candidates. That
-// doesn't depend on how far the box is from zero.
+// The area of the box around some candidates and two means, scaled as `area` is.
+fn corner_box(before: [Point], candidates: [Point], after: [Point]) -> Integer {
+  corners = candidates.map(point => totals([point], before.size * after.size))
+    + [totals(before, after.size), totals(after, before.size)]
+  extent(corners.map(corner => corner.0)).mul(extent(corners.map(corner => corner.1)))
+}
+
+fn extent(take values: List<Integer>) -> Integer {
+  values.sort_with((a, b) => a.compare(b) < 0)
+  values[values.size - 1].sub(values[0])
+}
+
+// A triangle may fall short of the largest by 1e-9 of the box around the candidates and the other
+// corners, or by 1e-13 of the box that also holds the means' items, whichever is less. Neither
+// depends on how far the box is from zero.
 fn check_triangles(line: [Point], kept: [Int], boundaries: [F64], is_on_grid: Bool = false) {
   if line.size < 3 {
     expect kept == line.map(point => point.id)
@@ -113,9 +126,11 @@ fn check_triangles(line: [Point], kept: [Int], boundaries: [F64], is_on_grid: Bo
 
     (next, near) = (groups[i + 1], before + groups[i] + groups[i + 1])
     box = spread(near.map(point => point.x)).mul(spread(near.map(point => point.y)))
+    tight_box = corner_box(before, groups[i], next)
     chosen_area = area(before, chosen, next)
     for point in groups[i] {
       shortfall = area(before, point, next).sub(chosen_area)
+      expect shortfall.mul_int(10.pow(9)).compare(tight_box) <= 0
       expect shortfall.mul_int(10.pow(13)).compare(box.mul_int((before.size * next.size).pow(2)))
         <= 0
     }
@@ -276,4 +291,89 @@ test "each bucket of a grid keeps its largest triangle, whatever the size of the
   check_on_grid(List.filled_by(count, id => Point { id, x: xs[id], y: ys[id] }), options, Grid {
     width,
   })
+}
+
+// Returns two or three values that add up to nothing, and are below 2 to the power of exponent.
+fn canceling_marks(edit rng: random.Rng, exponent: Int) -> List<F64> {
+  mark = (1.99 * (rng.float() - 0.5)).ldexp(min(exponent, 1024))
+  if rng.below(2) == 0 { [mark, -mark] } else { [mark, -0.75 * mark, 0.75 * mark - mark] }
+}
+
+// Returns the ys of one bucket, in which marks of several sizes cancel among ordinary readings.
+fn marked_values(edit rng: random.Rng, readings: [F64]) -> List<F64> {
+  var values = List<F64>()
+  while rng.below(3) > 0 {
+    // Marks that are only a little larger than the readings cost the mean just some of its digits.
+    near = readings[0].frexp().1 + rng.below(70)
+    exponent = if rng.below(2) == 0 { near } else { random_exponent(edit rng) }
+    var marks = canceling_marks(edit rng, exponent)
+
+    // These bring the mean back to the first reading, or to within a speck of it.
+    if marks.size == 2 and rng.below(2) == 0 and (4.0 * readings[0]).is_finite() {
+      marks += [4.0 * readings[0], rng.float().ldexp(readings[0].frexp().1 - rng.below(2100))]
+    }
+
+    if values.size + marks.size <= readings.size { values += marks }
+  }
+
+  values.extend(readings[values.size..])
+  rng.shuffle(edit values)
+  values
+}
+
+test "each bucket keeps its largest triangle, whatever cancels in the means" (
+  seed: Int,
+  is_on_grid: Bool,
+) {
+  var rng = random.new(seed)
+  count = 20 + rng.below(20)
+  width = (1.0 + rng.float()).ldexp(rng.below(1190) - 1064)
+  xs = List.filled_by(count, _ => width * (4.0 * rng.float() - 2.0)).sorted_by(x => x)
+  grid: Grid? = if is_on_grid { Grid { width } } else { none }
+  options = Options { from: xs[0], to: xs[count - 1], budget: 7, mode: :triangles, grid }
+
+  var ys = values_of_any_size(edit rng, count)
+  if rng.below(3) == 0 { ys = List.filled(count, ys[0]) }
+  boundaries = select(xs, ys, options).boundaries
+  unmarked = List.filled_by(count, id => Point { id, x: xs[id], y: ys[id] })
+  for bucket in in_buckets(unmarked[1..count - 1], boundaries) {
+    for i, y in marked_values(edit rng, bucket.map(point => point.y)) { ys[bucket[i].id] = y }
+  }
+
+  line = List.filled_by(count, id => Point { id, x: xs[id], y: ys[id] })
+  check_triangles(line, select(xs, ys, options).segments[0], boundaries, is_on_grid)
+}
+
+test "marks that cancel count as zeros do in a mean, even where triangles tie" (seed: Int) {
+  var rng = random.new(seed)
+  width = each(8, 40, 5000)
+  xs = List.filled_by(3 * width + 1, i => F64(i))
+  var plain = xs.map(_ => F64(rng.below(3) - 1))
+  var marked = copy plain
+  var places = List.filled_by(width, i => width + i)
+  rng.shuffle(edit places)
+
+  (one, other) = (rng.below(80), random_exponent(edit rng))
+  for i, mark in canceling_marks(edit rng, one) + canceling_marks(edit rng, max(other, 80)) {
+    (plain[places[i]], marked[places[i]]) = (0.0, mark)
+  }
+
+  // Only the middle bucket has marks. Without a grid, the last one's choice rests on the middle's.
+  even = Options { from: 0.0, to: F64(3 * width), budget: 5, mode: :triangles }
+  on_grid = Options { ..even, grid: Grid { width: F64(width) } }
+  for (options, point) in [(even, 1), (on_grid, 1), (on_grid, 3)] {
+    expect select(xs, marked, options).segments[0][point]
+      == select(xs, plain, options).segments[0][point]
+  }
+}
+
+test "roundings don't add up in the mean of a large bucket" {
+  // The line to the next bucket's mean passes halfway between 0 and 0.1.
+  (low, high, furthest) = each((1e-13, 0.1, 2), (0.0, 0.1 - 1e-13, 1))
+  count = each(4000, 1_000_000)
+  xs = [0.0, 1.0, 1.0] + List.filled(count, 2.0)
+  ys = [0.0, low, high] + List.filled(count, 0.1)
+  grid: Grid? = each(none, Grid { width: 2.0 })
+  options = Options { from: 0.0, to: 4.0, budget: 4, mode: :triangles, grid }
+  expect select(xs, ys, options).segments[0][1] == furthest
 }
