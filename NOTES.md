@@ -17,6 +17,7 @@
 11. If I ask for the neighbors, I get one at each edge that my line crosses. None is dropped to make a call fit, or is a segment by itself.
 12. On a grid, scrolling or new data never changes the points in the middle of my chart. Take two accepted calls with the same grid, mode, `max_gap` and `skip_missing`, in neither of which everything fits. They may differ in range, budget and neighbors, and in items added to or dropped from either end of the input. A bucket with visible readings in both keeps the same items in both, unless it's either call's first or last such bucket, or one of its first two or last two in triangles mode.
 13. With `skip_missing`, a missing reading is never drawn, and never costs me a point. I get the items, the boundaries and the `needed` that I'd get if I'd removed the missing readings myself. But their xs are still checked, and positions are still those of my whole input.
+14. Huge values that cancel never make a bucket keep a plainly smaller triangle. Made with the true means, the kept one falls short of the largest by at most a billionth of the box around the bucket's candidates and the other two corners, and by at most 1e-13 of the box that also holds the items of those means.
 
 ## Other rules
 - A gap is the distance in x between two consecutive items of the input, or with `skip_missing`, between two consecutive readings. Two items that are kept can be further apart than `max_gap`, if the items that were dropped between them had no such gap.
@@ -29,4 +30,4 @@
 - A grid's line is at `origin + F64(k) * width` for a whole k, with both operations rounded. It's that F64 which has to be strictly inside the range, and a grid's limits are tested in F64 too.
 - A grid line exactly at `to` isn't a boundary, so an item there is in the bucket before it.
 - In triangles mode, a segment's first and last visible items are in no bucket. The last one is the third corner for the segment's last bucket, and empty buckets are passed over. On a grid, the first one is the first corner for the segment's first bucket, and is no part of that bucket's mean.
-- Boundaries, gaps and areas are computed in F64. Of two triangles whose areas differ only by rounding, either may be kept. That holds for values of any finite size.
+- Boundaries, gaps and areas are computed in F64. Of two triangles whose areas differ only by rounding, either may be kept, within the bounds of rule 14. That holds for values of any finite size.

@@ -216,10 +216,10 @@ fn points(readings: [Reading], options: Options) -> List<List<Reading>> {
 ```
 
 ## What's only tested
-- Which item of a bucket triangles mode keeps: that it makes the largest triangle, from the right corners, and that the earliest wins a tie. Without a grid, also that a segment keeps just one in each bucket, besides its ends.
+- Which item of a bucket triangles mode keeps: that it makes the largest triangle, from the right corners and with the true means, however huge the values that cancel in them, and that the earliest wins a tie. Without a grid, also that a segment keeps just one in each bucket, besides its ends.
 - That the visible items stay the very same if you change only `min_buckets`, or add neighbors and the budget for them, or on a grid, change a budget that doesn't fit everything.
 - The boundaries, past the limits given above, or in a range so narrow that the bound on their error says little. The tests hold each one to a few roundings.
 - That a grid's lines stay apart, and within a few roundings of their exact places.
 - That `reduce` calls `x` and `y` once for each item.
 
-tests/model.tests compares the choice of items with a slow model in exact integers, on whole numbers, binary fractions, timestamps from seconds to nanoseconds, and huge and tiny units. tests/rounding.tests draws series whose arithmetic rounds, with values of every size that an F64 holds, and judges them in big integers. There a triangle may miss the largest by 1e-13 of the box around its candidates and the items that make its other corners. Both cover grids too, and tests/steadiness.tests looks at random series through many ranges. The model and the steadiness test cover `skip_missing` too.
+tests/model.tests compares the choice of items with a slow model in exact integers, on whole numbers, binary fractions, timestamps from seconds to nanoseconds, and huge and tiny units. tests/rounding.tests draws series whose arithmetic rounds, with values of every size that an F64 holds and huge ones that cancel, and judges them in big integers. There a triangle may miss the largest by a billionth of the box around its candidates and its other two corners, or by 1e-13 of the box around its candidates and the items that make those corners, whichever is less. Both cover grids too, and tests/steadiness.tests looks at random series through many ranges. The model and the steadiness test cover `skip_missing` too.

@@ -4,11 +4,9 @@
 // no choice rests on another.
 
 import ./buckets
+import ./rulers { Ruler }
 import ./rules { bucket_end, bucket_start, has_stand_in, is_axis, is_in_order, rises }
 import ./span { Span }
-
-const shrink = 1.0.ldexp(-600)
-const stretch = 1.0.ldexp(600)
 
 // Returns the positions to keep from one run. Its ends are always kept, and are in no bucket.
 pub fn keep(xs: [F64], ys: [F64], run: Span, boundaries: [F64], is_on_grid: Bool) -> List<Int> {
@@ -81,23 +79,13 @@ fn largest_triangle(xs: [F64], ys: [F64], previous: Int, piece: Span, next: Span
 
   claim piece.start <= result < piece.end
 
-  // Stretching an axis scales every area alike. The xs are in order, so their ends bound them.
-  x_scale = safe_scale(xs[previous], [xs[next.end - 1]])
-  y_scale = safe_scale(ys[previous], ys[piece.start..next.end])
+  x = Ruler(xs[previous], [], xs[piece.start..piece.end], xs[next.start..next.end])
+  y = Ruler(ys[previous], [], ys[piece.start..piece.end], ys[next.start..next.end])
 
-  // Measuring from the previous item keeps the precision of large values, such as timestamps.
-  (origin_x, origin_y) = (xs[previous] * x_scale, ys[previous] * y_scale)
-
-  // These sums stand for the next bucket's mean. Dividing them would scale every area alike.
-  var next_x = 0.0, next_y = 0.0
-  for at in next.start..next.end {
-    next_x += xs[at] * x_scale - origin_x
-    next_y += ys[at] * y_scale - origin_y
-  }
-
+  // The totals stand for the next bucket's mean. Dividing them would scale every area alike.
   var best = piece.start, best_area = 0.0
   for at in piece.start..piece.end {
-    area = ((xs[at] * x_scale - origin_x) * next_y - (ys[at] * y_scale - origin_y) * next_x).abs()
+    area = (x.offset(xs[at]) * y.after - y.offset(ys[at]) * x.after).abs()
     if area > best_area { (best, best_area) = (at, area) }
   }
 
@@ -114,42 +102,23 @@ fn largest_between_means(xs: [F64], ys: [F64], start: Int, end: Int) -> Int {
   claim start <= result < end
 
   // This measures from a candidate, since one item of a mean can be far from the whole triangle.
-  (x_scale, y_scale) = (safe_scale(xs[0], [xs[xs.size - 1]]), safe_scale(ys[0], ys))
-  (origin_x, origin_y) = (xs[start] * x_scale, ys[start] * y_scale)
-  (previous_x, previous_y) =
-    (total(xs[..start], x_scale, origin_x), total(ys[..start], y_scale, origin_y))
-  (next_x, next_y) = (total(xs[end..], x_scale, origin_x), total(ys[end..], y_scale, origin_y))
+  x = Ruler(xs[start], xs[..start], xs[start..end], xs[end..])
+  y = Ruler(ys[start], ys[..start], ys[start..end], ys[end..])
 
   // Dividing the totals would round, and could spoil a tie. Each area is scaled by both counts
   // instead. The base goes from one mean to the other.
   (previous_count, next_count) = (F64(start), F64(xs.size - end))
-  base_x = previous_count * next_x - next_count * previous_x
-  base_y = previous_count * next_y - next_count * previous_y
-  area_at_origin = previous_x * next_y - previous_y * next_x
+  base_x = previous_count * x.after - next_count * x.before
+  base_y = previous_count * y.after - next_count * y.before
+  area_at_origin = x.before * y.after - y.before * x.after
 
   var best = start, best_area = 0.0
   for at in start..end {
-    (x, y) = (xs[at] * x_scale - origin_x, ys[at] * y_scale - origin_y)
-    area = (area_at_origin + y * base_x - x * base_y).abs()
+    area = (area_at_origin + y.offset(ys[at]) * base_x - x.offset(xs[at]) * base_y).abs()
     if area > best_area { (best, best_area) = (at, area) }
   }
 
   best
-}
-
-fn total(values: [F64], scale: F64, origin: F64) -> F64 {
-  var sum = 0.0
-  for value in values { sum += value * scale - origin }
-  sum
-}
-
-// Returns a factor for one axis of some triangles, so that their areas stay within an F64. It
-// leaves the largest coordinate below 1e128, and any other equal to it or over 1e-143 away. It's a
-// power of two, so it only rounds a coordinate that's negligible beside the largest.
-fn safe_scale(origin: F64, others: [F64]) -> F64 {
-  if origin.abs() > 1e120 or others.any(other => other.abs() > 1e120) { return shrink }
-  if origin.abs() < 1e-120 and others.all(other => other.abs() < 1e-120) { return stretch }
-  1.0
 }
 
 pub spec fn points_needed(xs: [F64], run: Span, boundaries: [F64]) -> Int {

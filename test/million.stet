@@ -120,6 +120,20 @@ fn check_coarse_grid() {
   insist(thinned.size == 1 and thinned[0].size == 1120, "fewer buckets can be accepted")
 }
 
+// Every other bucket has two overload marks, which should count in its mean as two zeros would.
+fn check_marks(readings: [Reading], per_bucket: Int) {
+  xs = readings.map(reading => F64(reading.second))
+  grid = Grid { width: F64(per_bucket) }
+  options = Options { from: 0.0, to: F64(count), budget: count - 1, mode: :triangles, grid }
+  unmarked = [0.0, 9.9e37, 1.7e308].map(mark => {
+    var ys = readings.map(reading => reading.value)
+    for at in per_bucket + 1..count by 2 * per_bucket { (ys[at], ys[at + 1]) = (mark, -mark) }
+    select(xs, ys, options).segments[0].filter(at => at / per_bucket % 2 == 0)
+  })
+
+  insist(unmarked.all(kept => kept == unmarked[0]), "marks that cancel change no other bucket")
+}
+
 // One reading in a thousand is missing.
 fn patchy_value(reading: Reading) -> F64 {
   if reading.second % 1000 == 500 { F64.nan() } else { reading.value }
@@ -183,6 +197,7 @@ fn main() {
   check_panning(readings, :triangles, (802, 803), 1875, 498_749)
   check_longest_grid(readings, :extremes, 5)
   check_longest_grid(readings, :triangles, 2)
+  for per_bucket in [5, 1250, 250_000] { check_marks(readings, per_bucket) }
 
   with_gaps = readings.filter(reading => reading.second % 10_000 != 9_999)
   for mode in Mode.all {

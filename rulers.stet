@@ -1,0 +1,83 @@
+// Measures one axis of a bucket's triangles, so that their areas can be compared in F64, whatever
+// the size of the values and however they cancel in the means. The common path is inline, which
+// matters where buckets have only a few items.
+
+import math
+
+const shrink = 1.0.ldexp(-600)
+const stretch = 1.0.ldexp(600)
+
+// A fast sum of this many terms is off by under 2e-14 of the sum of their sizes. If they cancel by
+// no more than this factor, that's 2e-10 of the sum itself. README.md's tolerances rest on both.
+const longest_fast_sum = 4096
+const most_cancellation = 1e4
+
+// Measuring from an origin on the triangles keeps the precision of large values, such as
+// timestamps. The scale changes every area alike. It's a power of two, so it only rounds an offset
+// that's negligible beside the largest.
+pub type Ruler {
+  origin: F64,
+  scale: F64,
+
+  // The total offsets of the items before the candidates and after them, which stand for the means.
+  pub readonly before: F64,
+  pub readonly after: F64,
+}
+
+// Chooses a scale at which the areas neither overflow nor vanish. That goes by the totals and not
+// by their items, since items that cancel say nothing about the size of the triangles.
+pub inline fn Ruler.new(origin: F64, before: [F64], candidates: [F64], after: [F64]) -> Ruler {
+  totals = [total_offset(before, origin), total_offset(after, origin)]
+  reach = totals[0].abs() + totals[1].abs() + total_distance(candidates, origin)
+  if reach > 1e120 {
+    return Ruler {
+      origin,
+      scale: shrink,
+      before: shrunk_total_offset(before, origin),
+      after: shrunk_total_offset(after, origin),
+    }
+  }
+
+  scale = if reach < 1e-120 { stretch } else { 1.0 }
+  Ruler { origin, scale, before: totals[0] * scale, after: totals[1] * scale }
+}
+
+// Returns how far a candidate is from the origin, to scale.
+pub fn Ruler.offset(self, value: F64) -> F64 {
+  // Shrinking comes before the subtraction and stretching after it, so that neither overflows.
+  if @scale < 1.0 { value * @scale - @origin * @scale } else { (value - @origin) * @scale }
+}
+
+// Returns the sum of each value less the origin, which is infinite if it's too large for an F64.
+inline fn total_offset(values: [F64], origin: F64) -> F64 {
+  if values.size <= longest_fast_sum {
+    total = math.sum_of(values, value => value - origin)
+    distance = total_distance(values, origin)
+    if distance.is_finite() and distance <= most_cancellation * total.abs() { return total }
+  }
+
+  exact_total_offset(values, origin)
+}
+
+fn exact_total_offset(values: [F64], origin: F64) -> F64 {
+  var total = math.ExactSum.new()
+  total.add_all(values)
+
+  // A product is much faster than a loop, but isn't exact if it's huge or tiny.
+  if origin == 0.0 or 1e-280 < origin.abs() < 1e280 {
+    total.add_product(-origin, F64(values.size))
+  } else {
+    for _ in values { total.add(-origin) }
+  }
+
+  total.value()
+}
+
+// Shrinks the values first, since their total may be too large for an F64.
+fn shrunk_total_offset(values: [F64], origin: F64) -> F64 {
+  total_offset(values.map(value => value * shrink), origin * shrink)
+}
+
+inline fn total_distance(values: [F64], origin: F64) -> F64 {
+  math.sum_of(values, value => (value - origin).abs())
+}
