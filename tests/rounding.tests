@@ -369,7 +369,8 @@ test "marks that cancel count as zeros do in a mean, even where triangles tie" (
 
 test "roundings don't add up in the mean of a large bucket" {
   // The line to the next bucket's mean passes halfway between 0 and 0.1.
-  (low, high, furthest) = each((1e-13, 0.1, 2), (0.0, 0.1 - 1e-13, 1))
+  (low, high, furthest) =
+    each((1e-13, 0.1, 2), (0.0, 0.1 - 1e-13, 1), (3e-14, 0.1, 2), (0.0, 0.1 - 3e-14, 1))
   count = each(4000, 1_000_000)
   xs = [0.0, 1.0, 1.0] + List.filled(count, 2.0)
   ys = [0.0, low, high] + List.filled(count, 0.1)

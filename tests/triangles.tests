@@ -93,3 +93,9 @@ test "huge values of several sizes can cancel in one mean" {
   expect with_middle([1e60, 1e30, -50.0, -1e60, -1e30], Grid { width: 5.0 })
     is [0, 3, 5 | 8, 11, 15]
 }
+
+test "marks whose sum overflows before they cancel don't wipe out tiny readings" {
+  mark = F64.max_value()
+  ys = [0.0, 0.0, 1e-300, 0.0, mark, mark, -mark, -mark, 0.0]
+  expect whole_line(List.filled_by(9, i => F64(i)), ys, 4, each(none, Grid { width: 4.0 }))[1] == 2
+}
