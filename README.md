@@ -171,7 +171,7 @@ Both calls fail with a `Problem`.
 | `:bad_grid` | The width isn't finite and above zero, or the origin isn't finite. Or the origin, `from` or `to` is beyond ±1e40, or more than 1e15 widths from zero. Or the range is more than a million widths long. It's refused even if everything would fit. |
 
 ## Speed
-On one core, bench/main.stet reduces a million readings to 3200 points in about 10 ms. `reduce` holds 16 bytes for each item while it runs. To redraw one series often, keep its xs and ys and call `select`, which skips that and takes 4 to 6 ms. A grid takes about as long in extremes mode, and a third longer in triangles mode. With `skip_missing`, either call copies the readings first, visible or not. That holds 24 more bytes for each item, and takes about 8 ms more for a million.
+On one core, bench/main.stet reduces a million readings to 3200 points in about 10 ms. `reduce` holds 16 bytes for each item while it runs. To redraw one series often, keep its xs and ys and call `select`, which skips that and takes 4 to 6 ms. A grid takes about as long in extremes mode, and up to a third longer in triangles mode. That mode can take up to about four times as long if huge values cancel in every bucket, since their means are then added exactly. With `skip_missing`, either call copies the readings first, visible or not. That holds 24 more bytes for each item, and takes about 8 ms more for a million.
 
 ## What's proved
 These hold for every call of `select`, with any options, so long as `xs` and `ys` have the same size. If they don't, it panics.

@@ -79,6 +79,8 @@ fn largest_triangle(xs: [F64], ys: [F64], previous: Int, piece: Span, next: Span
 
   claim piece.start <= result < piece.end
 
+  if piece.size() == 1 { return piece.start }
+
   x = Ruler(xs[previous], [], xs[piece.start..piece.end], xs[next.start..next.end])
   y = Ruler(ys[previous], [], ys[piece.start..piece.end], ys[next.start..next.end])
 
@@ -100,6 +102,8 @@ fn largest_between_means(xs: [F64], ys: [F64], start: Int, end: Int) -> Int {
 
   claim never panics
   claim start <= result < end
+
+  if end - start == 1 { return start }
 
   // This measures from a candidate, since one item of a mean can be far from the whole triangle.
   x = Ruler(xs[start], xs[..start], xs[start..end], xs[end..])
