@@ -1,8 +1,5 @@
 # Notes
 
-## Open questions about the spec
-- With `skip_missing`, should a line cross a stretch of missing readings that's longer than `max_gap`? The ticket says that the line goes on however many are missing, and doesn't mention `max_gap`. SPEC.md says that no segment bridges a gap longer than the user allows. For now SPEC.md wins: the gap is measured from the reading before to the reading after, so an hour of NaNs breaks the line just as an hour with no items does. The price is that `max_gap` has to leave room for the readings that are skipped.
-
 ## Rules that must always hold
 1. I get back only my own items, each at most once, in the order that I gave them. None is outside my visible range, except the neighbors that I asked for.
 2. I never get more points than my budget, counting the neighbors, with or without a grid.

@@ -43,6 +43,8 @@ demo/main.stet draws a million readings in both modes. To see them, run `stet bu
 
 The items must be in order of x, and may share an x. A y that's NaN or infinite is a missing reading, which is left out and breaks the line, unless you set `skip_missing`. A segment can have just one item, so draw that as a dot.
 
+**Make each zoom level from the original data.** The points of an answer can be further apart than `max_gap`, so reducing it again with the same `max_gap` can break its lines.
+
 | Option | Meaning |
 |-|-|
 | `from`, `to` | The visible range of x, with both ends. Nothing outside it is returned, unless you set `keep_neighbors`. |
@@ -94,6 +96,7 @@ fn main() {
 
 - A missing reading is never returned, and no value is made up for it. It counts for nothing in the budget or in `needed`, and is in no bucket, mean or triangle. A bucket with only missing readings is empty.
 - **`max_gap` still holds,** and is measured from one reading to the next. So leave room for those that you want to skip. With a reading each second, 1.5 breaks the line at every missing one, and 3.5 draws through two in a row.
+- **With no `max_gap` set, the line is drawn through an outage of any length,** so a sensor that was dead for a day looks as if it worked.
 - A neighbor is the nearest item outside the edge that has a reading. Missing readings are passed over, even one that's exactly on the edge.
 - Every x is still checked, and the positions in answers and problems are those of your whole input.
 

@@ -114,6 +114,14 @@ test "the line still breaks between readings that are further apart than max_gap
     == [[1, 2, 3, 4], [7, 8, 9, 10, 11, 13, 14, 15, 17, 18, 19]]
 }
 
+test "a gap is measured from one reading to the next, and by default any gap is crossed" {
+  outage = [1.0, 2.0, nan, nan, 3.0, 4.0]
+  options = Options { ..skipping, to: 5.0, budget: 10 }
+  expect select(xs[..6], outage, Options { ..options, max_gap: 2.0 }).segments == [[0, 1], [4, 5]]
+  expect select(xs[..6], outage, Options { ..options, max_gap: 3.0 }).segments == [[0, 1, 4, 5]]
+  expect select(xs[..6], outage, options).segments == [[0, 1, 4, 5]]
+}
+
 test "no neighbor is sought further from the next reading than max_gap" {
   expect kept(Options { ..reaching, from: 5.0, to: 6.0, max_gap: 3.0 }) == [[4, 7]]
   expect kept(Options { ..reaching, from: 5.0, to: 6.0, max_gap: 2.0 }).is_empty()
