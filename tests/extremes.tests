@@ -1,42 +1,36 @@
-import fewerpoints { Options, Selection, select }
-
-const nan = F64.nan()
-
-// The items are at x = 0, 1, 2 and so on, and the range ends one step after the last.
-fn select_from(ys: [F64], budget: Int) -> Selection {
-  xs = List.filled_by(ys.size, i => F64(i))
-  select(xs, ys, Options { from: 0.0, to: F64(ys.size), budget })
-}
+import fewerpoints { Options, select }
+import ./helpers { nan, select_from }
 
 test "each bucket keeps its first, lowest, highest and last items, in their order" {
-  selection = select_from([5.0, 9.0, 6.0, 1.0, 4.0, 5.0, 3.0, 4.0, 0.0, 5.0, 8.0, 2.0], each(8..12))
+  ys = [5.0, 9.0, 6.0, 1.0, 4.0, 5.0, 3.0, 4.0, 0.0, 5.0, 8.0, 2.0]
+  selection = select_from(ys, each(8..12), :extremes)
   expect selection.boundaries == [6.0]
   expect selection.segments == [[0, 1, 3, 5, 6, 8, 10, 11]]
 }
 
 test "an item with two roles is kept once" {
-  expect select_from([1.0, 2.0, 3.0, 4.0, 5.0], 4).segments == [[0, 4]]
-  expect select_from([7.0; 5], 4).segments == [[0, 4]]
+  expect select_from([1.0, 2.0, 3.0, 4.0, 5.0], 4, :extremes).segments == [[0, 4]]
+  expect select_from([7.0; 5], 4, :extremes).segments == [[0, 4]]
 }
 
 test "the earliest of equal extremes is kept" {
-  expect select_from([5.0, 9.0, 9.0, 1.0, 1.0, 5.0], 4).segments == [[0, 1, 3, 5]]
+  expect select_from([5.0, 9.0, 9.0, 1.0, 1.0, 5.0], 4, :extremes).segments == [[0, 1, 3, 5]]
 }
 
 test "nothing is dropped if everything fits" {
-  selection = select_from([1.0, 2.0, 3.0, 4.0, 5.0], each(5, Int.max_value()))
+  selection = select_from([1.0, 2.0, 3.0, 4.0, 5.0], each(5, Int.max_value()), :extremes)
   expect selection.segments == [[0, 1, 2, 3, 4]] and selection.boundaries.is_empty()
 }
 
 test "each side of a break in a bucket keeps its own extremes" {
   ys = [5.0, 9.0, 6.0, 1.0, 5.0, nan, 5.0, 4.0, 5.0, 6.0, 5.0]
-  expect select_from(ys, 8).segments == [[0, 1, 3, 4], [6, 7, 9, 10]]
+  expect select_from(ys, 8, :extremes).segments == [[0, 1, 3, 4], [6, 7, 9, 10]]
 }
 
 test "a segment needs four points of the budget, or as many as it has" {
   ys = [1.0, nan, 1.0, 2.0, nan, 1.0, 5.0, 3.0, 0.0, 2.0, 2.0]
-  expect select_from(ys, 6) fails :budget_too_small(7)
-  expect select_from(ys, 7).segments == [[0], [2, 3], [5, 6, 8, 10]]
+  expect select_from(ys, 6, :extremes) fails :budget_too_small(7)
+  expect select_from(ys, 7, :extremes).segments == [[0], [2, 3], [5, 6, 8, 10]]
 }
 
 test "a spike outside the range doesn't displace one inside it" {

@@ -1,6 +1,6 @@
-import fewerpoints { Mode, Options, reduce, select }
+import fewerpoints { Options, reduce, select }
+import ./helpers { infinity, nan, numbered }
 
-const nan = F64.nan()
 const hours = [0.0, 3600.0, 7200.0, 10_800.0]
 const between_two = Options { from: 4000.0, to: 7000.0, budget: 100, keep_neighbors: true }
 
@@ -43,7 +43,7 @@ test "no neighbor is sought across a long gap or a missing reading" {
 }
 
 test "an infinite y is no neighbor" {
-  ys = [1.0, each(F64.infinity(), -F64.infinity()), 1.0, 1.0]
+  ys = [1.0, each(infinity, -infinity), 1.0, 1.0]
   expect select(hours, ys, between_two).segments.is_empty()
 }
 
@@ -60,32 +60,28 @@ test "of items that share an x, the neighbor is the one next to the range" {
 }
 
 // The neighbors are the highest and the lowest of all.
-const twelve_xs = List.filled_by(12, i => F64(i))
-const twelve_ys = [100.0, 5.0, 9.0, 1.0, 4.0, 6.0, 2.0, 8.0, 3.0, 7.0, 5.0, -100.0]
+const twelve = numbered([100.0, 5.0, 9.0, 1.0, 4.0, 6.0, 2.0, 8.0, 3.0, 7.0, 5.0, -100.0])
 const inner_ten = Options { from: 0.5, to: 10.5, budget: 12, keep_neighbors: true }
 
-fn of_twelve(budget: Int, mode: Mode) -> List<List<Int>> {
-  select(twelve_xs, twelve_ys, Options { ..inner_ten, budget, mode }).segments
-}
-
 test "a neighbor is in no bucket, so it displaces no extreme" {
-  expect of_twelve(6, :extremes) == [[0, 1, 2, 3, 10, 11]]
-  expect of_twelve(5, :extremes) fails :budget_too_small(6)
-  expect of_twelve(12, :extremes) == [[0, 1, 2, 3, 4, 5, 6, 7, 8, 9, 10, 11]]
+  expect twelve.segments(Options { ..inner_ten, budget: 6 }) == [[0, 1, 2, 3, 10, 11]]
+  expect twelve.segments(Options { ..inner_ten, budget: 5 }) fails :budget_too_small(6)
+  expect twelve.segments(inner_ten) == [[0, 1, 2, 3, 4, 5, 6, 7, 8, 9, 10, 11]]
 }
 
 test "a neighbor is in no triangle" {
-  expect of_twelve(5, :triangles) == [[0, 1, 2, 10, 11]]
-  expect of_twelve(4, :triangles) fails :budget_too_small(5)
+  triangles = Options { ..inner_ten, mode: :triangles }
+  expect twelve.segments(Options { ..triangles, budget: 5 }) == [[0, 1, 2, 10, 11]]
+  expect twelve.segments(Options { ..triangles, budget: 4 }) fails :budget_too_small(5)
 }
 
 test "the buckets are paid for by what the neighbors leave" {
   options = Options { ..inner_ten, budget: 9, min_buckets: 2 }
-  expect select(twelve_xs, twelve_ys, options) fails :budget_too_small(10)
+  expect twelve.select(options) fails :budget_too_small(10)
 
-  selection = select(twelve_xs, twelve_ys, Options { ..options, budget: each(10, 11) })
+  selection = twelve.select(Options { ..options, budget: each(10, 11) })
   expect selection.segments == [[0, 1, 2, 3, 5, 6, 7, 10, 11]] and selection.boundaries == [5.5]
 
   endless = Options { ..options, min_buckets: Int.max_value() }
-  expect select(twelve_xs, twelve_ys, endless) fails :budget_too_small(12)
+  expect twelve.select(endless) fails :budget_too_small(12)
 }

@@ -1,7 +1,6 @@
 import fewerpoints { Grid, Options, Problem, select }
+import ./helpers { infinity, nan, numbered }
 
-const nan = F64.nan()
-const infinity = F64.infinity()
 const roomy = Options { from: 0.0, to: 100.0, budget: 100 }
 
 test "a range that's backward or isn't finite is refused" {
@@ -20,8 +19,14 @@ test "a min_buckets below 1 is refused, after a bad max_gap and before a bad x" 
   expect select([], [], Options { ..options, max_gap: -1.0 }) fails :bad_max_gap
 }
 
+// Takes a width, an origin, and the two ends of a range.
+fn with_grid(place: (F64, F64, F64, F64)) -> Options {
+  (width, origin, from, to) = place
+  Options { ..roomy, from, to, grid: Grid { width, origin } }
+}
+
 test "a bad grid is refused, after a bad min_buckets and before a bad x" {
-  (width, origin, from, to) = each(
+  place = each(
     (0.0, 0.0, 0.0, 19.0),
     (0.0, 0.0, 0.0, 0.0),
     (-1.0, 0.0, 0.0, 19.0),
@@ -34,27 +39,27 @@ test "a bad grid is refused, after a bad min_buckets and before a bad x" {
     (1e40, 0.0, 0.0, 1e41),
   )
 
-  options = Options { ..roomy, from, to, grid: Grid { width, origin } }
+  options = with_grid(place)
   expect select([1.0, 2.0], [0.0, 0.0], options) fails :bad_grid
   expect select([2.0, 1.0], [0.0, 0.0], options) fails :bad_grid
   expect select([], [], Options { ..options, min_buckets: 0 }) fails :bad_min_buckets
 }
 
-fn on_grid(width: F64, origin: F64, from: F64, to: F64) -> List<List<Int>> {
-  select([], [], Options { ..roomy, from, to, grid: Grid { width, origin } }).segments
-}
-
 test "a grid is accepted at each of its limits, and refused just beyond" {
   (width, limit) = each((1.0, 1e15), (1e39, 1e40))
   beyond = limit.nextafter(infinity)
-  expect on_grid(width, -limit, limit, limit).is_empty()
-  expect on_grid(width, limit, -limit, -limit).is_empty()
-  expect on_grid(width, each(beyond, -beyond), 0.0, 0.0) fails :bad_grid
-  expect on_grid(width, 0.0, limit, beyond) fails :bad_grid
-  expect on_grid(width, 0.0, -beyond, -limit) fails :bad_grid
 
-  expect on_grid(1.0, 0.0, 0.0, 1e6).is_empty()
-  expect on_grid(1.0, 0.0, 0.0, 1e6.nextafter(infinity)) fails :bad_grid
+  at_limits = [(width, -limit, limit, limit), (width, limit, -limit, -limit), (1.0, 0.0, 0.0, 1e6)]
+  past_limits = [
+    (width, beyond, 0.0, 0.0),
+    (width, -beyond, 0.0, 0.0),
+    (width, 0.0, limit, beyond),
+    (width, 0.0, -beyond, -limit),
+    (1.0, 0.0, 0.0, 1e6.nextafter(infinity)),
+  ]
+
+  for place in at_limits { expect select([], [], with_grid(place)).segments.is_empty() }
+  for place in past_limits { expect select([], [], with_grid(place)) fails :bad_grid }
 }
 
 test "a bad x is refused, even outside the visible range" {
@@ -91,10 +96,9 @@ test "each problem says what's wrong" {
       + "fewer buckets"
 }
 
-// An item's x is also its position, and the grid gives the range three buckets.
-const forty_xs = List.filled_by(40, i => F64(i))
-const forty_ys = List.filled_by(40, i => F64(i * i % 17))
+const forty = numbered(List.filled_by(40, i => F64(i * i % 17)))
 
+// The grid gives this range three buckets.
 const coarse = Options {
   from: 0.0,
   to: 29.0,
@@ -103,25 +107,23 @@ const coarse = Options {
   grid: Grid { width: 10.0 },
 }
 
-fn of_forty(options: Options) -> List<List<Int>> { select(forty_xs, forty_ys, options).segments }
-
 test "a grid with too few buckets is blamed, unless every visible reading fits" {
-  expect of_forty(Options { ..coarse, budget: each(0, 12, 29) }) fails :too_few_buckets(3)
-  expect of_forty(Options { ..coarse, budget: 30 }) == [List.filled_by(30, i => i)]
+  expect forty.segments(Options { ..coarse, budget: each(0, 12, 29) }) fails :too_few_buckets(3)
+  expect forty.segments(Options { ..coarse, budget: 30 }) == [List.filled_by(30, i => i)]
 }
 
 test "the budget is blamed if the grid has enough buckets, or there's no grid" {
   enough = Options { ..coarse, min_buckets: 3 }
-  expect of_forty(Options { ..enough, budget: 3 }) fails :budget_too_small(12)
-  expect of_forty(enough) == [[0, 4, 9, 10, 13, 17, 19, 20, 21, 23, 29]]
-  expect of_forty(Options { ..coarse, grid: none }) fails :budget_too_small(16)
+  expect forty.segments(Options { ..enough, budget: 3 }) fails :budget_too_small(12)
+  expect forty.segments(enough) == [[0, 4, 9, 10, 13, 17, 19, 20, 21, 23, 29]]
+  expect forty.segments(Options { ..coarse, grid: none }) fails :budget_too_small(16)
 }
 
 test "too few buckets are refused until the neighbors fit too, and after a bad x" {
   options = Options { ..coarse, from: 0.5, to: 29.5, keep_neighbors: true }
-  expect of_forty(Options { ..options, budget: 30 }) fails :too_few_buckets(3)
-  expect of_forty(Options { ..options, budget: 31 }) == [List.filled_by(31, i => i)]
+  expect forty.segments(Options { ..options, budget: 30 }) fails :too_few_buckets(3)
+  expect forty.segments(Options { ..options, budget: 31 }) == [List.filled_by(31, i => i)]
 
-  xs = forty_xs.map(x => if x == 35.0 { 2.0 } else { x })
-  expect select(xs, forty_ys, Options { ..options, budget: each(30, 31) }) fails :x_out_of_order(35)
+  xs = forty.xs.map(x => if x == 35.0 { 2.0 } else { x })
+  expect select(xs, forty.ys, Options { ..options, budget: each(30, 31) }) fails :x_out_of_order(35)
 }

@@ -1,8 +1,7 @@
 // Looks at one series through many windows, and compares what each bucket of a grid keeps.
 import fewerpoints { Grid, Mode, Options, select }
 import random
-
-data Series { xs: List<F64>, ys: List<F64> }
+import ./helpers { Series }
 
 // A bucket that has visible readings, with the positions in the whole series of those that it kept.
 data Bucket { number: Int, kept: List<Int> }
