@@ -73,21 +73,14 @@ test "huge readings that cancel in one bucket's mean don't hide a peak in the ne
   expect numbered(flat).segments(fours)[0].has(10)
 }
 
-test "a grid with too few buckets is refused until every reading fits" {
+test "asking for as many buckets as the grid gives changes nothing" {
   expect twenty.segments(Options { ..sixes, min_buckets: 4 }) == [usual_ten]
-
-  options = Options { ..sixes, min_buckets: each(5, Int.max_value()) }
-  expect twenty.segments(Options { ..options, budget: each(14, 19) }) fails :too_few_buckets(4)
-  expect twenty.segments(Options { ..options, budget: 20 }) == [List.filled_by(20, i => i)]
 }
 
 test "a neighbor costs a point, and is in no bucket" {
   options = Options { ..sixes, from: 0.5, to: 18.5, keep_neighbors: true }
   expect twenty.segments(options) fails :budget_too_small(15)
   expect twenty.segments(Options { ..options, budget: 15 }) == [usual_ten]
-  expect twenty.segments(Options { ..options, budget: 15, min_buckets: 5 }) fails :too_few_buckets(
-    4
-  )
 }
 
 test "a range can be a million widths long, or have no length" {

@@ -108,8 +108,9 @@ const coarse = Options {
 }
 
 test "a grid with too few buckets is blamed, unless every visible reading fits" {
-  expect forty.segments(Options { ..coarse, budget: each(0, 12, 29) }) fails :too_few_buckets(3)
-  expect forty.segments(Options { ..coarse, budget: 30 }) == [List.filled_by(30, i => i)]
+  options = Options { ..coarse, min_buckets: each(4, Int.max_value()) }
+  expect forty.segments(Options { ..options, budget: each(0, 12, 29) }) fails :too_few_buckets(3)
+  expect forty.segments(Options { ..options, budget: 30 }) == [List.filled_by(30, i => i)]
 }
 
 test "the budget is blamed if the grid has enough buckets, or there's no grid" {
@@ -121,7 +122,7 @@ test "the budget is blamed if the grid has enough buckets, or there's no grid" {
 
 test "too few buckets are refused until the neighbors fit too, and after a bad x" {
   options = Options { ..coarse, from: 0.5, to: 29.5, keep_neighbors: true }
-  expect forty.segments(Options { ..options, budget: 30 }) fails :too_few_buckets(3)
+  expect forty.segments(Options { ..options, budget: each(14, 30) }) fails :too_few_buckets(3)
   expect forty.segments(Options { ..options, budget: 31 }) == [List.filled_by(31, i => i)]
 
   xs = forty.xs.map(x => if x == 35.0 { 2.0 } else { x })
