@@ -1,5 +1,6 @@
 // What a budget buys a series with many breaks, and when min_buckets refuses it.
 import fewerpoints { Mode, Options, select }
+import ./helpers { twenty }
 
 const count = 20_000
 const buckets = 100
@@ -51,4 +52,12 @@ test "no more is needed than the visible readings, however many buckets are aske
   options = Options { from: 0.0, to: 9.0, budget: 10, mode: each(Mode.all), min_buckets }
   expect select(xs, xs, options).segments == [[0, 1, 2, 3, 4, 5, 6, 7, 8, 9]]
   expect select(xs, xs, Options { ..options, budget: 9 }) fails :budget_too_small(10)
+}
+
+test "empty buckets count toward min_buckets" {
+  options = Options { from: -980.0, to: 20.0, budget: 15, min_buckets: 4 }
+  expect twenty.select(options) fails :budget_too_small(16)
+
+  selection = twenty.select(Options { ..options, budget: 16 })
+  expect selection.segments == [[0, 1, 5, 19]] and selection.boundaries == [-730.0, -480.0, -230.0]
 }

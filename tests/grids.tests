@@ -36,6 +36,25 @@ test "a line at the end of the range isn't a boundary" {
   expect selection.boundaries == [6.0, 12.0]
 }
 
+test "a reading exactly at the end of the range can displace a spike in the last bucket" {
+  var ys = List.filled(31, 0.0)
+  (ys[15], ys[20]) = (50.0, 60.0)
+  options = Options { from: 0.0, to: 20.0, budget: 12, grid: Grid { width: 10.0 } }
+  expect numbered(ys).segments(options) == [[0, 9, 10, 20]]
+  expect numbered(ys).segments(Options { ..options, to: 21.0 }) == [[0, 9, 10, 15, 19, 20, 21]]
+}
+
+test "a chart jumps when its readings cease to fit" {
+  squares = numbered(List.filled_by(200, i => F64(i * i % 17)))
+  options = Options { from: 0.0, to: 99.0, budget: 100, grid: Grid { width: 25.0 } }
+  whole = squares.select(options)
+  expect whole.segments == [List.filled_by(100, i => i)] and whole.boundaries.is_empty()
+
+  thinned = squares.select(Options { ..options, to: 100.0 })
+  expect thinned.segments == [[0, 4, 24, 25, 30, 34, 49, 50, 51, 55, 74, 75, 81, 85, 100]]
+  expect thinned.boundaries == [25.0, 50.0, 75.0]
+}
+
 test "the origin moves the lines" {
   options = Options { ..sixes, grid: Grid { width: 6.0, origin: each(2.0, -10.0, 602.0) } }
   expect twenty.segments(Options { ..options, budget: 13 }) fails :budget_too_small(14)

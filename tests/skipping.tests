@@ -1,5 +1,5 @@
 import fewerpoints { Grid, Mode, Options, reduce, select }
-import ./helpers { infinity, nan, numbered }
+import ./helpers { infinity, nan, numbered, twenty }
 
 // The readings at 0, 5, 6, 12 and 16 are missing.
 const patchy = numbered([
@@ -127,4 +127,28 @@ test "no neighbor is sought further from the next reading than max_gap" {
   expect patchy.segments(Options { ..reaching, from: 5.0, to: 6.0, max_gap: 2.0 }).is_empty()
   expect patchy.segments(Options { ..reaching, from: 6.5, to: 11.5, max_gap: 2.0 })
     == [[7, 8, 9, 10, 11, 13]]
+}
+
+test "skipping works with every other option at once" {
+  series = twenty.missing([1, 9, 10, 11, 14])
+  four = Options {
+    from: 1.5,
+    to: 18.5,
+    budget: 9,
+    mode: :triangles,
+    max_gap: 3.0,
+    min_buckets: 4,
+    keep_neighbors: true,
+    grid: Grid { width: 5.0 },
+    skip_missing: true,
+  }
+
+  expect series.segments(four) fails :budget_too_small(10)
+  expect series.segments(Options { ..four, budget: each(10, 14) })
+    == [[0, 2, 3, 5, 8], [12, 13, 16, 18, 19]]
+
+  five = Options { ..four, min_buckets: 5 }
+  expect series.segments(Options { ..five, budget: 14 }) fails :too_few_buckets(4)
+  expect series.segments(Options { ..five, budget: 15 })
+    == [[0, 2, 3, 4, 5, 6, 7, 8], [12, 13, 15, 16, 17, 18, 19]]
 }

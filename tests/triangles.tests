@@ -22,6 +22,11 @@ test "the earliest of equal triangles is kept" {
   expect select_from([1.0, 2.0, 3.0, 4.0, 5.0], 3, :triangles).segments == [[0, 1, 4]]
 }
 
+test "a spike is lost among items that share an x, since no triangle has any area" {
+  options = Options { from: 0.0, to: 0.0, budget: 3, mode: :triangles }
+  expect select([0.0; 5], [0.0, 0.0, 99.0, 0.0, 0.0], options).segments == [[0, 1, 4]]
+}
+
 test "a large offset in x changes nothing" {
   ys = List.filled_by(1000, i => F64(i * i % 17))
   xs = List.filled_by(1000, i => 4e15 + F64(i))
