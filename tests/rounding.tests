@@ -1,7 +1,7 @@
 // Draws series whose arithmetic rounds, such as readings 0.1 apart, and judges the answers in exact
 // big integers. A rounded boundary or area has no one right value, so each gets a little slack.
 import big { Integer }
-import fewerpoints { Grid, Mode, Options, select }
+import fewerpoints { Grid, Mode, Options, Selection, select }
 import random
 
 data Point { id: Int, x: F64, y: F64 }
@@ -23,6 +23,10 @@ fn exact(x: F64) -> Integer {
   (fraction, exponent) = x.frexp()
   digits = Integer.from_float(fraction.ldexp(53)) else panic("only finite numbers are judged")
   digits.shl(exponent + 1073)
+}
+
+fn points_of(xs: [F64], ys: [F64]) -> List<Point> {
+  List.filled_by(xs.size, id => Point { id, x: xs[id], y: ys[id] })
 }
 
 fn unbroken_lines(points: [Point], options: Options) -> List<List<Point>> {
@@ -109,7 +113,7 @@ fn extent(take values: List<Integer>) -> Integer {
 // A triangle may fall short of the largest by 1e-9 of the box around the candidates and the other
 // corners, or by 1e-13 of the box that also holds the means' items, whichever is less. Neither
 // depends on how far the box is from zero.
-fn check_triangles(line: [Point], kept: [Int], boundaries: [F64], is_on_grid: Bool = false) {
+fn check_triangles(line: [Point], kept: [Int], boundaries: [F64], is_on_grid: Bool) {
   if line.size < 3 {
     expect kept == line.map(point => point.id)
     return
@@ -137,7 +141,18 @@ fn check_triangles(line: [Point], kept: [Int], boundaries: [F64], is_on_grid: Bo
   }
 }
 
-fn check(points: [Point], options: Options) {
+fn check_segments(lines: [List<Point>], selection: Selection, options: Options) {
+  is_on_grid = options.grid is not none
+  expect selection.segments.size == lines.size
+  for i, line in lines {
+    match options.mode {
+      :extremes => check_extremes(line, selection.segments[i], selection.boundaries)
+      :triangles => check_triangles(line, selection.segments[i], selection.boundaries, is_on_grid)
+    }
+  }
+}
+
+fn check_without_grid(points: [Point], options: Options) {
   (xs, ys) = (points.map(point => point.x), points.map(point => point.y))
   lines = unbroken_lines(points, options)
   (per_line, per_bucket) = if options.mode == :extremes { (4, 4) } else { (3, 1) }
@@ -155,16 +170,11 @@ fn check(points: [Point], options: Options) {
 
   expect selection.boundaries.size == (options.budget - needed) / per_bucket
   check_boundaries(selection.boundaries, options)
-  expect selection.segments.size == lines.size
-  for i, line in lines {
-    match options.mode {
-      :extremes => check_extremes(line, selection.segments[i], selection.boundaries)
-      :triangles => check_triangles(line, selection.segments[i], selection.boundaries)
-    }
-  }
+  check_segments(lines, selection, options)
 }
 
-// Half of the series are on a grid, where ties and near ties are common. The rest have jitter.
+// Half of the series move in whole steps, so that ties and near ties are common. The rest have
+// jitter.
 fn random_points(edit rng: random.Rng, x_axis: Axis, y_axis: Axis) -> List<Point> {
   jitter = F64(rng.below(2))
   var steps = 0.0
@@ -179,17 +189,23 @@ fn random_points(edit rng: random.Rng, x_axis: Axis, y_axis: Axis) -> List<Point
   })
 }
 
+// The options have no budget or grid yet.
+fn random_call(edit rng: random.Rng, x_axis: Axis, mode: Mode) -> (List<Point>, Options) {
+  points = random_points(edit rng, x_axis, Axis.all[rng.below(Axis.all.size)])
+  from = x_axis.origin + x_axis.step * F64(rng.below(30) - 15)
+  to = from + x_axis.step * F64(rng.below(250))
+  max_gap = x_axis.step * F64(2 + rng.below(10))
+  (points, Options { from, to, budget: 0, mode, max_gap })
+}
+
 test "series with fractions and timestamps are reduced rightly, apart from rounding" (
   seed: Int,
   mode: Mode,
 ) {
   var rng = random.new(seed)
   for x_axis in Axis.all {
-    points = random_points(edit rng, x_axis, Axis.all[rng.below(Axis.all.size)])
-    from = x_axis.origin + x_axis.step * F64(rng.below(30) - 15)
-    to = from + x_axis.step * F64(rng.below(250))
-    max_gap = x_axis.step * F64(2 + rng.below(10))
-    check(points, Options { from, to, budget: rng.below(60), mode, max_gap })
+    (points, options) = random_call(edit rng, x_axis, mode)
+    check_without_grid(points, Options { ..options, budget: rng.below(60) })
   }
 }
 
@@ -219,9 +235,9 @@ test "each bucket keeps its largest triangle, whatever the size of the values" (
   options = Options { from: xs[0], to: xs[count - 1], budget: 3 + rng.below(7), mode: :triangles }
 
   selection = select(xs, ys, options)
-  line = List.filled_by(count, id => Point { id, x: xs[id], y: ys[id] })
+  line = points_of(xs, ys)
   expect selection.segments.size == 1
-  check_triangles(line, selection.segments[0], selection.boundaries)
+  check_triangles(line, selection.segments[0], selection.boundaries, is_on_grid: false)
 }
 
 // A line may be off by a rounding of its distance from the origin, and by one of its own place.
@@ -239,33 +255,24 @@ fn check_lines(boundaries: [F64], grid: Grid, options: Options) {
 }
 
 // Gives a call all the budget that it can have without everything fitting.
-fn check_on_grid(points: [Point], options: Options, grid: Grid) {
+fn check_on_grid(points: [Point], options: Options) {
+  grid = options.grid else panic("this is for calls with a grid")
   (xs, ys) = (points.map(point => point.x), points.map(point => point.y))
   lines = unbroken_lines(points, options)
   readings = lines.flatten().size
-  selection = select(xs, ys, Options { ..options, budget: readings - 1, grid }) catch problem {
+  selection = select(xs, ys, Options { ..options, budget: readings - 1 }) catch problem {
     expect problem == :budget_too_small(readings)
     return
   }
 
   check_lines(selection.boundaries, grid, options)
-  expect selection.segments.size == lines.size
-  for i, line in lines {
-    match options.mode {
-      :extremes => check_extremes(line, selection.segments[i], selection.boundaries)
-      :triangles =>
-        check_triangles(line, selection.segments[i], selection.boundaries, is_on_grid: true)
-    }
-  }
+  check_segments(lines, selection, options)
 }
 
 test "series with fractions and timestamps are reduced rightly on a grid" (seed: Int, mode: Mode) {
   var rng = random.new(seed)
   for x_axis in Axis.all {
-    points = random_points(edit rng, x_axis, Axis.all[rng.below(Axis.all.size)])
-    from = x_axis.origin + x_axis.step * F64(rng.below(30) - 15)
-    to = from + x_axis.step * F64(rng.below(250))
-    max_gap = x_axis.step * F64(2 + rng.below(10))
+    (points, options) = random_call(edit rng, x_axis, mode)
 
     // The finest axes are over 1e15 steps from zero, so their widths can't be under six steps.
     grid = Grid {
@@ -273,7 +280,7 @@ test "series with fractions and timestamps are reduced rightly on a grid" (seed:
       origin: if rng.below(2) == 0 { 0.0 } else { x_axis.origin + x_axis.step * rng.float() },
     }
 
-    check_on_grid(points, Options { from, to, budget: 0, mode, max_gap }, grid)
+    check_on_grid(points, Options { ..options, grid })
   }
 }
 
@@ -287,10 +294,9 @@ test "each bucket of a grid keeps its largest triangle, whatever the size of the
   width = (1.0 + rng.float()).ldexp(rng.below(1200) - 1074)
   xs = List.filled_by(count, _ => width * (8.0 * rng.float() - 4.0)).sorted_by(x => x)
   ys = values_of_any_size(edit rng, count)
-  options = Options { from: xs[0], to: xs[count - 1], budget: 0, mode: :triangles }
-  check_on_grid(List.filled_by(count, id => Point { id, x: xs[id], y: ys[id] }), options, Grid {
-    width,
-  })
+  grid = Grid { width }
+  options = Options { from: xs[0], to: xs[count - 1], budget: 0, mode: :triangles, grid }
+  check_on_grid(points_of(xs, ys), options)
 }
 
 // Returns two or three values that add up to nothing, and are below 2 to the power of exponent.
@@ -335,12 +341,12 @@ test "each bucket keeps its largest triangle, whatever cancels in the means" (
   var ys = values_of_any_size(edit rng, count)
   if rng.below(3) == 0 { ys = List.filled(count, ys[0]) }
   boundaries = select(xs, ys, options).boundaries
-  unmarked = List.filled_by(count, id => Point { id, x: xs[id], y: ys[id] })
+  unmarked = points_of(xs, ys)
   for bucket in in_buckets(unmarked[1..count - 1], boundaries) {
     for i, y in marked_values(edit rng, bucket.map(point => point.y)) { ys[bucket[i].id] = y }
   }
 
-  line = List.filled_by(count, id => Point { id, x: xs[id], y: ys[id] })
+  line = points_of(xs, ys)
   check_triangles(line, select(xs, ys, options).segments[0], boundaries, is_on_grid)
 }
 
