@@ -102,14 +102,14 @@ pub fn pieces(xs: [F64], span: Span, boundaries: [F64]) -> List<Span> {
   found
 }
 
-// Whether some pieces follow one another from start to end, and none of them is empty.
-pub spec fn covers(parts: [Span], start: Int, end: Int) -> Bool {
-  if parts.is_empty() { return start == end }
+// Whether some spans follow one another from start to end, and none of them is empty.
+pub spec fn covers(spans: [Span], start: Int, end: Int) -> Bool {
+  if spans.is_empty() { return start == end }
 
-  parts[0].start == start
-    and parts[parts.size - 1].end == end
-    and (every part in parts { start <= part.start < part.end <= end })
-    and every i in 1..parts.size { parts[i - 1].end == parts[i].start }
+  spans[0].start == start
+    and spans[spans.size - 1].end == end
+    and (every span in spans { start <= span.start < span.end <= end })
+    and every i in 1..spans.size { spans[i - 1].end == spans[i].start }
 }
 
 pub spec fn is_in_one_bucket(xs: [F64], piece: Span, boundaries: [F64]) -> Bool {

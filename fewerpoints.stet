@@ -12,9 +12,10 @@ import ./rules {
   is_visibly_enclosed, may_be_joined, keeps_extremes, has_only_readings, crosses_no_break,
   makes_up_no_break, bucket_cost, bucket_of, drawable_count, early_count, has_stand_in,
   has_valid_range, is_first_bad_x, is_axis, is_drawable, is_good_grid, is_edge_kept, is_enclosed,
-  is_extreme, is_in_order, is_left_neighbor, is_line, is_linked, is_neighbor, is_outermost,
-  is_right_neighbor, is_subsequence, is_joined, is_paid_for, last_of, least_budget, lines_inside,
-  neighbor_count, paid_count, reading_positions, rises, short_bucket_count, visible_parts,
+  is_extreme, is_in_order, is_left_neighbor, is_run, is_linked, is_neighbor, is_outermost,
+  is_right_neighbor, is_subsequence, is_joined, is_paid_for, last_of, least_budget,
+  grid_lines_inside, neighbor_count, paid_count, reading_positions, rises, short_bucket_count,
+  visible_segments,
 }
 import ./runs
 import ./span { Span }
@@ -90,16 +91,16 @@ Problem is Shown {
 }
 
 pub data Selection {
-  // The positions of the items to draw, with one list for each unbroken line.
+  // The positions of the items to draw, with a segment for each stretch of unbroken data.
   segments: List<List<Int>>,
 
   // The x where each bucket but the first begins. There are none if every item fitted the budget.
   boundaries: List<F64>,
 }
 
-// Returns the items to draw, with one list for each unbroken line. The items must be in order of x.
-// A y that isn't finite is a missing reading, which breaks the line unless the options skip it. It
-// calls x and y once for each item.
+// Returns the items to draw, with a segment for each stretch of unbroken data. The items must be in
+// order of x. A y that isn't finite is a missing reading, which breaks the line unless the options
+// skip it. It calls x and y once for each item.
 pub fn reduce<T: Copy>(
   items: [T],
   x: fn(T) -> F64,
@@ -171,7 +172,7 @@ pub fn select(xs: [F64], ys: [F64], options: Options) -> Selection fails Problem
   claim if fails :budget_too_small(_) {
     is_valid
       and if options.grid is some(grid) {
-        lines_inside(grid, options.from, options.to).size + 1 >= options.min_buckets
+        grid_lines_inside(grid, options.from, options.to).size + 1 >= options.min_buckets
       }
   }
 
@@ -304,15 +305,15 @@ internal fn choose(xs: [F64], ys: [F64], options: Options) -> Selection fails Pr
 
   // Each segment goes from one break or edge to the next, and crosses none.
   claim if succeeds {
-    every segment in visible_parts(xs, ys, options, result.segments) {
-      segment.size > 0 and is_line(xs, ys, options, segment[0], last_of(segment))
+    every segment in visible_segments(xs, ys, options, result.segments) {
+      segment.size > 0 and is_run(xs, ys, options, segment[0], last_of(segment))
     }
   }
 
   // No visible reading is outside every segment.
   claim every at in 0..xs.size {
     if succeeds and is_drawable(xs, ys, options, at) {
-      any segment in visible_parts(xs, ys, options, result.segments) {
+      any segment in visible_segments(xs, ys, options, result.segments) {
         segment[0] <= at <= last_of(segment)
       }
     }
@@ -324,7 +325,7 @@ internal fn choose(xs: [F64], ys: [F64], options: Options) -> Selection fails Pr
   claim if all_fit { succeeds and result.boundaries.is_empty() }
   claim every at in 0..xs.size {
     if succeeds and all_fit and is_drawable(xs, ys, options, at) {
-      any segment in visible_parts(xs, ys, options, result.segments) { segment.has(at) }
+      any segment in visible_segments(xs, ys, options, result.segments) { segment.has(at) }
     }
   }
 
@@ -337,7 +338,7 @@ internal fn choose(xs: [F64], ys: [F64], options: Options) -> Selection fails Pr
 
   // On a grid, the boundaries are its lines inside the range, whatever the budget.
   claim if succeeds and not all_fit and options.grid is some(grid) {
-    identical(result.boundaries[..], lines_inside(grid, options.from, options.to))
+    identical(result.boundaries[..], grid_lines_inside(grid, options.from, options.to))
   }
 
   // That's never fewer than were asked for.
@@ -356,7 +357,7 @@ internal fn choose(xs: [F64], ys: [F64], options: Options) -> Selection fails Pr
 
   // In extremes mode, every bucket's lowest and highest values survive, in each of its segments.
   claim if succeeds and options.mode == :extremes {
-    every segment in visible_parts(xs, ys, options, result.segments) {
+    every segment in visible_segments(xs, ys, options, result.segments) {
       every at in segment[0]..last_of(segment) + 1 {
         is_enclosed(xs, ys, result.boundaries, segment, at)
       }
@@ -365,7 +366,7 @@ internal fn choose(xs: [F64], ys: [F64], options: Options) -> Selection fails Pr
 
   // So do its first and last items, which are those at a segment's ends and beside a boundary.
   claim if succeeds and options.mode == :extremes {
-    every segment in visible_parts(xs, ys, options, result.segments) {
+    every segment in visible_segments(xs, ys, options, result.segments) {
       every at in segment[0] + 1..last_of(segment) + 1 {
         is_edge_kept(xs, ys, result.boundaries, segment, at)
       }
@@ -374,7 +375,7 @@ internal fn choose(xs: [F64], ys: [F64], options: Options) -> Selection fails Pr
 
   // It keeps nothing else, and the earliest wins a tie.
   claim if succeeds and not all_fit and options.mode == :extremes {
-    every segment in visible_parts(xs, ys, options, result.segments) {
+    every segment in visible_segments(xs, ys, options, result.segments) {
       every at in segment[0]..last_of(segment) + 1 {
         segment.has(at)
           == is_extreme(xs, ys, result.boundaries, segment[0], last_of(segment) + 1, at)
@@ -384,7 +385,7 @@ internal fn choose(xs: [F64], ys: [F64], options: Options) -> Selection fails Pr
 
   // In triangles mode, a segment keeps an item of every bucket that it has any in between its ends.
   claim if succeeds and options.mode == :triangles {
-    every segment in visible_parts(xs, ys, options, result.segments) {
+    every segment in visible_segments(xs, ys, options, result.segments) {
       every at in segment[0] + 1..last_of(segment) {
         has_stand_in(xs, ys, result.boundaries, segment, at)
       }
@@ -393,7 +394,7 @@ internal fn choose(xs: [F64], ys: [F64], options: Options) -> Selection fails Pr
 
   // On a grid, which item that is depends only on the bucket and those on either side of it.
   claim if succeeds and not all_fit and options.mode == :triangles and options.grid is not none {
-    every segment in visible_parts(xs, ys, options, result.segments) {
+    every segment in visible_segments(xs, ys, options, result.segments) {
       every at in segment[0]..last_of(segment) + 1 {
         segment.has(at)
           == triangles.is_apex(xs, ys, result.boundaries, segment[0], last_of(segment) + 1, at)
@@ -404,13 +405,13 @@ internal fn choose(xs: [F64], ys: [F64], options: Options) -> Selection fails Pr
   found = runs.find(xs, ys, options)
   outside = neighbors.find(xs, ys, options)
   readings = found.sum(run => run.size())
-  spec lines = if options.grid is some(grid) {
-    lines_inside(grid, options.from, options.to)
+  spec grid_lines = if options.grid is some(grid) {
+    grid_lines_inside(grid, options.from, options.to)
   } else {
     []
   }
 
-  proof runs_cost_what_is_paid_for(xs, ys, options, found, lines)
+  proof runs_cost_what_is_paid_for(xs, ys, options, found, grid_lines)
   if readings + outside.count() <= options.budget {
     segments = found.map(run => run.positions())
 

@@ -10,9 +10,9 @@ import ./grids
 import ./readings
 import ./rules {
   is_in_order, is_subsequence, bucket_end, bucket_of, bucket_start, drawable_count, is_axis, is_cut,
-  is_extreme, is_joined, is_line, last_of, neighbor_count, stands_out, are_items_at, grid_line,
+  is_extreme, is_joined, is_run, last_of, neighbor_count, stands_out, are_items_at, grid_line,
   is_drawable, is_visibly_enclosed, at_readings, reading_positions, are_valid, is_good_grid,
-  least_budget, lines_inside, visible_parts,
+  least_budget, grid_lines_inside, visible_segments,
 }
 import ./triangles
 
@@ -191,24 +191,24 @@ spec fn Call.shows(self, xs: [F64], ys: [F64], at: Int) -> Bool {
 }
 
 spec fn Call.bucket(self, xs: [F64], at: Int) -> Int {
-  bucket_of(lines_of(@options), xs.get(at) else 0.0)
+  bucket_of(grid_boundaries(@options), xs.get(at) else 0.0)
 }
 
-spec fn lines_of(options: Options) -> [F64] {
-  if options.grid is some(grid) { lines_inside(grid, options.from, options.to) } else { [] }
+spec fn grid_boundaries(options: Options) -> [F64] {
+  if options.grid is some(grid) { grid_lines_inside(grid, options.from, options.to) } else { [] }
 }
 
-// No line inside the range is too far from the origin to be a boundary. The prover can't follow
-// rounding in a much smaller width.
-pub proof fn no_line_is_missed(grid: Grid, from: F64, to: F64, number: Int) {
+// No grid line inside the range is too far from the origin to be a boundary. The prover can't
+// follow rounding in a much smaller width.
+pub proof fn no_grid_line_is_missed(grid: Grid, from: F64, to: F64, number: Int) {
   require is_good_grid(grid, from, to), grid.width >= 1e-40
 
   claim if from < grid_line(grid, number) < to {
-    lines_inside(grid, from, to).has(grid_line(grid, number))
+    grid_lines_inside(grid, from, to).has(grid_line(grid, number))
   }
 
-  grids.far_lines_are_outside(grid, from, to, number)
-  if from < grid_line(grid, number) < to { grids.near_line_is_listed(grid, from, to, number) }
+  grids.far_grid_lines_are_outside(grid, from, to, number)
+  if from < grid_line(grid, number) < to { grids.near_grid_line_is_listed(grid, from, to, number) }
 }
 
 spec fn is_on_chart(item: Item, options: Options) -> Bool {

@@ -55,8 +55,8 @@ pub spec fn is_joined(xs: [F64], ys: [F64], options: Options, at: Int) -> Bool {
     and xs[at] - xs[at - 1] <= options.max_gap
 }
 
-// Whether the items in first..=last make one whole line, with no break in it and one at each end.
-pub spec fn is_line(xs: [F64], ys: [F64], options: Options, first: Int, last: Int) -> Bool {
+// Whether the items in first..=last make one whole run, with no break in it and one at each end.
+pub spec fn is_run(xs: [F64], ys: [F64], options: Options, first: Int, last: Int) -> Bool {
   first <= last
     and is_drawable(xs, ys, options, first)
     and (every at in first + 1..last + 1 { is_joined(xs, ys, options, at) })
@@ -100,7 +100,7 @@ pub spec fn is_outermost(i: Int, segment_count: Int, j: Int, segment_size: Int) 
 }
 
 // Some segments with only their visible readings, leaving out any segment that has none.
-pub spec fn visible_parts(
+pub spec fn visible_segments(
   xs: [F64],
   ys: [F64],
   options: Options,
@@ -108,7 +108,7 @@ pub spec fn visible_parts(
 ) -> [[Int]] {
   segments
     .map(segment => segment.filter(at => is_drawable(xs, ys, options, at)))
-    .filter(part => part.size > 0)
+    .filter(points => points.size > 0)
 }
 
 // Whether the items at a and b have readings, and none between them does.
@@ -292,7 +292,7 @@ pub spec fn stands_out(ys: [F64], start: Int, end: Int, at: Int) -> Bool {
   at == start or at == end - 1 or is_lowest or is_highest
 }
 
-// Whether an item of the line in first..end stands out among that line's items in its bucket.
+// Whether an item of the run in first..end stands out among that run's items in its bucket.
 pub spec fn is_extreme(
   xs: [F64],
   ys: [F64],
@@ -354,15 +354,15 @@ pub spec fn is_in_reach(grid: Grid, x: F64) -> Bool {
   x.is_finite() and x.abs() <= 1e40 and x.abs() <= 1e15 * grid.width
 }
 
-// The place of the line that's this many widths from the origin, for any number that fits an Int.
+// The x of the grid line that's this many widths from the origin, for any number that fits an Int.
 pub spec fn grid_line(grid: Grid, number: Int) -> F64 {
   if not (Int.min_value() <= number <= Int.max_value()) { return F64.nan() }
   grid.origin + F64(number) * grid.width
 }
 
-// The lines that are strictly inside a range, in order. Only those within 4e15 widths of the origin
-// are listed, and proved.stet shows that the others are outside it.
-pub spec fn lines_inside(grid: Grid, from: F64, to: F64) -> [F64] {
+// The grid lines that are strictly inside a range, in order. Only those within 4e15 widths of the
+// origin are listed, and proved.stet shows that the others are outside it.
+pub spec fn grid_lines_inside(grid: Grid, from: F64, to: F64) -> [F64] {
   opaque
   range_list(-4_000_000_000_000_000, 4_000_000_000_000_000)
     .map(number => grid_line(grid, number))
@@ -376,7 +376,7 @@ pub spec fn is_first_bad_x(xs: [F64], at: Int) -> Bool {
     and not (xs[at].is_finite() and (at == 0 or xs[at - 1] <= xs[at]))
 }
 
-// Whether an item is one of its line's first four, or first three in triangles mode.
+// Whether an item is one of its run's first four, or first three in triangles mode.
 pub spec fn is_early(xs: [F64], ys: [F64], options: Options, at: Int) -> Bool {
   has_three_before = is_joined(xs, ys, options, at)
     and is_joined(xs, ys, options, at - 1)
@@ -386,7 +386,7 @@ pub spec fn is_early(xs: [F64], ys: [F64], options: Options, at: Int) -> Bool {
     and not if options.mode == :extremes { has_four_before } else { has_three_before }
 }
 
-// What the items before end cost in one bucket. A line needs a point for each of its early items.
+// What the items before end cost in one bucket. A run needs a point for each of its early items.
 pub spec fn early_count(xs: [F64], ys: [F64], options: Options, end: Int) -> Int {
   range_list(0, end).count(at => is_early(xs, ys, options, at))
 }
@@ -396,7 +396,7 @@ pub spec fn bucket_cost(options: Options) -> Int {
   if options.mode == :extremes { 4 } else { 1 }
 }
 
-// Whether an item costs a point on a grid. In extremes mode, those are a line's first four in each
+// Whether an item costs a point on a grid. In extremes mode, those are a run's first four in each
 // bucket. In triangles mode, they're its two ends, and the first of its others in each bucket.
 pub spec fn is_paid_for(
   xs: [F64],
@@ -428,7 +428,7 @@ pub spec fn paid_count(xs: [F64], ys: [F64], options: Options, boundaries: [F64]
 // How many buckets a grid gives the range, counting empty ones, if that's fewer than are accepted.
 pub spec fn short_bucket_count(options: Options) -> Int? {
   grid = try options.grid
-  count = lines_inside(grid, options.from, options.to).size + 1
+  count = grid_lines_inside(grid, options.from, options.to).size + 1
   if count < options.min_buckets { count } else { none }
 }
 
@@ -437,7 +437,7 @@ pub spec fn short_bucket_count(options: Options) -> Int? {
 // enough buckets.
 pub spec fn least_budget(xs: [F64], ys: [F64], options: Options) -> Int {
   if options.grid is some(grid) {
-    boundaries = lines_inside(grid, options.from, options.to)
+    boundaries = grid_lines_inside(grid, options.from, options.to)
     return neighbor_count(xs, ys, options)
       + if boundaries.size + 1 >= options.min_buckets {
         paid_count(xs, ys, options, boundaries, xs.size)

@@ -1,7 +1,7 @@
 // Finds a series' runs, which are the stretches that can each be drawn as one unbroken line.
 
 import ./fewerpoints { Options }
-import ./rules { drawable_count, early_count, is_drawable, is_in_order, is_joined, is_line }
+import ./rules { drawable_count, early_count, is_drawable, is_in_order, is_joined, is_run }
 import ./span { Span }
 
 // Splits the visible items at each long gap, and at each missing reading, which is left out.
@@ -9,7 +9,7 @@ pub fn find(xs: [F64], ys: [F64], options: Options) -> List<Span> {
   require xs.size == ys.size
   proved require is_in_order(xs), not options.from.is_nan()
 
-  claim every run in result { is_line(xs, ys, options, run.start, run.end - 1) }
+  claim every run in result { is_run(xs, ys, options, run.start, run.end - 1) }
 
   claim are_apart(result, xs.size)
   claim result.sum(run => run.size()) <= xs.size
@@ -29,7 +29,7 @@ pub fn find(xs: [F64], ys: [F64], options: Options) -> List<Span> {
     invariant visible.start <= start <= visible.end
     invariant not is_joined(xs, ys, options, start)
     invariant every run in runs {
-      run.end <= start and is_line(xs, ys, options, run.start, run.end - 1)
+      run.end <= start and is_run(xs, ys, options, run.start, run.end - 1)
     }
 
     invariant runs.sum(run => run.size()) <= start

@@ -1,10 +1,10 @@
-// Shows that attaching the neighbors carries the outer lines on, and changes nothing visible.
+// Shows that attaching the neighbors carries the outer segments on, and changes nothing visible.
 part of neighbors
 
-// Whether some segments are whole lines in order, and leave out no visible reading.
-pub spec fn are_all_lines(xs: [F64], ys: [F64], options: Options, visible: [List<Int>]) -> Bool {
+// Whether some segments are whole runs in order, and leave out no visible reading.
+pub spec fn are_all_runs(xs: [F64], ys: [F64], options: Options, visible: [List<Int>]) -> Bool {
   is_subsequence(visible, xs.size)
-    and (every segment in visible { is_line(xs, ys, options, segment[0], last_of(segment)) })
+    and (every segment in visible { is_run(xs, ys, options, segment[0], last_of(segment)) })
     and every at in 0..xs.size {
       if is_drawable(xs, ys, options, at) {
         any segment in visible { segment[0] <= at <= last_of(segment) }
@@ -15,7 +15,7 @@ pub spec fn are_all_lines(xs: [F64], ys: [F64], options: Options, visible: [List
 // Each neighbor is next to an outer end of the visible segments, or else to the other neighbor.
 proof fn adjoin(xs: [F64], ys: [F64], options: Options, outside: Neighbors, visible: [List<Int>]) {
   require xs.size == ys.size, is_axis(xs), are_valid(options)
-  require outside.are_those_of(xs, ys, options), are_all_lines(xs, ys, options, visible)
+  require outside.are_those_of(xs, ys, options), are_all_runs(xs, ys, options, visible)
 
   claim if visible.is_empty() { (outside.left is none) == (outside.right is none) }
   claim if outside.left is some(left) {
@@ -54,7 +54,7 @@ pub proof fn can_be_attached(
   visible: [List<Int>],
 ) {
   require xs.size == ys.size, is_axis(xs), are_valid(options)
-  require outside.are_those_of(xs, ys, options), are_all_lines(xs, ys, options, visible)
+  require outside.are_those_of(xs, ys, options), are_all_runs(xs, ys, options, visible)
 
   spec whole = outside.attached_to(visible)
 
@@ -79,7 +79,7 @@ pub proof fn can_be_attached(
     whole.last() is some(last) and last.size >= 2 and last_of(last) == at
   }
 
-  claim visible_parts(xs, ys, options, whole) == visible
+  claim visible_segments(xs, ys, options, whole) == visible
 
   adjoin(xs, ys, options, outside, visible)
   if visible.is_empty() {
@@ -101,7 +101,7 @@ pub proof fn can_be_attached(
     }
 
     prove whole.map(segment => segment.filter(at => is_drawable(xs, ys, options, at))) == visible
-    prove visible.filter(part => part.size > 0) == visible
+    prove visible.filter(segment => segment.size > 0) == visible
   }
 }
 

@@ -16,7 +16,7 @@ proof fn runs_cost_what_is_paid_for(
   boundaries: [F64],
 ) {
   require xs.size == ys.size, runs.are_apart(found, xs.size)
-  require every run in found { is_line(xs, ys, options, run.start, run.end - 1) }
+  require every run in found { is_run(xs, ys, options, run.start, run.end - 1) }
   require every at in 0..xs.size {
     if is_drawable(xs, ys, options, at) {
       any run in found { run.start <= at < run.end }
@@ -40,7 +40,7 @@ proof fn first_runs_cost(
   end: Int,
 ) {
   require xs.size == ys.size, 0 <= end <= xs.size, runs.are_apart(found, end)
-  require every run in found { is_line(xs, ys, options, run.start, run.end - 1) }
+  require every run in found { is_run(xs, ys, options, run.start, run.end - 1) }
   require every at in 0..end {
     if is_drawable(xs, ys, options, at) {
       any run in found { run.start <= at < run.end }
@@ -64,7 +64,7 @@ proof fn first_runs_cost(
 
 proof fn one_run_costs(xs: [F64], ys: [F64], options: Options, run: Span, boundaries: [F64]) {
   require xs.size == ys.size, run.start < run.end <= xs.size
-  require is_line(xs, ys, options, run.start, run.end - 1)
+  require is_run(xs, ys, options, run.start, run.end - 1)
 
   claim paid_count(xs, ys, options, boundaries, run.end)
     == paid_count(xs, ys, options, boundaries, run.start)

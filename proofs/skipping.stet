@@ -32,10 +32,12 @@ proof fn choice_is_sound(xs: [F64], ys: [F64], options: Options) {
     }
 
     prove crosses_no_break(xs, ys, options, chosen.segments)
-    parts_are_within(xs, ys, options, chosen.segments)
+    visible_segments_are_within(xs, ys, options, chosen.segments)
     prove every at in 0..ys.size {
       if is_joined(xs, ys, options, at + 1) {
-        any part in visible_parts(xs, ys, options, chosen.segments) { spans(part, at, at + 1) }
+        any visible in visible_segments(xs, ys, options, chosen.segments) {
+          spans(visible, at, at + 1)
+        }
       }
     }
 
@@ -47,12 +49,12 @@ proof fn choice_is_sound(xs: [F64], ys: [F64], options: Options) {
         }
       }
     } by {
-      part_encloses(xs, ys, options, chosen.boundaries, chosen.segments, at)
+      visible_segment_encloses(xs, ys, options, chosen.boundaries, chosen.segments, at)
     }
   }
 }
 
-proof fn part_encloses(
+proof fn visible_segment_encloses(
   xs: [F64],
   ys: [F64],
   options: Options,
@@ -60,8 +62,8 @@ proof fn part_encloses(
   segments: [List<Int>],
   at: Int,
 ) {
-  require any part in visible_parts(xs, ys, options, segments) {
-    is_enclosed(xs, ys, boundaries, part, at)
+  require any visible in visible_segments(xs, ys, options, segments) {
+    is_enclosed(xs, ys, boundaries, visible, at)
   }
 
   claim any segment in segments {
@@ -69,11 +71,16 @@ proof fn part_encloses(
   }
 }
 
-proof fn parts_are_within(xs: [F64], ys: [F64], options: Options, segments: [List<Int>]) {
+proof fn visible_segments_are_within(
+  xs: [F64],
+  ys: [F64],
+  options: Options,
+  segments: [List<Int>],
+) {
   require is_subsequence(segments, xs.size)
 
-  claim every part in visible_parts(xs, ys, options, segments) {
-    any segment in segments { spans(segment, part[0], last_of(part)) }
+  claim every visible in visible_segments(xs, ys, options, segments) {
+    any segment in segments { spans(segment, visible[0], last_of(visible)) }
   }
 }
 

@@ -3,46 +3,46 @@
 // the item, and between those the calls see the same items, breaks and buckets.
 part of proved
 
-// Where an item's line starts.
-spec fn line_start(xs: [F64], ys: [F64], options: Options, at: Int) -> Int {
+// Where an item's run starts.
+spec fn run_start(xs: [F64], ys: [F64], options: Options, at: Int) -> Int {
   decreases at
 
   claim min(0, at) <= result <= at and not is_joined(xs, ys, options, result)
   claim every i in result + 1..at + 1 { is_joined(xs, ys, options, i) }
 
-  if is_joined(xs, ys, options, at) { line_start(xs, ys, options, at - 1) } else { at }
+  if is_joined(xs, ys, options, at) { run_start(xs, ys, options, at - 1) } else { at }
 }
 
-spec fn line_end(xs: [F64], ys: [F64], options: Options, at: Int) -> Int {
+spec fn run_end(xs: [F64], ys: [F64], options: Options, at: Int) -> Int {
   decreases xs.size - at
 
   claim at < result <= max(xs.size, at + 1) and not is_joined(xs, ys, options, result)
   claim every i in at + 1..result { is_joined(xs, ys, options, i) }
 
-  if is_joined(xs, ys, options, at + 1) { line_end(xs, ys, options, at + 1) } else { at + 1 }
+  if is_joined(xs, ys, options, at + 1) { run_end(xs, ys, options, at + 1) } else { at + 1 }
 }
 
-// Whether an item of the line in first..end is kept.
+// Whether an item of the run in first..end is kept.
 spec fn is_chosen(
   xs: [F64],
   ys: [F64],
   mode: Mode,
-  lines: [F64],
+  boundaries: [F64],
   first: Int,
   end: Int,
   at: Int,
 ) -> Bool {
   match mode {
-    :extremes => is_extreme(xs, ys, lines, first, end, at)
-    :triangles => triangles.is_apex(xs, ys, lines, first, end, at)
+    :extremes => is_extreme(xs, ys, boundaries, first, end, at)
+    :triangles => triangles.is_apex(xs, ys, boundaries, first, end, at)
   }
 }
 
 spec fn should_keep(xs: [F64], ys: [F64], options: Options, at: Int) -> Bool {
   opaque
-  (first, end) = (line_start(xs, ys, options, at), line_end(xs, ys, options, at))
+  (first, end) = (run_start(xs, ys, options, at), run_end(xs, ys, options, at))
   is_drawable(xs, ys, options, at)
-    and is_chosen(xs, ys, options.mode, lines_of(options), first, end, at)
+    and is_chosen(xs, ys, options.mode, grid_boundaries(options), first, end, at)
 }
 
 spec fn is_in_range(xs: [F64], options: Options, at: Int) -> Bool {
@@ -55,7 +55,7 @@ proof fn what_is_kept(xs: [F64], ys: [F64], options: Options, at: Int) {
     > options.budget
 
   claim if choose(xs, ys, options) returns chosen {
-    is_in_order(lines_of(options))
+    is_in_order(grid_boundaries(options))
       and if is_in_range(xs, options, at) {
         is_kept(chosen.segments, at) == should_keep(xs, ys, options, at)
       }
@@ -63,34 +63,44 @@ proof fn what_is_kept(xs: [F64], ys: [F64], options: Options, at: Int) {
 
   if choose(xs, ys, options) returns chosen and is_in_range(xs, options, at) {
     if is_drawable(xs, ys, options, at) {
-      spec parts = visible_parts(xs, ys, options, chosen.segments)
-      prove identical(chosen.boundaries[..], lines_of(options))
-      parts_have_it(xs, ys, options, chosen.segments, at)
-      prove every part in parts {
-        if part[0] <= at <= last_of(part) { part.has(at) == should_keep(xs, ys, options, at) }
+      spec shown = visible_segments(xs, ys, options, chosen.segments)
+      prove identical(chosen.boundaries[..], grid_boundaries(options))
+      visible_segments_have_it(xs, ys, options, chosen.segments, at)
+      prove every visible in shown {
+        if visible[0] <= at <= last_of(visible) {
+          visible.has(at) == should_keep(xs, ys, options, at)
+        }
       }
 
-      parts_are_spans(xs, ys, options, chosen.segments)
+      visible_segments_are_spans(xs, ys, options, chosen.segments)
     }
   }
 }
 
-proof fn parts_have_it(xs: [F64], ys: [F64], options: Options, segments: [List<Int>], at: Int) {
+proof fn visible_segments_have_it(
+  xs: [F64],
+  ys: [F64],
+  options: Options,
+  segments: [List<Int>],
+  at: Int,
+) {
   require is_drawable(xs, ys, options, at)
 
   claim is_kept(segments, at)
-    == any part in visible_parts(xs, ys, options, segments) { part.has(at) }
+    == any visible in visible_segments(xs, ys, options, segments) { visible.has(at) }
 }
 
-proof fn parts_are_spans(xs: [F64], ys: [F64], options: Options, segments: [List<Int>]) {
+proof fn visible_segments_are_spans(xs: [F64], ys: [F64], options: Options, segments: [List<Int>]) {
   require is_subsequence(segments, xs.size)
 
-  claim every part in visible_parts(xs, ys, options, segments) { is_between_its_ends(part) }
+  claim every visible in visible_segments(xs, ys, options, segments) {
+    is_between_its_ends(visible)
+  }
 
   prove every segment in segments {
     is_between_its_ends(segment.filter(at => is_drawable(xs, ys, options, at)))
   } by {
-    part_is_a_span(xs, ys, options, segment)
+    visible_points_are_a_span(xs, ys, options, segment)
   }
 }
 
@@ -98,26 +108,28 @@ spec fn is_between_its_ends(positions: [Int]) -> Bool {
   every at in positions { positions[0] <= at <= last_of(positions) }
 }
 
-proof fn part_is_a_span(xs: [F64], ys: [F64], options: Options, segment: [Int]) {
+proof fn visible_points_are_a_span(xs: [F64], ys: [F64], options: Options, segment: [Int]) {
   require every i in 1..segment.size { segment[i - 1] < segment[i] }
   decreases segment.size
 
-  spec part = segment.filter(at => is_drawable(xs, ys, options, at))
+  spec visible = segment.filter(at => is_drawable(xs, ys, options, at))
 
-  claim is_between_its_ends(part) and every at in part { at <= last_of(segment) }
+  claim is_between_its_ends(visible) and every at in visible { at <= last_of(segment) }
 
-  if segment.size > 0 { part_is_a_span(xs, ys, options, segment[..segment.size - 1]) }
+  if segment.size > 0 {
+    visible_points_are_a_span(xs, ys, options, segment[..segment.size - 1])
+  }
 }
 
 // The furthest items on each side that the choice of this one can rest on are in start..end.
-spec fn near_start(xs: [F64], mode: Mode, lines: [F64], at: Int) -> Int {
-  own = bucket_start(xs, lines, 0, at)
-  if mode == :extremes { own } else { bucket_start(xs, lines, 0, own - 1) }
+spec fn near_start(xs: [F64], mode: Mode, boundaries: [F64], at: Int) -> Int {
+  own = bucket_start(xs, boundaries, 0, at)
+  if mode == :extremes { own } else { bucket_start(xs, boundaries, 0, own - 1) }
 }
 
-spec fn near_end(xs: [F64], mode: Mode, lines: [F64], at: Int) -> Int {
-  own = bucket_end(xs, lines, xs.size, at)
-  if mode == :extremes { own } else { bucket_end(xs, lines, xs.size, own) }
+spec fn near_end(xs: [F64], mode: Mode, boundaries: [F64], at: Int) -> Int {
+  own = bucket_end(xs, boundaries, xs.size, at)
+  if mode == :extremes { own } else { bucket_end(xs, boundaries, xs.size, own) }
 }
 
 // Whether a call has the items in start..end in its range, and another beyond each end of them.
@@ -131,11 +143,11 @@ spec fn Call.surrounds(self, xs: [F64], start: Int, end: Int) -> Bool {
 proof fn middle_is_surrounded(xs: [F64], ys: [F64], call: Call, at: Int) {
   require is_axis(xs), call.end <= xs.size, 0 <= at < xs.size, call.has_in_middle(xs, ys, at)
 
-  spec lines = lines_of(call.options)
-  spec start = near_start(xs, call.options.mode, lines, at)
-  spec end = near_end(xs, call.options.mode, lines, at)
-  spec own_start = bucket_start(xs, lines, 0, at)
-  spec own_end = bucket_end(xs, lines, xs.size, at)
+  spec boundaries = grid_boundaries(call.options)
+  spec start = near_start(xs, call.options.mode, boundaries, at)
+  spec end = near_end(xs, call.options.mode, boundaries, at)
+  spec own_start = bucket_start(xs, boundaries, 0, at)
+  spec own_end = bucket_end(xs, boundaries, xs.size, at)
 
   claim call.surrounds(xs, start, end)
 
@@ -143,7 +155,7 @@ proof fn middle_is_surrounded(xs: [F64], ys: [F64], call: Call, at: Int) {
     (if call.bucket(xs, i) < call.bucket(xs, at) { i < own_start })
       and if call.bucket(xs, i) > call.bucket(xs, at) { i >= own_end }
   } by {
-    is_beyond_bucket(xs, lines, at, i)
+    is_beyond_bucket(xs, boundaries, at, i)
   }
 
   if call.options.mode == :triangles {
@@ -152,8 +164,8 @@ proof fn middle_is_surrounded(xs: [F64], ys: [F64], call: Call, at: Int) {
         if call.bucket(xs, j) < call.bucket(xs, i) { j < start }
       }
     } by {
-      buckets.buckets_rise(lines, xs[i], xs[own_start - 1])
-      is_beyond_bucket(xs, lines, own_start - 1, j)
+      buckets.buckets_rise(boundaries, xs[i], xs[own_start - 1])
+      is_beyond_bucket(xs, boundaries, own_start - 1, j)
     }
 
     prove every i in own_end..xs.size {
@@ -161,38 +173,38 @@ proof fn middle_is_surrounded(xs: [F64], ys: [F64], call: Call, at: Int) {
         if call.bucket(xs, j) > call.bucket(xs, i) { j >= end }
       }
     } by {
-      buckets.buckets_rise(lines, xs[own_end], xs[i])
-      is_beyond_bucket(xs, lines, own_end, j)
+      buckets.buckets_rise(boundaries, xs[own_end], xs[i])
+      is_beyond_bucket(xs, boundaries, own_end, j)
     }
   }
 
   prove any i in call.start..start { call.shows(xs, ys, i) }
   prove any i in end..call.end { call.shows(xs, ys, i) }
-  prove is_cut(xs, lines, end) and xs[end - 1] <= xs[end] <= call.options.to
+  prove is_cut(xs, boundaries, end) and xs[end - 1] <= xs[end] <= call.options.to
 }
 
-proof fn is_beyond_bucket(xs: [F64], lines: [F64], at: Int, other: Int) {
+proof fn is_beyond_bucket(xs: [F64], boundaries: [F64], at: Int, other: Int) {
   require is_axis(xs), 0 <= at < xs.size, 0 <= other < xs.size
 
-  spec start = bucket_start(xs, lines, 0, at)
-  spec end = bucket_end(xs, lines, xs.size, at)
+  spec start = bucket_start(xs, boundaries, 0, at)
+  spec end = bucket_end(xs, boundaries, xs.size, at)
 
-  claim if bucket_of(lines, xs[other]) < bucket_of(lines, xs[at]) { other < start }
-  claim if bucket_of(lines, xs[other]) > bucket_of(lines, xs[at]) { other >= end }
+  claim if bucket_of(boundaries, xs[other]) < bucket_of(boundaries, xs[at]) { other < start }
+  claim if bucket_of(boundaries, xs[other]) > bucket_of(boundaries, xs[at]) { other >= end }
 }
 
 // A boundary of one call is one of the other's too, if it's inside the other's range.
 proof fn cut_carries_over(xs: [F64], a: Options, b: Options, at: Int) {
-  require is_in_order(lines_of(b)), identical(a.grid, b.grid), 0 < at < xs.size
+  require is_in_order(grid_boundaries(b)), identical(a.grid, b.grid), 0 < at < xs.size
   require b.from <= xs[at - 1] <= xs[at] < b.to
 
-  claim if is_cut(xs, lines_of(a), at) { is_cut(xs, lines_of(b), at) }
+  claim if is_cut(xs, grid_boundaries(a), at) { is_cut(xs, grid_boundaries(b), at) }
 
-  if is_cut(xs, lines_of(a), at) and b.grid is some(grid) {
-    prove every line in lines_of(a) {
-      if xs[at - 1] < line <= xs[at] { is_cut(xs, lines_of(b), at) }
+  if is_cut(xs, grid_boundaries(a), at) and b.grid is some(grid) {
+    prove every boundary in grid_boundaries(a) {
+      if xs[at - 1] < boundary <= xs[at] { is_cut(xs, grid_boundaries(b), at) }
     } by {
-      grids.line_is_shared(grid, a.from, a.to, b.from, b.to, line)
+      grids.grid_line_is_shared(grid, a.from, a.to, b.from, b.to, boundary)
     }
   }
 }
@@ -202,10 +214,10 @@ proof fn cut_carries_over(xs: [F64], a: Options, b: Options, at: Int) {
 spec fn are_alike(
   xs: [F64],
   ys: [F64],
-  lines: [F64],
+  boundaries: [F64],
   other_xs: [F64],
   other_ys: [F64],
-  other_lines: [F64],
+  other_boundaries: [F64],
   shift: Int,
   start: Int,
   end: Int,
@@ -220,7 +232,7 @@ spec fn are_alike(
       identical(xs[i], other_xs[i - shift]) and identical(ys[i], other_ys[i - shift])
     })
     and every i in start..end + 1 {
-      is_cut(xs, lines, i) == is_cut(other_xs, other_lines, i - shift)
+      is_cut(xs, boundaries, i) == is_cut(other_xs, other_boundaries, i - shift)
     }
 }
 
@@ -230,14 +242,14 @@ proof fn calls_agree(xs: [F64], ys: [F64], a: Call, b: Call, at: Int) {
     a.end <= xs.size,
     b.end <= xs.size,
     0 <= at < xs.size
-  require is_in_order(lines_of(a.options)),
-    is_in_order(lines_of(b.options)),
+  require is_in_order(grid_boundaries(a.options)),
+    is_in_order(grid_boundaries(b.options)),
     identical(a.options.grid, b.options.grid)
   require a.options.mode == b.options.mode, a.options.max_gap == b.options.max_gap
   require a.has_in_middle(xs, ys, at), b.has_in_middle(xs, ys, at)
 
   spec mode = a.options.mode
-  spec a_lines = lines_of(a.options)
+  spec a_boundaries = grid_boundaries(a.options)
   spec a_xs = xs[a.start..a.end]
   spec a_ys = ys[a.start..a.end]
   spec b_xs = xs[b.start..b.end]
@@ -251,8 +263,8 @@ proof fn calls_agree(xs: [F64], ys: [F64], a: Call, b: Call, at: Int) {
   middle_is_surrounded(xs, ys, b, at)  // Both calls have to see all that the choice rests on.
   same_reach(xs, a, b, at)
 
-  spec start = near_start(xs, mode, a_lines, at)
-  spec end = near_end(xs, mode, a_lines, at)
+  spec start = near_start(xs, mode, a_boundaries, at)
+  spec end = near_end(xs, mode, a_boundaries, at)
   window_agrees(xs, ys, a, a.options, start, end, at)
   window_agrees(xs, ys, b, a.options, start, end, at)
 }
@@ -260,35 +272,35 @@ proof fn calls_agree(xs: [F64], ys: [F64], a: Call, b: Call, at: Int) {
 // Two calls cut the items that they both surround alike, so a choice reaches as far in both.
 proof fn same_reach(xs: [F64], a: Call, b: Call, at: Int) {
   spec mode = a.options.mode
-  spec a_lines = lines_of(a.options)
-  spec b_lines = lines_of(b.options)
-  spec a_start = near_start(xs, mode, a_lines, at)
-  spec a_end = near_end(xs, mode, a_lines, at)
-  spec b_start = near_start(xs, mode, b_lines, at)
-  spec b_end = near_end(xs, mode, b_lines, at)
+  spec a_boundaries = grid_boundaries(a.options)
+  spec b_boundaries = grid_boundaries(b.options)
+  spec a_start = near_start(xs, mode, a_boundaries, at)
+  spec a_end = near_end(xs, mode, a_boundaries, at)
+  spec b_start = near_start(xs, mode, b_boundaries, at)
+  spec b_end = near_end(xs, mode, b_boundaries, at)
 
   require is_axis(xs),
-    is_in_order(lines_of(a.options)),
-    is_in_order(lines_of(b.options)),
+    is_in_order(grid_boundaries(a.options)),
+    is_in_order(grid_boundaries(b.options)),
     identical(a.options.grid, b.options.grid)
   require a.surrounds(xs, a_start, a_end), b.surrounds(xs, b_start, b_end)
 
   claim a_start == b_start and a_end == b_end
-  claim every i in a_start..a_end + 1 { is_cut(xs, a_lines, i) == is_cut(xs, b_lines, i) }
+  claim every i in a_start..a_end + 1 { is_cut(xs, a_boundaries, i) == is_cut(xs, b_boundaries, i) }
 
   prove every i in b_start..b_end {
-    if is_cut(xs, a_lines, i) { is_cut(xs, b_lines, i) }
+    if is_cut(xs, a_boundaries, i) { is_cut(xs, b_boundaries, i) }
   } by {
     cut_carries_over(xs, a.options, b.options, i)
   }
 
   prove every i in a_start..a_end {
-    if is_cut(xs, b_lines, i) { is_cut(xs, a_lines, i) }
+    if is_cut(xs, b_boundaries, i) { is_cut(xs, a_boundaries, i) }
   } by {
     cut_carries_over(xs, b.options, a.options, i)
   }
 
-  prove bucket_end(xs, a_lines, xs.size, at) == bucket_end(xs, b_lines, xs.size, at)
+  prove bucket_end(xs, a_boundaries, xs.size, at) == bucket_end(xs, b_boundaries, xs.size, at)
 }
 
 // A call keeps an item just if it would be kept from the whole series, with any options that see
@@ -302,14 +314,15 @@ proof fn window_agrees(
   end: Int,
   at: Int,
 ) {
-  spec lines = lines_of(whole)
-  spec own_lines = lines_of(call.options)
+  spec boundaries = grid_boundaries(whole)
+  spec own_boundaries = grid_boundaries(call.options)
 
   require xs.size == ys.size <= 1 << 48, is_axis(xs), call.surrounds(xs, start, end)
   require whole.from <= xs[start - 1], xs[end] <= whole.to
   require whole.mode == call.options.mode, whole.max_gap == call.options.max_gap
-  require start == near_start(xs, whole.mode, lines, at), end == near_end(xs, whole.mode, lines, at)
-  require every i in start..end + 1 { is_cut(xs, lines, i) == is_cut(xs, own_lines, i) }
+  require start == near_start(xs, whole.mode, boundaries, at),
+    end == near_end(xs, whole.mode, boundaries, at)
+  require every i in start..end + 1 { is_cut(xs, boundaries, i) == is_cut(xs, own_boundaries, i) }
 
   spec own_xs = xs[call.start..call.end]
   spec own_ys = ys[call.start..call.end]
@@ -326,23 +339,23 @@ proof fn window_agrees(
     is_joined(xs, ys, whole, i) == is_joined(own_xs, own_ys, call.options, i - shift)
   }
 
-  spec first = line_start(xs, ys, whole, at)
-  spec stop = line_end(xs, ys, whole, at)
-  spec own_first = line_start(own_xs, own_ys, call.options, at - shift)
-  spec own_stop = line_end(own_xs, own_ys, call.options, at - shift)
+  spec first = run_start(xs, ys, whole, at)
+  spec stop = run_end(xs, ys, whole, at)
+  spec own_first = run_start(own_xs, own_ys, call.options, at - shift)
+  spec own_stop = run_end(own_xs, own_ys, call.options, at - shift)
   choices_agree(
-    xs, ys, lines, own_xs, own_ys, own_lines, whole.mode, shift, start, end, first, stop, own_first,
-    own_stop, at,
+    xs, ys, boundaries, own_xs, own_ys, own_boundaries, whole.mode, shift, start, end, first, stop,
+    own_first, own_stop, at,
   )
 }
 
 proof fn choices_agree(
   xs: [F64],
   ys: [F64],
-  lines: [F64],
+  boundaries: [F64],
   other_xs: [F64],
   other_ys: [F64],
-  other_lines: [F64],
+  other_boundaries: [F64],
   mode: Mode,
   shift: Int,
   start: Int,
@@ -353,52 +366,72 @@ proof fn choices_agree(
   other_stop: Int,
   at: Int,
 ) {
-  require are_alike(xs, ys, lines, other_xs, other_ys, other_lines, shift, start, end)
-  require start == near_start(xs, mode, lines, at), end == near_end(xs, mode, lines, at)
+  require are_alike(xs, ys, boundaries, other_xs, other_ys, other_boundaries, shift, start, end)
+  require start == near_start(xs, mode, boundaries, at), end == near_end(xs, mode, boundaries, at)
   require first <= at < stop
   require max(first, start - 1) == max(other_first + shift, start - 1)
   require min(stop, end + 1) == min(other_stop + shift, end + 1)
 
-  claim is_chosen(xs, ys, mode, lines, first, stop, at)
-    == is_chosen(other_xs, other_ys, mode, other_lines, other_first, other_stop, at - shift)
+  claim is_chosen(xs, ys, mode, boundaries, first, stop, at)
+    == is_chosen(other_xs, other_ys, mode, other_boundaries, other_first, other_stop, at - shift)
 
   if mode == :extremes {
     extremes_agree(
       ys,
       other_ys,
       shift,
-      bucket_start(xs, lines, first, at),
-      bucket_end(xs, lines, stop, at),
+      bucket_start(xs, boundaries, first, at),
+      bucket_end(xs, boundaries, stop, at),
       at,
     )
   } else if first < at < stop - 1 {
-    spec own_start = bucket_start(xs, lines, first + 1, at)
-    spec own_end = bucket_end(xs, lines, stop - 1, at)
-    starts_agree(xs, lines, other_xs, other_lines, shift, start, first + 1, other_first + 1, at)
+    spec own_start = bucket_start(xs, boundaries, first + 1, at)
+    spec own_end = bucket_end(xs, boundaries, stop - 1, at)
     starts_agree(
       xs,
-      lines,
+      boundaries,
       other_xs,
-      other_lines,
+      other_boundaries,
+      shift,
+      start,
+      first + 1,
+      other_first + 1,
+      at,
+    )
+    starts_agree(
+      xs,
+      boundaries,
+      other_xs,
+      other_boundaries,
       shift,
       start,
       first + 1,
       other_first + 1,
       own_start - 1,
     )
-    ends_agree(xs, lines, other_xs, other_lines, shift, end, stop - 1, other_stop - 1, own_end)
+    ends_agree(
+      xs,
+      boundaries,
+      other_xs,
+      other_boundaries,
+      shift,
+      end,
+      stop - 1,
+      other_stop - 1,
+      own_end,
+    )
 
-    spec before = bucket_start(xs, lines, first + 1, own_start - 1)
-    spec after = bucket_end(xs, lines, stop - 1, own_end)
+    spec before = bucket_start(xs, boundaries, first + 1, own_start - 1)
+    spec after = bucket_end(xs, boundaries, stop - 1, own_end)
     apexes_agree(xs, ys, other_xs, other_ys, shift, before, own_start, own_end, after)
   }
 }
 
 proof fn starts_agree(
   xs: [F64],
-  lines: [F64],
+  boundaries: [F64],
   other_xs: [F64],
-  other_lines: [F64],
+  other_boundaries: [F64],
   shift: Int,
   start: Int,
   first: Int,
@@ -406,47 +439,57 @@ proof fn starts_agree(
   at: Int,
 ) {
   require start <= at,
-    is_cut(xs, lines, start),
+    is_cut(xs, boundaries, start),
     max(first, start) == max(other_first + shift, start)
   require every i in start..at + 1 {
-    is_cut(xs, lines, i) == is_cut(other_xs, other_lines, i - shift)
+    is_cut(xs, boundaries, i) == is_cut(other_xs, other_boundaries, i - shift)
   }
 
   decreases at - start
 
-  claim bucket_start(xs, lines, first, at) >= start
-  claim bucket_start(xs, lines, first, at)
-    == bucket_start(other_xs, other_lines, other_first, at - shift) + shift
+  claim bucket_start(xs, boundaries, first, at) >= start
+  claim bucket_start(xs, boundaries, first, at)
+    == bucket_start(other_xs, other_boundaries, other_first, at - shift) + shift
 
   if start < at {
-    starts_agree(xs, lines, other_xs, other_lines, shift, start, first, other_first, at - 1)
+    starts_agree(
+      xs,
+      boundaries,
+      other_xs,
+      other_boundaries,
+      shift,
+      start,
+      first,
+      other_first,
+      at - 1,
+    )
   }
 }
 
 proof fn ends_agree(
   xs: [F64],
-  lines: [F64],
+  boundaries: [F64],
   other_xs: [F64],
-  other_lines: [F64],
+  other_boundaries: [F64],
   shift: Int,
   end: Int,
   stop: Int,
   other_stop: Int,
   at: Int,
 ) {
-  require at < end, is_cut(xs, lines, end), min(stop, end) == min(other_stop + shift, end)
+  require at < end, is_cut(xs, boundaries, end), min(stop, end) == min(other_stop + shift, end)
   require every i in at + 1..end + 1 {
-    is_cut(xs, lines, i) == is_cut(other_xs, other_lines, i - shift)
+    is_cut(xs, boundaries, i) == is_cut(other_xs, other_boundaries, i - shift)
   }
 
   decreases end - at
 
-  claim bucket_end(xs, lines, stop, at) <= end
-  claim bucket_end(xs, lines, stop, at)
-    == bucket_end(other_xs, other_lines, other_stop, at - shift) + shift
+  claim bucket_end(xs, boundaries, stop, at) <= end
+  claim bucket_end(xs, boundaries, stop, at)
+    == bucket_end(other_xs, other_boundaries, other_stop, at - shift) + shift
 
   if at + 1 < end {
-    ends_agree(xs, lines, other_xs, other_lines, shift, end, stop, other_stop, at + 1)
+    ends_agree(xs, boundaries, other_xs, other_boundaries, shift, end, stop, other_stop, at + 1)
   }
 }
 

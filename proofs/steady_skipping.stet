@@ -32,7 +32,7 @@ proof fn what_skipping_keeps(xs: [F64], ys: [F64], call: Call, at: Int) {
   spec seen_ys = ys[call.start..call.end]
 
   claim if select(seen_xs, seen_ys, call.options) returns skipped {
-    is_in_order(lines_of(call.options))
+    is_in_order(grid_boundaries(call.options))
       and if call.verdict(xs, ys, at) is some(verdict) {
         is_kept(skipped.segments, at - call.start) == verdict
       }
@@ -49,7 +49,7 @@ proof fn what_skipping_keeps(xs: [F64], ys: [F64], call: Call, at: Int) {
     prove is_axis(seen_xs) and are_valid(own.options)
     prove choose(own_xs, own_ys, own.options) returns _
     if choose(own_xs, own_ys, own.options) returns removed {
-      prove identical(lines_of(own.options), lines_of(call.options))
+      prove identical(grid_boundaries(own.options), grid_boundaries(call.options))
       what_is_kept(own_xs, own_ys, own.options, rank)
       kept_alike(
         skipped.segments,
@@ -64,7 +64,7 @@ proof fn what_skipping_keeps(xs: [F64], ys: [F64], call: Call, at: Int) {
 
 proof fn skipping_calls_agree(xs: [F64], ys: [F64], a: Call, b: Call, at: Int) {
   require xs.size == ys.size <= 1 << 48, is_axis(xs), a.end <= xs.size, b.end <= xs.size
-  require is_in_order(lines_of(a.options)), is_in_order(lines_of(b.options))
+  require is_in_order(grid_boundaries(a.options)), is_in_order(grid_boundaries(b.options))
   require identical(a.options.grid, b.options.grid)
   require a.options.mode == b.options.mode, a.options.max_gap == b.options.max_gap
   require 0 <= at < xs.size, ys[at].is_finite()

@@ -28,7 +28,7 @@ test "moving the start of the range only changes the first bucket" {
   expect twenty.segments(Options { ..sixes, from: 2.0 }) == [[2, 3, 5, 6, 11, 12, 16, 17, 18, 19]]
 }
 
-test "a line at the end of the range isn't a boundary" {
+test "a grid line at the end of the range isn't a boundary" {
   expect twenty.segments(Options { ..sixes, to: 18.0, budget: 11 }) fails :budget_too_small(12)
 
   selection = twenty.select(Options { ..sixes, to: 18.0, budget: 12 })
@@ -55,7 +55,7 @@ test "a chart jumps when its readings cease to fit" {
   expect thinned.boundaries == [25.0, 50.0, 75.0]
 }
 
-test "the origin moves the lines" {
+test "the origin moves the grid lines" {
   options = Options { ..sixes, grid: Grid { width: 6.0, origin: each(2.0, -10.0, 602.0) } }
   expect twenty.segments(Options { ..options, budget: 13 }) fails :budget_too_small(14)
 

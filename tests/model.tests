@@ -39,22 +39,22 @@ table Units    | x_origin: F64 | x_step: F64  | y_origin: F64 | y_step: F64 {
 fn Units.x(self, x: Int) -> F64 { @x_origin + F64(x) * @x_step }
 fn Units.y(self, y: Int) -> F64 { @y_origin + F64(y) * @y_step }
 
-fn unbroken_lines(items: [Item], request: Request) -> List<List<Point>> {
-  var lines = List<List<Point>>()
+fn runs_of(items: [Item], request: Request) -> List<List<Point>> {
+  var runs = List<List<Point>>()
   for item in items.filter(item => request.from <= item.x <= request.to) {
     y = item.y else continue
-    continues = lines.last()?.last() is some(before)
+    continues = runs.last()?.last() is some(before)
       and (request.skip_missing or before.id == item.id - 1)
       and item.x - before.x <= request.max_gap
 
-    if not continues { lines.push([]) }
-    lines[lines.size - 1].push(Point { id: item.id, x: item.x, y })
+    if not continues { runs.push([]) }
+    runs[runs.size - 1].push(Point { id: item.id, x: item.x, y })
   }
 
-  lines
+  runs
 }
 
-fn lines_inside(grid: Lattice, request: Request) -> List<Int> {
+fn grid_lines_inside(grid: Lattice, request: Request) -> List<Int> {
   List
     .filled_by(request.to - request.from + 1, i => request.from + i)
     .filter(x => request.from < x < request.to and (x - grid.origin) % grid.width == 0)
@@ -63,7 +63,7 @@ fn lines_inside(grid: Lattice, request: Request) -> List<Int> {
 // The count only matters without a grid.
 fn in_buckets(points: [Point], request: Request, count: Int) -> List<List<Point>> {
   if request.grid is some(grid) {
-    boundaries = lines_inside(grid, request)
+    boundaries = grid_lines_inside(grid, request)
     return points.group_by(point => boundaries.count(x => x <= point.x)).values()
   }
 
@@ -80,8 +80,8 @@ fn best(points: [Point], score: fn(Point) -> Int) -> Point {
   points.sorted_by(point => -score(point))[0]
 }
 
-fn by_extremes(line: [Point], request: Request, count: Int) -> List<Point> {
-  in_buckets(line, request, count).flat_map(bucket => {
+fn by_extremes(run: [Point], request: Request, count: Int) -> List<Point> {
+  in_buckets(run, request, count).flat_map(bucket => {
     chosen = [bucket[0], bucket[bucket.size - 1], best(bucket, p => p.y), best(bucket, p => -p.y)]
     bucket.filter(point => chosen.has(point))
   })
@@ -93,18 +93,18 @@ fn area(before: [Point], b: Point, after: [Point]) -> Int {
   before.sum(a => after.sum(c => a.x * (b.y - c.y) + b.x * (c.y - a.y) + c.x * (a.y - b.y))).abs()
 }
 
-fn by_triangles(line: [Point], request: Request, count: Int) -> List<Point> {
-  if line.size < 3 { return copy line }
-  var groups = in_buckets(line[1..line.size - 1], request, count)
-  groups.push([line[line.size - 1]])
+fn by_triangles(run: [Point], request: Request, count: Int) -> List<Point> {
+  if run.size < 3 { return copy run }
+  var groups = in_buckets(run[1..run.size - 1], request, count)
+  groups.push([run[run.size - 1]])
 
-  var kept: List<Point> = [line[0]]
+  var kept: List<Point> = [run[0]]
   for i in 0..groups.size - 1 {
     before = if request.grid is not none and i > 0 { groups[i - 1] } else { [kept[kept.size - 1]] }
     kept.push(best(groups[i], point => area(before, point, groups[i + 1])))
   }
 
-  kept + [line[line.size - 1]]
+  kept + [run[run.size - 1]]
 }
 
 fn actual_ids(items: [Item], request: Request, units: Units) -> List<List<Int>> {
@@ -131,33 +131,33 @@ fn actual_ids(items: [Item], request: Request, units: Units) -> List<List<Int>> 
   segments.map(segment => segment.map(item => item.id))
 }
 
-// How many buckets a budget pays for, which is none if it doesn't cover the lines.
-fn buckets_paid_for(lines: [List<Point>], mode: Mode, budget: Int) -> Int {
-  spare = budget - lines.sum(line => min(line.size, if mode == :extremes { 4 } else { 3 }))
+// How many buckets a budget pays for, which is none if it doesn't cover the runs.
+fn buckets_paid_for(runs: [List<Point>], mode: Mode, budget: Int) -> Int {
+  spare = budget - runs.sum(run => min(run.size, if mode == :extremes { 4 } else { 3 }))
   if spare < 0 { 0 } else if mode == :extremes { 1 + spare / 4 } else { 1 + spare }
 }
 
-fn cost_on_grid(line: [Point], request: Request) -> Int {
+fn cost_on_grid(run: [Point], request: Request) -> Int {
   if request.mode == :extremes {
-    return in_buckets(line, request, 0).sum(bucket => min(bucket.size, 4))
+    return in_buckets(run, request, 0).sum(bucket => min(bucket.size, 4))
   }
 
-  others = line.filter(point => not is_end(line, point))
-  line.count(point => is_end(line, point)) + in_buckets(others, request, 0).size
+  others = run.filter(point => not is_end(run, point))
+  run.count(point => is_end(run, point)) + in_buckets(others, request, 0).size
 }
 
-fn is_end(line: [Point], point: Point) -> Bool { point == line[0] or point == line[line.size - 1] }
+fn is_end(run: [Point], point: Point) -> Bool { point == run[0] or point == run[run.size - 1] }
 
 // The least budget that's accepted, if there are no neighbors.
-fn least_budget(lines: [List<Point>], request: Request) -> Int {
-  readings = lines.sum(line => line.size)
+fn least_budget(runs: [List<Point>], request: Request) -> Int {
+  readings = runs.sum(run => run.size)
   if request.grid is some(grid) {
-    has_enough = lines_inside(grid, request).size + 1 >= request.min_buckets
-    return if has_enough { lines.sum(line => cost_on_grid(line, request)) } else { readings }
+    has_enough = grid_lines_inside(grid, request).size + 1 >= request.min_buckets
+    return if has_enough { runs.sum(run => cost_on_grid(run, request)) } else { readings }
   }
 
   var budget = 0
-  while budget < readings and buckets_paid_for(lines, request.mode, budget) < request.min_buckets {
+  while budget < readings and buckets_paid_for(runs, request.mode, budget) < request.min_buckets {
     budget += 1
   }
 
@@ -184,11 +184,11 @@ fn pair_across(items: [Item], request: Request, edge: Int) -> (Int, Int)? {
 }
 
 // Each neighbor goes beside the item that it's paired with.
-fn with_neighbors(lines: [List<Point>], left: (Int, Int)?, right: (Int, Int)?) -> List<List<Int>> {
+fn with_neighbors(runs: [List<Point>], left: (Int, Int)?, right: (Int, Int)?) -> List<List<Int>> {
   if left is some((a, b)) and left == right { return [[a, b]] }
-  lines.map(line => {
+  runs.map(run => {
     var ids = List<Int>()
-    for point in line {
+    for point in run {
       if left is some((outer, inner)) and inner == point.id { ids.push(outer) }
       ids.push(point.id)
       if right is some((inner, outer)) and inner == point.id { ids.push(outer) }
@@ -199,34 +199,34 @@ fn with_neighbors(lines: [List<Point>], left: (Int, Int)?, right: (Int, Int)?) -
 }
 
 fn compare(items: [Item], request: Request, units: Units) {
-  var lines = unbroken_lines(items, request)
+  var runs = runs_of(items, request)
   (left, right) =
     (pair_across(items, request, request.from), pair_across(items, request, request.to))
   neighbors = [left, right].count(pair => pair is not none)
   budget = request.budget - neighbors
-  if request.grid is some(grid) and lines.flatten().size > budget {
-    buckets = lines_inside(grid, request).size + 1
+  if request.grid is some(grid) and runs.flatten().size > budget {
+    buckets = grid_lines_inside(grid, request).size + 1
     if buckets < request.min_buckets {
       expect actual_ids(items, request, units) fails :too_few_buckets(buckets)
       return
     }
   }
 
-  needed = least_budget(lines, request) + neighbors
+  needed = least_budget(runs, request) + neighbors
   if request.budget < needed {
     expect actual_ids(items, request, units) fails :budget_too_small(needed)
     return
   }
 
-  if lines.flatten().size > budget {
-    count = buckets_paid_for(lines, request.mode, budget)
-    lines = lines.map(line => match request.mode {
-      :extremes => by_extremes(line, request, count)
-      :triangles => by_triangles(line, request, count)
+  if runs.flatten().size > budget {
+    count = buckets_paid_for(runs, request.mode, budget)
+    runs = runs.map(run => match request.mode {
+      :extremes => by_extremes(run, request, count)
+      :triangles => by_triangles(run, request, count)
     })
   }
 
-  expect actual_ids(items, request, units) == with_neighbors(lines, left, right)
+  expect actual_ids(items, request, units) == with_neighbors(runs, left, right)
 }
 
 // Small steps and few values make for many ties, and many items on a boundary.
@@ -273,7 +273,7 @@ test "random series on a grid agree with the model, in any units" (seed: Int, mo
     }
 
     // These budgets are on both sides of what's needed, with or without neighbors.
-    least = least_budget(unbroken_lines(items, request), request)
+    least = least_budget(runs_of(items, request), request)
     for budget in [least - 1, least, least + 1, least + 2, rng.below(200)] {
       // A grid can't reach as far as the vast units do.
       for units in Units.all.filter(units => units != :vast) {
@@ -306,7 +306,7 @@ test "random series with many readings skipped agree with the model" (seed: Int,
 
     grid = Lattice { width: 1 + rng.below(25), origin: rng.below(2000) - 1000 }
     for request in [even, Request { ..even, grid }] {
-      least = least_budget(unbroken_lines(items, request), request)
+      least = least_budget(runs_of(items, request), request)
       for budget in [least - 1, least, least + 1, least + 2, rng.below(200)] {
         compare(items, Request { ..request, budget }, :whole)
         compare(items, Request { ..request, budget }, :nanoseconds)

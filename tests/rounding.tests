@@ -29,18 +29,18 @@ fn points_of(xs: [F64], ys: [F64]) -> List<Point> {
   List.filled_by(xs.size, id => Point { id, x: xs[id], y: ys[id] })
 }
 
-fn unbroken_lines(points: [Point], options: Options) -> List<List<Point>> {
-  var lines = List<List<Point>>()
+fn runs_of(points: [Point], options: Options) -> List<List<Point>> {
+  var runs = List<List<Point>>()
   for point in points.filter(each => options.from <= each.x <= options.to and each.y.is_finite()) {
-    continues = lines.last()?.last() is some(before)
+    continues = runs.last()?.last() is some(before)
       and before.id == point.id - 1
       and point.x - before.x <= options.max_gap
 
-    if not continues { lines.push([]) }
-    lines[lines.size - 1].push(point)
+    if not continues { runs.push([]) }
+    runs[runs.size - 1].push(point)
   }
 
-  lines
+  runs
 }
 
 // A boundary may be off by its own last digit's rounding, and by a few of the width's.
@@ -59,8 +59,8 @@ fn in_buckets(points: [Point], boundaries: [F64]) -> List<List<Point>> {
   points.group_by(point => boundaries.count(boundary => boundary <= point.x)).values()
 }
 
-fn check_extremes(line: [Point], kept: [Int], boundaries: [F64]) {
-  expected = in_buckets(line, boundaries).flat_map(bucket => {
+fn check_extremes(run: [Point], kept: [Int], boundaries: [F64]) {
+  expected = in_buckets(run, boundaries).flat_map(bucket => {
     (lowest, highest) = (bucket.sorted_by(p => p.y)[0], bucket.sorted_by(p => -p.y)[0])
     chosen = [bucket[0], bucket[bucket.size - 1], lowest, highest]
     bucket.filter(point => chosen.has(point))
@@ -113,19 +113,19 @@ fn extent(take values: List<Integer>) -> Integer {
 // A triangle may fall short of the largest by 1e-9 of the box around the candidates and the other
 // corners, or by 1e-13 of the box that also holds the means' items, whichever is less. Neither
 // depends on how far the box is from zero.
-fn check_triangles(line: [Point], kept: [Int], boundaries: [F64], is_on_grid: Bool) {
-  if line.size < 3 {
-    expect kept == line.map(point => point.id)
+fn check_triangles(run: [Point], kept: [Int], boundaries: [F64], is_on_grid: Bool) {
+  if run.size < 3 {
+    expect kept == run.map(point => point.id)
     return
   }
 
-  groups = in_buckets(line[1..line.size - 1], boundaries) + [[line[line.size - 1]]]
+  groups = in_buckets(run[1..run.size - 1], boundaries) + [[run[run.size - 1]]]
   expect kept.size == groups.size + 1
-  expect kept[0] == line[0].id and kept[groups.size] == line[line.size - 1].id
+  expect kept[0] == run[0].id and kept[groups.size] == run[run.size - 1].id
 
   for i in 0..groups.size - 1 {
-    before = if is_on_grid and i > 0 { groups[i - 1] } else { [line[kept[i] - kept[0]]] }
-    chosen = line[kept[i + 1] - kept[0]]
+    before = if is_on_grid and i > 0 { groups[i - 1] } else { [run[kept[i] - kept[0]]] }
+    chosen = run[kept[i + 1] - kept[0]]
     expect groups[i].has(chosen)
 
     (next, near) = (groups[i + 1], before + groups[i] + groups[i + 1])
@@ -141,36 +141,36 @@ fn check_triangles(line: [Point], kept: [Int], boundaries: [F64], is_on_grid: Bo
   }
 }
 
-fn check_segments(lines: [List<Point>], selection: Selection, options: Options) {
+fn check_segments(runs: [List<Point>], selection: Selection, options: Options) {
   is_on_grid = options.grid is not none
-  expect selection.segments.size == lines.size
-  for i, line in lines {
+  expect selection.segments.size == runs.size
+  for i, run in runs {
     match options.mode {
-      :extremes => check_extremes(line, selection.segments[i], selection.boundaries)
-      :triangles => check_triangles(line, selection.segments[i], selection.boundaries, is_on_grid)
+      :extremes => check_extremes(run, selection.segments[i], selection.boundaries)
+      :triangles => check_triangles(run, selection.segments[i], selection.boundaries, is_on_grid)
     }
   }
 }
 
 fn check_without_grid(points: [Point], options: Options) {
   (xs, ys) = (points.map(point => point.x), points.map(point => point.y))
-  lines = unbroken_lines(points, options)
-  (per_line, per_bucket) = if options.mode == :extremes { (4, 4) } else { (3, 1) }
-  needed = lines.sum(line => min(line.size, per_line))
+  runs = runs_of(points, options)
+  (per_run, per_bucket) = if options.mode == :extremes { (4, 4) } else { (3, 1) }
+  needed = runs.sum(run => min(run.size, per_run))
   if options.budget < needed {
     expect select(xs, ys, options) fails :budget_too_small(needed)
     return
   }
 
   selection = select(xs, ys, options)
-  if lines.flatten().size <= options.budget {
-    expect selection.segments == lines.map(line => line.map(point => point.id))
+  if runs.flatten().size <= options.budget {
+    expect selection.segments == runs.map(run => run.map(point => point.id))
     return
   }
 
   expect selection.boundaries.size == (options.budget - needed) / per_bucket
   check_boundaries(selection.boundaries, options)
-  check_segments(lines, selection, options)
+  check_segments(runs, selection, options)
 }
 
 // Half of the series move in whole steps, so that ties and near ties are common. The rest have
@@ -235,13 +235,13 @@ test "each bucket keeps its largest triangle, whatever the size of the values" (
   options = Options { from: xs[0], to: xs[count - 1], budget: 3 + rng.below(7), mode: :triangles }
 
   selection = select(xs, ys, options)
-  line = points_of(xs, ys)
+  run = points_of(xs, ys)
   expect selection.segments.size == 1
-  check_triangles(line, selection.segments[0], selection.boundaries, is_on_grid: false)
+  check_triangles(run, selection.segments[0], selection.boundaries, is_on_grid: false)
 }
 
-// A line may be off by a rounding of its distance from the origin, and by one of its own place.
-fn check_lines(boundaries: [F64], grid: Grid, options: Options) {
+// A grid line may be off by a rounding of its distance from the origin, and by one of its place.
+fn check_grid_lines(boundaries: [F64], grid: Grid, options: Options) {
   expect boundaries.all(boundary => options.from < boundary < options.to)
   for boundary in boundaries {
     steps = ((boundary - grid.origin) / grid.width).round().to_int() else panic("it's in range")
@@ -258,15 +258,15 @@ fn check_lines(boundaries: [F64], grid: Grid, options: Options) {
 fn check_on_grid(points: [Point], options: Options) {
   grid = options.grid else panic("this is for calls with a grid")
   (xs, ys) = (points.map(point => point.x), points.map(point => point.y))
-  lines = unbroken_lines(points, options)
-  readings = lines.flatten().size
+  runs = runs_of(points, options)
+  readings = runs.flatten().size
   selection = select(xs, ys, Options { ..options, budget: readings - 1 }) catch problem {
     expect problem == :budget_too_small(readings)
     return
   }
 
-  check_lines(selection.boundaries, grid, options)
-  check_segments(lines, selection, options)
+  check_grid_lines(selection.boundaries, grid, options)
+  check_segments(runs, selection, options)
 }
 
 test "series with fractions and timestamps are reduced rightly on a grid" (seed: Int, mode: Mode) {
@@ -346,8 +346,8 @@ test "each bucket keeps its largest triangle, whatever cancels in the means" (
     for i, y in marked_values(edit rng, bucket.map(point => point.y)) { ys[bucket[i].id] = y }
   }
 
-  line = points_of(xs, ys)
-  check_triangles(line, select(xs, ys, options).segments[0], boundaries, is_on_grid)
+  run = points_of(xs, ys)
+  check_triangles(run, select(xs, ys, options).segments[0], boundaries, is_on_grid)
 }
 
 test "marks that cancel count as zeros do in a mean, even where triangles tie" (seed: Int) {

@@ -6,7 +6,7 @@ import ./helpers { Series }
 // A bucket that has visible readings, with the positions in the whole series of those that it kept.
 data Bucket { number: Int, kept: List<Int> }
 
-// Some items share an x, many are on a line, and the gaps leave some buckets empty.
+// Some items share an x, many are on a grid line, and the gaps leave some buckets empty.
 fn random_series(edit rng: random.Rng, origin: F64, step: F64) -> Series {
   (count, rarity, jitter) = (20 + rng.below(200), 3 + rng.below(60), F64(rng.below(2)))
   var steps = 0
@@ -22,12 +22,12 @@ fn random_series(edit rng: random.Rng, origin: F64, step: F64) -> Series {
   Series { xs, ys }
 }
 
-// Counts the lines from the origin up to x, apart from one at the very end of the range.
+// Counts the grid lines from the origin up to x, apart from one at the very end of the range.
 fn bucket_number(grid: Grid, to: F64, x: F64) -> Int {
   var number = 0
   loop {
-    line = grid.origin + F64(number + 1) * grid.width
-    if line > x or line >= to { return number }
+    grid_line = grid.origin + F64(number + 1) * grid.width
+    if grid_line > x or grid_line >= to { return number }
     number += 1
   }
 }

@@ -1,8 +1,8 @@
-// Shows that a search for the first and last lines of a range finds all that are inside it.
+// Shows that a search for the first and last grid lines of a range finds all that are inside it.
 part of grids
 
-// Rounding never puts two lines out of order.
-proof fn lines_rise(grid: Grid, a: Int, b: Int) {
+// Rounding never puts two grid lines out of order.
+proof fn grid_lines_rise(grid: Grid, a: Int, b: Int) {
   require grid.origin.is_finite(), grid.width.is_finite(), grid.width > 0.0
   require Int.min_value() <= a <= b <= Int.max_value()
 
@@ -18,27 +18,27 @@ proof fn are_those_inside(grid: Grid, from: F64, to: F64, first: Int, end: Int) 
 
   spec found = range_list(first, end).map(number => grid_line(grid, number))
 
-  claim identical(found, lines_inside(grid, from, to))
+  claim identical(found, grid_lines_inside(grid, from, to))
   claim is_in_order(found)
   claim every x in found { from < x < to }
 
   prove every number in -furthest..first { grid_line(grid, number) <= from } by {
-    lines_rise(grid, number, first - 1)
+    grid_lines_rise(grid, number, first - 1)
   }
 
   prove every number in first..end { from < grid_line(grid, number) < to } by {
-    lines_rise(grid, first, number)
-    lines_rise(grid, number, end - 1)
+    grid_lines_rise(grid, first, number)
+    grid_lines_rise(grid, number, end - 1)
   }
 
   prove every number in end..furthest { grid_line(grid, number) >= to } by {
-    lines_rise(grid, end, number)
+    grid_lines_rise(grid, end, number)
   }
 
   prove every j in 0..found.size {
     every i in 0..j + 1 { found[i] <= found[j] }
   } by {
-    lines_rise(grid, first + i, first + j)
+    grid_lines_rise(grid, first + i, first + j)
   }
 
   spec before = range_list(-furthest, first).map(number => grid_line(grid, number))
@@ -58,20 +58,20 @@ proof fn only_the_middle_is_inside(before: [F64], middle: [F64], after: [F64], f
   claim identical((before + middle + after).filter(x => from < x < to), middle)
 }
 
-pub proof fn far_lines_are_outside(grid: Grid, from: F64, to: F64, number: Int) {
+pub proof fn far_grid_lines_are_outside(grid: Grid, from: F64, to: F64, number: Int) {
   require is_good_grid(grid, from, to), grid.width >= 1e-40
 
   claim if from < grid_line(grid, number) < to { -furthest < number < furthest }
 
-  if grid.width > 1e40 { wide_lines_reach(grid.origin, grid.width) }
+  if grid.width > 1e40 { wide_grid_lines_reach(grid.origin, grid.width) }
 
-  if Int.min_value() <= number <= -furthest { lines_rise(grid, number, -furthest) }
+  if Int.min_value() <= number <= -furthest { grid_lines_rise(grid, number, -furthest) }
 
-  // The same goes for the lines to the right.
-  if furthest <= number <= Int.max_value() { lines_rise(grid, furthest, number) }
+  // The same goes for those to the right.
+  if furthest <= number <= Int.max_value() { grid_lines_rise(grid, furthest, number) }
 }
 
-proof fn wide_lines_reach(origin: F64, width: F64) {
+proof fn wide_grid_lines_reach(origin: F64, width: F64) {
   require width >= 1e40, origin.abs() <= 1e40
 
   claim origin + -4e15 * width <= -1e40 and origin + 4e15 * width >= 1e40
@@ -79,17 +79,17 @@ proof fn wide_lines_reach(origin: F64, width: F64) {
   prove 4e15 * width >= 1e50 and -4e15 * width <= -1e50
 }
 
-pub proof fn near_line_is_listed(grid: Grid, from: F64, to: F64, number: Int) {
+pub proof fn near_grid_line_is_listed(grid: Grid, from: F64, to: F64, number: Int) {
   require -furthest <= number < furthest, from < grid_line(grid, number) < to
 
-  claim lines_inside(grid, from, to).has(grid_line(grid, number))
+  claim grid_lines_inside(grid, from, to).has(grid_line(grid, number))
 
   spec all = range_list(-furthest, furthest).map(each => grid_line(grid, each))
   prove identical(all[number + furthest], grid_line(grid, number))
 }
 
-// A line's place doesn't depend on the range.
-pub proof fn line_is_shared(
+// A grid line's place doesn't depend on the range.
+pub proof fn grid_line_is_shared(
   grid: Grid,
   from: F64,
   to: F64,
@@ -97,7 +97,7 @@ pub proof fn line_is_shared(
   other_to: F64,
   x: F64,
 ) {
-  require lines_inside(grid, from, to).has(x), other_from < x < other_to
+  require grid_lines_inside(grid, from, to).has(x), other_from < x < other_to
 
-  claim lines_inside(grid, other_from, other_to).has(x)
+  claim grid_lines_inside(grid, other_from, other_to).has(x)
 }
