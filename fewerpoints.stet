@@ -2,10 +2,11 @@
 
 pub module
 
+import ./breaks
 import ./buckets
+import ./edges
 import ./extremes
 import ./grids
-import ./neighbors
 import ./readings
 import ./rules {
   are_evenly_spaced, are_items_at, are_valid, at_readings, are_consecutive_readings, spans,
@@ -17,8 +18,7 @@ import ./rules {
   grid_lines_inside, neighbor_count, paid_count, reading_positions, rises, short_bucket_count,
   visible_segments,
 }
-import ./runs
-import ./span { Span }
+import ./span { Span, are_apart }
 import ./triangles
 
 part proofs/costs, proofs/skipping
@@ -402,85 +402,88 @@ internal fn choose(xs: [F64], ys: [F64], options: Options) -> Selection fails Pr
     }
   }
 
-  found = runs.find(xs, ys, options)
-  outside = neighbors.find(xs, ys, options)
-  readings = found.sum(run => run.size())
+  runs = breaks.find_runs(xs, ys, options)
+  neighbors = edges.find_neighbors(xs, ys, options)
+  reading_count = runs.sum(run => run.size())
   spec grid_lines = if options.grid is some(grid) {
     grid_lines_inside(grid, options.from, options.to)
   } else {
     []
   }
 
-  proof runs_cost_what_is_paid_for(xs, ys, options, found, grid_lines)
-  if readings + outside.count() <= options.budget {
-    segments = found.map(run => run.positions())
+  proof runs_cost_what_is_paid_for(xs, ys, options, runs, grid_lines)
+  if reading_count + neighbors.count() <= options.budget {
+    segments = runs.map(run => run.positions())
 
     // Each item is kept, and so encloses itself.
-    prove every i, run in found {
+    prove every i, run in runs {
       every at in run.start..run.end {
         segments[i][at - run.start] == at and is_enclosed(xs, ys, [], segments[i], at)
       }
     }
 
-    proof neighbors.can_be_attached(xs, ys, options, outside, segments)
-    return Selection { segments: outside.attach(segments), boundaries: [] }
+    proof edges.can_be_attached(xs, ys, options, neighbors, segments)
+    return Selection { segments: neighbors.attach(segments), boundaries: [] }
   }
 
   boundaries = if options.grid is some(grid) {
-    divide_on_grid(xs, found, options, grid, outside.count())
+    divide_on_grid(xs, runs, options, grid, neighbors.count())
   } else {
-    divide_evenly(found, options, readings, outside.count())
+    divide_evenly(runs, options, reading_count, neighbors.count())
   }
 
-  segments = thin(xs, ys, found, options, boundaries)
-  proof neighbors.can_be_attached(xs, ys, options, outside, segments)
-  Selection { segments: outside.attach(segments), boundaries }
+  segments = thin(xs, ys, runs, options, boundaries)
+  proof edges.can_be_attached(xs, ys, options, neighbors, segments)
+  Selection { segments: neighbors.attach(segments), boundaries }
 }
 
 // Returns the boundaries of as many buckets as the budget pays for, after the neighbors.
-fn divide_evenly(found: [Span], options: Options, readings: Size, outside: Size) -> List<F64>
-    fails Problem {
+fn divide_evenly(
+  runs: [Span],
+  options: Options,
+  reading_count: Size,
+  neighbor_points: Size,
+) -> List<F64> fails Problem {
   proved require are_valid(options)
 
   // This is what the runs cost in a single bucket. Each further bucket cuts at most one run in two.
-  one_bucket = found.sum(run => min(run.size(), options.mode.points_per_segment))
-  needed = outside + cost_of_min_buckets(options, one_bucket, readings)
+  one_bucket = runs.sum(run => min(run.size(), options.mode.points_per_segment))
+  needed = neighbor_points + cost_of_min_buckets(options, one_bucket, reading_count)
   if options.budget < needed { fail :budget_too_small(needed) }
 
-  bucket_count = 1 + (options.budget - outside - one_bucket) / options.mode.points_per_bucket
+  bucket_count =
+    1 + (options.budget - neighbor_points - one_bucket) / options.mode.points_per_bucket
   buckets.boundaries(options.from, options.to, bucket_count)
 }
 
 // Returns a grid's boundaries, if there are enough buckets and the budget pays for those with data.
 fn divide_on_grid(
   xs: [F64],
-  found: [Span],
+  runs: [Span],
   options: Options,
   grid: Grid,
-  outside: Size,
+  neighbor_points: Size,
 ) -> List<F64> fails Problem {
-  proved require is_axis(xs),
-    runs.are_apart(found, xs.size),
-    is_good_grid(grid, options.from, options.to)
+  proved require is_axis(xs), are_apart(runs, xs.size), is_good_grid(grid, options.from, options.to)
 
   boundaries = grids.boundaries(grid, options.from, options.to)
   if boundaries.size + 1 < options.min_buckets { fail :too_few_buckets(boundaries.size + 1) }
 
-  needed = outside + cost_of_buckets(xs, found, options.mode, boundaries)
+  needed = neighbor_points + cost_of_buckets(xs, runs, options.mode, boundaries)
   if options.budget < needed { fail :budget_too_small(needed) }
   boundaries
 }
 
 // Returns what the runs cost in these very buckets.
-fn cost_of_buckets(xs: [F64], found: [Span], mode: Mode, boundaries: [F64]) -> Size {
-  proved require is_axis(xs), is_in_order(boundaries), runs.are_apart(found, xs.size)
+fn cost_of_buckets(xs: [F64], runs: [Span], mode: Mode, boundaries: [F64]) -> Size {
+  proved require is_axis(xs), is_in_order(boundaries), are_apart(runs, xs.size)
 
-  claim result == found.sum(run => run_cost(xs, run, mode, boundaries))
+  claim result == runs.sum(run => run_cost(xs, run, mode, boundaries))
   claim result <= xs.size
 
   var total = 0
-  for done, run in found {
-    invariant 0 <= total <= if done == 0 { 0 } else { found[done - 1].end }
+  for done, run in runs {
+    invariant 0 <= total <= if done == 0 { 0 } else { runs[done - 1].end }
 
     total += match mode {
       :extremes => extremes.cost(xs, run, boundaries)
@@ -492,52 +495,52 @@ fn cost_of_buckets(xs: [F64], found: [Span], mode: Mode, boundaries: [F64]) -> S
 }
 
 // Returns what the fewest buckets to accept cost, or what all the readings do if that's less.
-fn cost_of_min_buckets(options: Options, one_bucket: Size, readings: Size) -> Size {
+fn cost_of_min_buckets(options: Options, one_bucket: Size, reading_count: Size) -> Size {
   proved require options.min_buckets >= 1
 
-  claim result == min(one_bucket + (options.min_buckets - 1) * bucket_cost(options), readings)
+  claim result == min(one_bucket + (options.min_buckets - 1) * bucket_cost(options), reading_count)
 
   // Each bucket costs at least a point. Past this, the product could overflow.
-  if options.min_buckets - 1 >= readings { return readings }
-  min(one_bucket + (options.min_buckets - 1) * options.mode.points_per_bucket, readings)
+  if options.min_buckets - 1 >= reading_count { return reading_count }
+  min(one_bucket + (options.min_buckets - 1) * options.mode.points_per_bucket, reading_count)
 }
 
 // Returns the positions to keep from each run.
 fn thin(
   xs: [F64],
   ys: [F64],
-  found: [Span],
+  runs: [Span],
   options: Options,
   boundaries: [F64],
 ) -> List<List<Int>> {
   require xs.size == ys.size
-  proved require is_axis(xs), is_in_order(boundaries), runs.are_apart(found, xs.size)
-  proved require every run in found {
+  proved require is_axis(xs), is_in_order(boundaries), are_apart(runs, xs.size)
+  proved require every run in runs {
     every at in run.start..run.end { ys[at].is_finite() }
   }
 
-  claim result.size == found.size
-  claim every i, run in found { rises(result[i], run.start, run.end - 1) }
+  claim result.size == runs.size
+  claim every i, run in runs { rises(result[i], run.start, run.end - 1) }
   claim if options.mode == :extremes {
-    every i, run in found {
+    every i, run in runs {
       every at in run.start..run.end { is_enclosed(xs, ys, boundaries, result[i], at) }
     }
   }
 
   claim if options.mode == :extremes {
-    every i, run in found {
+    every i, run in runs {
       every at in run.start + 1..run.end { is_edge_kept(xs, ys, boundaries, result[i], at) }
     }
   }
 
   claim if options.mode == :triangles {
-    every i, run in found {
+    every i, run in runs {
       every at in run.start + 1..run.end - 1 { has_stand_in(xs, ys, boundaries, result[i], at) }
     }
   }
 
   claim if options.mode == :extremes {
-    every i, run in found {
+    every i, run in runs {
       every at in run.start..run.end {
         result[i].has(at) == is_extreme(xs, ys, boundaries, run.start, run.end, at)
       }
@@ -545,7 +548,7 @@ fn thin(
   }
 
   claim if options.mode == :triangles and options.grid is not none {
-    every i, run in found {
+    every i, run in runs {
       every at in run.start..run.end {
         result[i].has(at) == triangles.is_apex(xs, ys, boundaries, run.start, run.end, at)
       }
@@ -553,24 +556,24 @@ fn thin(
   }
 
   claim result.sum(segment => segment.size)
-    <= found.sum(run => min(run.size(), options.mode.points_per_segment))
+    <= runs.sum(run => min(run.size(), options.mode.points_per_segment))
       + options.mode.points_per_bucket * boundaries.size
 
   claim result.sum(segment => segment.size)
-    <= found.sum(run => run_cost(xs, run, options.mode, boundaries))
+    <= runs.sum(run => run_cost(xs, run, options.mode, boundaries))
 
   var segments = List<List<Int>>()
-  for done, run in found {
+  for done, run in runs {
     invariant segments.size == done
 
     invariant segments.sum(segment => segment.size)
-      <= found[..done].sum(each => run_cost(xs, each, options.mode, boundaries))
+      <= runs[..done].sum(each => run_cost(xs, each, options.mode, boundaries))
 
     // The runs so far have only used the boundaries up to their last item.
     invariant segments.sum(segment => segment.size)
-      <= found[..done].sum(each => min(each.size(), options.mode.points_per_segment))
+      <= runs[..done].sum(each => min(each.size(), options.mode.points_per_segment))
         + options.mode.points_per_bucket
-          * if done == 0 { 0 } else { bucket_of(boundaries, xs[found[done - 1].end - 1]) }
+          * if done == 0 { 0 } else { bucket_of(boundaries, xs[runs[done - 1].end - 1]) }
 
     segments.push(match options.mode {
       :extremes => extremes.keep(xs, ys, run, boundaries)

@@ -1,5 +1,5 @@
 // Shows that attaching the neighbors carries the outer segments on, and changes nothing visible.
-part of neighbors
+part of edges
 
 // Whether some segments are whole runs in order, and leave out no visible reading.
 pub spec fn are_all_runs(xs: [F64], ys: [F64], options: Options, visible: [List<Int>]) -> Bool {
@@ -13,16 +13,22 @@ pub spec fn are_all_runs(xs: [F64], ys: [F64], options: Options, visible: [List<
 }
 
 // Each neighbor is next to an outer end of the visible segments, or else to the other neighbor.
-proof fn adjoin(xs: [F64], ys: [F64], options: Options, outside: Neighbors, visible: [List<Int>]) {
+proof fn adjoin(
+  xs: [F64],
+  ys: [F64],
+  options: Options,
+  neighbors: Neighbors,
+  visible: [List<Int>],
+) {
   require xs.size == ys.size, is_axis(xs), are_valid(options)
-  require outside.are_those_of(xs, ys, options), are_all_runs(xs, ys, options, visible)
+  require neighbors.are_those_of(xs, ys, options), are_all_runs(xs, ys, options, visible)
 
-  claim if visible.is_empty() { (outside.left is none) == (outside.right is none) }
-  claim if outside.left is some(left) {
-    if visible.is_empty() { outside.right == left + 1 } else { visible[0][0] == left + 1 }
+  claim if visible.is_empty() { (neighbors.left is none) == (neighbors.right is none) }
+  claim if neighbors.left is some(left) {
+    if visible.is_empty() { neighbors.right == left + 1 } else { visible[0][0] == left + 1 }
   }
 
-  claim if outside.right is some(right) and not visible.is_empty() {
+  claim if neighbors.right is some(right) and not visible.is_empty() {
     last_of(visible[visible.size - 1]) == right - 1
   }
 
@@ -50,15 +56,15 @@ pub proof fn can_be_attached(
   xs: [F64],
   ys: [F64],
   options: Options,
-  outside: Neighbors,
+  neighbors: Neighbors,
   visible: [List<Int>],
 ) {
   require xs.size == ys.size, is_axis(xs), are_valid(options)
-  require outside.are_those_of(xs, ys, options), are_all_runs(xs, ys, options, visible)
+  require neighbors.are_those_of(xs, ys, options), are_all_runs(xs, ys, options, visible)
 
-  spec whole = outside.attached_to(visible)
+  spec whole = neighbors.attached_to(visible)
 
-  claim if visible.is_empty() { (outside.left is none) == (outside.right is none) }
+  claim if visible.is_empty() { (neighbors.left is none) == (neighbors.right is none) }
   claim is_subsequence(whole, xs.size)
   claim every i, segment in whole {
     every j, at in segment {
@@ -71,17 +77,17 @@ pub proof fn can_be_attached(
     every at in segment[0] + 1..last_of(segment) + 1 { is_linked(xs, ys, options, at) }
   }
 
-  claim if outside.left is some(at) {
+  claim if neighbors.left is some(at) {
     whole.first() is some(first) and first.size >= 2 and first[0] == at
   }
 
-  claim if outside.right is some(at) {
+  claim if neighbors.right is some(at) {
     whole.last() is some(last) and last.size >= 2 and last_of(last) == at
   }
 
   claim visible_segments(xs, ys, options, whole) == visible
 
-  adjoin(xs, ys, options, outside, visible)
+  adjoin(xs, ys, options, neighbors, visible)
   if visible.is_empty() {
     prove every segment in whole {
       segment.filter(at => is_drawable(xs, ys, options, at)).size == 0
@@ -94,9 +100,9 @@ pub proof fn can_be_attached(
         xs,
         ys,
         options,
-        outside.before(i),
+        neighbors.before(i),
         visible[i],
-        outside.after(i, visible.size),
+        neighbors.after(i, visible.size),
       )
     }
 

@@ -12,22 +12,22 @@ proof fn runs_cost_what_is_paid_for(
   xs: [F64],
   ys: [F64],
   options: Options,
-  found: [Span],
+  runs: [Span],
   boundaries: [F64],
 ) {
-  require xs.size == ys.size, runs.are_apart(found, xs.size)
-  require every run in found { is_run(xs, ys, options, run.start, run.end - 1) }
+  require xs.size == ys.size, are_apart(runs, xs.size)
+  require every run in runs { is_run(xs, ys, options, run.start, run.end - 1) }
   require every at in 0..xs.size {
     if is_drawable(xs, ys, options, at) {
-      any run in found { run.start <= at < run.end }
+      any run in runs { run.start <= at < run.end }
     }
   }
 
-  claim found.sum(run => run_cost(xs, run, options.mode, boundaries))
+  claim runs.sum(run => run_cost(xs, run, options.mode, boundaries))
     == paid_count(xs, ys, options, boundaries, xs.size)
   claim paid_count(xs, ys, options, boundaries, xs.size) <= drawable_count(xs, ys, options, xs.size)
 
-  first_runs_cost(xs, ys, options, found, boundaries, xs.size)
+  first_runs_cost(xs, ys, options, runs, boundaries, xs.size)
 }
 
 // This is about the runs that hold all the visible readings before end.
@@ -35,26 +35,26 @@ proof fn first_runs_cost(
   xs: [F64],
   ys: [F64],
   options: Options,
-  found: [Span],
+  runs: [Span],
   boundaries: [F64],
   end: Int,
 ) {
-  require xs.size == ys.size, 0 <= end <= xs.size, runs.are_apart(found, end)
-  require every run in found { is_run(xs, ys, options, run.start, run.end - 1) }
+  require xs.size == ys.size, 0 <= end <= xs.size, are_apart(runs, end)
+  require every run in runs { is_run(xs, ys, options, run.start, run.end - 1) }
   require every at in 0..end {
     if is_drawable(xs, ys, options, at) {
-      any run in found { run.start <= at < run.end }
+      any run in runs { run.start <= at < run.end }
     }
   }
 
-  decreases found.size
+  decreases runs.size
 
-  claim found.sum(run => run_cost(xs, run, options.mode, boundaries))
+  claim runs.sum(run => run_cost(xs, run, options.mode, boundaries))
     == paid_count(xs, ys, options, boundaries, end)
 
-  if not found.is_empty() {
-    spec last = found[found.size - 1]
-    spec earlier = found[..found.size - 1]
+  if not runs.is_empty() {
+    spec last = runs[runs.size - 1]
+    spec earlier = runs[..runs.size - 1]
 
     first_runs_cost(xs, ys, options, earlier, boundaries, last.start)
     one_run_costs(xs, ys, options, last, boundaries)

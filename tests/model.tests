@@ -202,8 +202,8 @@ fn compare(items: [Item], request: Request, units: Units) {
   var runs = runs_of(items, request)
   (left, right) =
     (pair_across(items, request, request.from), pair_across(items, request, request.to))
-  neighbors = [left, right].count(pair => pair is not none)
-  budget = request.budget - neighbors
+  neighbor_points = [left, right].count(pair => pair is not none)
+  budget = request.budget - neighbor_points
   if request.grid is some(grid) and runs.flatten().size > budget {
     buckets = grid_lines_inside(grid, request).size + 1
     if buckets < request.min_buckets {
@@ -212,7 +212,7 @@ fn compare(items: [Item], request: Request, units: Units) {
     }
   }
 
-  needed = least_budget(runs, request) + neighbors
+  needed = least_budget(runs, request) + neighbor_points
   if request.budget < needed {
     expect actual_ids(items, request, units) fails :budget_too_small(needed)
     return
@@ -350,7 +350,9 @@ test "every series of five items agrees with the model, at every budget" {
   }
 }
 
-test "every range over a short series agrees with the model, with both options" (seed: Int) {
+test "every range over a short series agrees with the model, with neighbor_points and min_buckets" (
+  seed: Int,
+) {
   // The items are far enough apart for a range to fit between two, and some share an x.
   var rng = random.new(seed), x = 0
   items = List.filled_by(rng.below(12), id => {

@@ -1,11 +1,12 @@
-// Finds a series' runs, which are the stretches that can each be drawn as one unbroken line.
+// Splits a series at its breaks into runs, which are the stretches of visible readings that can
+// each be drawn unbroken.
 
 import ./fewerpoints { Options }
 import ./rules { drawable_count, early_count, is_drawable, is_in_order, is_joined, is_run }
-import ./span { Span }
+import ./span { Span, are_apart }
 
 // Splits the visible items at each long gap, and at each missing reading, which is left out.
-pub fn find(xs: [F64], ys: [F64], options: Options) -> List<Span> {
+pub fn find_runs(xs: [F64], ys: [F64], options: Options) -> List<Span> {
   require xs.size == ys.size
   proved require is_in_order(xs), not options.from.is_nan()
 
@@ -86,10 +87,4 @@ fn between(xs: [F64], from: F64, to: F64) -> Span {
 
   start = xs.partition_point(x => x < from)
   Span { start, end: start + xs[start..].partition_point(x => x <= to) }
-}
-
-// Whether some runs are in order in a series of this size, and none is empty or overlaps another.
-pub spec fn are_apart(runs: [Span], size: Int) -> Bool {
-  (every run in runs { run.start < run.end <= size })
-    and every i in 1..runs.size { runs[i - 1].end <= runs[i].start }
 }

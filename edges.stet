@@ -1,4 +1,4 @@
-// Finds the items just outside the visible range that carry a line to its edges.
+// Finds the neighbors, which are the items just outside the range that carry the line to its edges.
 
 import ./fewerpoints { Options }
 import ./rules {
@@ -12,7 +12,7 @@ part proofs/attaching
 pub data Neighbors { left: Size?, right: Size? }
 
 // There are none unless the options ask for them.
-pub fn find(xs: [F64], ys: [F64], options: Options) -> Neighbors {
+pub fn find_neighbors(xs: [F64], ys: [F64], options: Options) -> Neighbors {
   require xs.size == ys.size
   proved require is_axis(xs), are_valid(options)
 
