@@ -9,8 +9,8 @@ import ./extremes
 import ./grids
 import ./readings
 import ./rules {
-  are_evenly_spaced, are_items_at, are_valid, at_readings, are_consecutive_readings, spans,
-  is_visibly_enclosed, may_be_joined, keeps_extremes, has_only_readings, crosses_no_break,
+  longest_list, are_evenly_spaced, are_items_at, are_valid, at_readings, are_consecutive_readings,
+  spans, is_visibly_enclosed, may_be_joined, keeps_extremes, has_only_readings, crosses_no_break,
   makes_up_no_break, bucket_cost, bucket_of, drawable_count, early_count, has_stand_in,
   has_valid_range, is_first_bad_x, is_axis, is_drawable, is_good_grid, is_edge_kept, is_enclosed,
   is_extreme, is_in_order, is_left_neighbor, is_run, is_linked, is_neighbor, is_outermost,

@@ -1,18 +1,18 @@
-// This file is only here for its proofs, and the package's users can't import it.
-//
-// A generic function is proved for the types and functions that it's called with, so this calls
-// reduce with the most general ones that it can. reduce can only copy an item and pass it to x and
-// y, so any caller's series looks to it like some list of these.
+// The laws that a claim on a single call can't state. This file is only here for its proofs, and
+// the package's users can't import it.
+// - reduce_items proves reduce, for the most general items that it can.
+// - needed_is_least, skipping_is_removing and the_middle_holds_still each compare calls of select.
+// - no_grid_line_is_missed shows that the claims' list of grid lines is complete.
 
 import ./fewerpoints { Grid, Mode, Options, Problem, Selection, choose, reduce, select }
 import ./buckets
 import ./grids
 import ./readings
 import ./rules {
-  is_in_order, is_subsequence, bucket_end, bucket_of, bucket_start, drawable_count, is_axis, is_cut,
-  is_extreme, is_joined, is_run, last_of, neighbor_count, stands_out, are_items_at, grid_line,
-  is_drawable, is_visibly_enclosed, at_readings, reading_positions, are_valid, is_good_grid,
-  least_budget, grid_lines_inside, visible_segments,
+  longest_list, is_in_order, is_subsequence, bucket_end, bucket_of, bucket_start, drawable_count,
+  is_axis, is_cut, is_extreme, is_joined, is_run, last_of, neighbor_count, stands_out, are_items_at,
+  grid_line, is_drawable, is_visibly_enclosed, at_readings, reading_positions, are_valid,
+  is_good_grid, least_budget, grid_lines_inside, visible_segments,
 }
 import ./triangles
 
@@ -21,6 +21,8 @@ part proofs/steadiness, proofs/steady_skipping
 // The coordinates can be any floats at all, and `rest` stands for whatever else an item holds.
 pub data Item { x: F64, y: F64, rest: Text }
 
+// A generic function is proved for the types and functions that it's called with. reduce can only
+// copy an item and pass it to x and y, so any caller's series looks to it like some list of Items.
 // The claims here are in the terms of someone who looks at the chart, and use nothing in
 // rules.stet.
 pub fn reduce_items(items: [Item], options: Options) -> List<List<Item>> fails Problem {

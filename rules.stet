@@ -3,6 +3,10 @@
 
 import ./fewerpoints { Grid, Options }
 
+// Stet allows no longer list in a running program, so this limits no caller. A proof's lists can be
+// of any size, so one that passes a list to real code has to say that it's within this.
+pub const longest_list = 1 << 48
+
 pub spec fn is_in_order(values: [F64]) -> Bool {
   every j in 0..values.size {
     every i in 0..j + 1 { values[i] <= values[j] }

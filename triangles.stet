@@ -5,7 +5,7 @@
 
 import ./buckets
 import ./rulers { Ruler }
-import ./rules { bucket_end, bucket_start, has_stand_in, is_axis, is_in_order, rises }
+import ./rules { longest_list, bucket_end, bucket_start, has_stand_in, is_axis, is_in_order, rises }
 import ./span { Span }
 
 // Returns the positions to keep from one run. Its ends are always kept, and are in no bucket.
@@ -150,7 +150,7 @@ pub spec fn is_apex(
 // The item that's chosen from start..stop, between the means of before..start and stop..after.
 pub spec fn apex(xs: [F64], ys: [F64], before: Int, start: Int, stop: Int, after: Int) -> Int {
   opaque
-  fits = 0 <= before < start < stop < after <= min(xs.size, ys.size) and after <= 1 << 48
+  fits = 0 <= before < start < stop < after <= min(xs.size, ys.size) and after <= longest_list
   if not fits { return -1 }
   before
     + largest_between_means(xs[before..after], ys[before..after], start - before, stop - before)

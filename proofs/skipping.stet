@@ -17,7 +17,10 @@ spec fn is_sound(
 }
 
 proof fn choice_is_sound(xs: [F64], ys: [F64], options: Options) {
-  require xs.size == ys.size <= 1 << 48, are_valid(options), is_axis(xs), not options.skip_missing
+  require xs.size == ys.size <= longest_list,
+    are_valid(options),
+    is_axis(xs),
+    not options.skip_missing
 
   claim if choose(xs, ys, options) returns chosen {
     is_sound(xs, ys, options, chosen.boundaries, chosen.segments)

@@ -227,7 +227,7 @@ spec fn are_alike(
     and end - shift < other_xs.size
     and xs.size == ys.size
     and other_xs.size == other_ys.size
-    and max(xs.size, other_xs.size) <= 1 << 48
+    and max(xs.size, other_xs.size) <= longest_list
     and (every i in start - 1..end + 1 {
       identical(xs[i], other_xs[i - shift]) and identical(ys[i], other_ys[i - shift])
     })
@@ -237,7 +237,7 @@ spec fn are_alike(
 }
 
 proof fn calls_agree(xs: [F64], ys: [F64], a: Call, b: Call, at: Int) {
-  require xs.size == ys.size <= 1 << 48,
+  require xs.size == ys.size <= longest_list,
     is_axis(xs),
     a.end <= xs.size,
     b.end <= xs.size,
@@ -317,7 +317,7 @@ proof fn window_agrees(
   spec boundaries = grid_boundaries(whole)
   spec own_boundaries = grid_boundaries(call.options)
 
-  require xs.size == ys.size <= 1 << 48, is_axis(xs), call.surrounds(xs, start, end)
+  require xs.size == ys.size <= longest_list, is_axis(xs), call.surrounds(xs, start, end)
   require whole.from <= xs[start - 1], xs[end] <= whole.to
   require whole.mode == call.options.mode, whole.max_gap == call.options.max_gap
   require start == near_start(xs, whole.mode, boundaries, at),
@@ -512,7 +512,7 @@ proof fn apexes_agree(
   stop: Int,
   after: Int,
 ) {
-  require xs.size == ys.size <= 1 << 48, other_xs.size == other_ys.size <= 1 << 48
+  require xs.size == ys.size <= longest_list, other_xs.size == other_ys.size <= longest_list
   require max(0, shift) <= before < start < stop < after <= min(xs.size, other_xs.size + shift)
   require every i in before..after {
     identical(xs[i], other_xs[i - shift]) and identical(ys[i], other_ys[i - shift])

@@ -5,7 +5,7 @@ part of proved
 // The call that sees the same readings in a series that has no others.
 spec fn Call.on_readings(self, ys: [F64]) -> Call {
   (start, end) = (readings.rank(ys, @start), readings.rank(ys, @end))
-  if not (start <= end <= 1 << 48) { return self }
+  if not (start <= end <= longest_list) { return self }
   Call { start, end, options: Options { ..@options, skip_missing: false } }
 }
 
@@ -25,7 +25,10 @@ spec fn Call.verdict(self, xs: [F64], ys: [F64], at: Int) -> Bool? {
 }
 
 proof fn what_skipping_keeps(xs: [F64], ys: [F64], call: Call, at: Int) {
-  require xs.size == ys.size <= 1 << 48, call.end <= xs.size, 0 <= at < ys.size, ys[at].is_finite()
+  require xs.size == ys.size <= longest_list,
+    call.end <= xs.size,
+    0 <= at < ys.size,
+    ys[at].is_finite()
   require call.options.skip_missing, call.options.grid is not none, not call.all_fit(xs, ys)
 
   spec seen_xs = xs[call.start..call.end]
@@ -63,7 +66,7 @@ proof fn what_skipping_keeps(xs: [F64], ys: [F64], call: Call, at: Int) {
 }
 
 proof fn skipping_calls_agree(xs: [F64], ys: [F64], a: Call, b: Call, at: Int) {
-  require xs.size == ys.size <= 1 << 48, is_axis(xs), a.end <= xs.size, b.end <= xs.size
+  require xs.size == ys.size <= longest_list, is_axis(xs), a.end <= xs.size, b.end <= xs.size
   require is_in_order(grid_boundaries(a.options)), is_in_order(grid_boundaries(b.options))
   require identical(a.options.grid, b.options.grid)
   require a.options.mode == b.options.mode, a.options.max_gap == b.options.max_gap
@@ -97,7 +100,10 @@ proof fn kept_alike(
 }
 
 proof fn middle_is_the_same(xs: [F64], ys: [F64], call: Call, at: Int) {
-  require xs.size == ys.size <= 1 << 48, call.end <= xs.size, 0 <= at < ys.size, ys[at].is_finite()
+  require xs.size == ys.size <= longest_list,
+    call.end <= xs.size,
+    0 <= at < ys.size,
+    ys[at].is_finite()
   require call.has_in_middle(xs, ys, at)
 
   spec own = call.on_readings(ys)
