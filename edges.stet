@@ -2,8 +2,8 @@
 
 import ./fewerpoints { Options }
 import ./rules {
-  are_valid, is_axis, is_drawable, is_left_neighbor, is_run, is_linked, is_neighbor, is_outermost,
-  is_right_neighbor, is_subsequence, last_of, neighbor_count, visible_segments,
+  are_valid, is_axis, is_drawable, is_left_neighbor, is_linked, is_neighbor, is_outermost,
+  is_right_neighbor, is_run, is_subsequence, last_of, neighbor_count, visible_segments,
 }
 
 part proofs/attaching

@@ -3,25 +3,23 @@
 pub module
 
 import ./breaks
-import ./buckets
+import ./budgets
+import ./checks
 import ./edges
-import ./extremes
-import ./grids
 import ./readings
 import ./rules {
-  longest_list, are_evenly_spaced, are_items_at, are_valid, at_readings, are_consecutive_readings,
-  spans, is_visibly_enclosed, may_be_joined, keeps_extremes, has_only_readings, crosses_no_break,
-  makes_up_no_break, bucket_cost, bucket_of, drawable_count, early_count, has_stand_in,
-  has_valid_range, is_first_bad_x, is_axis, is_drawable, is_good_grid, is_edge_kept, is_enclosed,
-  is_extreme, is_in_order, is_left_neighbor, is_run, is_linked, is_neighbor, is_outermost,
-  is_right_neighbor, is_subsequence, is_joined, is_paid_for, last_of, least_budget,
-  grid_lines_inside, neighbor_count, paid_count, reading_positions, rises, short_bucket_count,
+  are_consecutive_readings, are_evenly_spaced, are_items_at, are_valid, at_readings, bucket_cost,
+  crosses_no_break, drawable_count, early_count, grid_lines_inside, has_only_readings, has_stand_in,
+  has_valid_range, is_axis, is_drawable, is_edge_kept, is_enclosed, is_extreme, is_first_bad_x,
+  is_in_order, is_joined, is_left_neighbor, is_linked, is_neighbor, is_outermost, is_right_neighbor,
+  is_run, is_subsequence, is_visibly_enclosed, keeps_extremes, last_of, least_budget, longest_list,
+  makes_up_no_break, may_be_joined, neighbor_count, reading_positions, short_bucket_count, spans,
   visible_segments,
 }
-import ./span { Span, are_apart }
+import ./thinning
 import ./triangles
 
-part proofs/costs, proofs/skipping
+part proofs/skipping
 
 // Says which items a bucket keeps.
 // - extremes keeps its first, last, lowest and highest items, so no spike is lost.
@@ -226,8 +224,8 @@ pub fn select(xs: [F64], ys: [F64], options: Options) -> Selection fails Problem
     }
   }
 
-  check_options(options)
-  check_xs(xs)
+  checks.check_options(options)
+  checks.check_xs(xs)
   if not options.skip_missing {
     proof choice_is_sound(xs, ys, options)
     return choose(xs, ys, options)
@@ -411,7 +409,7 @@ internal fn choose(xs: [F64], ys: [F64], options: Options) -> Selection fails Pr
     []
   }
 
-  proof runs_cost_what_is_paid_for(xs, ys, options, runs, grid_lines)
+  proof budgets.runs_cost_what_is_paid_for(xs, ys, options, runs, grid_lines)
   if reading_count + neighbors.count() <= options.budget {
     segments = runs.map(run => run.positions())
 
@@ -427,182 +425,12 @@ internal fn choose(xs: [F64], ys: [F64], options: Options) -> Selection fails Pr
   }
 
   boundaries = if options.grid is some(grid) {
-    divide_on_grid(xs, runs, options, grid, neighbors.count())
+    budgets.divide_on_grid(xs, runs, options, grid, neighbors.count())
   } else {
-    divide_evenly(runs, options, reading_count, neighbors.count())
+    budgets.divide_evenly(runs, options, reading_count, neighbors.count())
   }
 
-  segments = thin(xs, ys, runs, options, boundaries)
+  segments = thinning.thin(xs, ys, runs, options, boundaries)
   proof edges.can_be_attached(xs, ys, options, neighbors, segments)
   Selection { segments: neighbors.attach(segments), boundaries }
-}
-
-// Returns the boundaries of as many buckets as the budget pays for, after the neighbors.
-fn divide_evenly(
-  runs: [Span],
-  options: Options,
-  reading_count: Size,
-  neighbor_points: Size,
-) -> List<F64> fails Problem {
-  proved require are_valid(options)
-
-  // This is what the runs cost in a single bucket. Each further bucket cuts at most one run in two.
-  one_bucket = runs.sum(run => min(run.size(), options.mode.points_per_segment))
-  needed = neighbor_points + cost_of_min_buckets(options, one_bucket, reading_count)
-  if options.budget < needed { fail :budget_too_small(needed) }
-
-  bucket_count =
-    1 + (options.budget - neighbor_points - one_bucket) / options.mode.points_per_bucket
-  buckets.boundaries(options.from, options.to, bucket_count)
-}
-
-// Returns a grid's boundaries, if there are enough buckets and the budget pays for those with data.
-fn divide_on_grid(
-  xs: [F64],
-  runs: [Span],
-  options: Options,
-  grid: Grid,
-  neighbor_points: Size,
-) -> List<F64> fails Problem {
-  proved require is_axis(xs), are_apart(runs, xs.size), is_good_grid(grid, options.from, options.to)
-
-  boundaries = grids.boundaries(grid, options.from, options.to)
-  if boundaries.size + 1 < options.min_buckets { fail :too_few_buckets(boundaries.size + 1) }
-
-  needed = neighbor_points + cost_of_buckets(xs, runs, options.mode, boundaries)
-  if options.budget < needed { fail :budget_too_small(needed) }
-  boundaries
-}
-
-// Returns what the runs cost in these very buckets.
-fn cost_of_buckets(xs: [F64], runs: [Span], mode: Mode, boundaries: [F64]) -> Size {
-  proved require is_axis(xs), is_in_order(boundaries), are_apart(runs, xs.size)
-
-  claim result == runs.sum(run => run_cost(xs, run, mode, boundaries))
-  claim result <= xs.size
-
-  var total = 0
-  for done, run in runs {
-    invariant 0 <= total <= if done == 0 { 0 } else { runs[done - 1].end }
-
-    total += match mode {
-      :extremes => extremes.cost(xs, run, boundaries)
-      :triangles => triangles.cost(xs, run, boundaries)
-    }
-  }
-
-  total
-}
-
-// Returns what the fewest buckets to accept cost, or what all the readings do if that's less.
-fn cost_of_min_buckets(options: Options, one_bucket: Size, reading_count: Size) -> Size {
-  proved require options.min_buckets >= 1
-
-  claim result == min(one_bucket + (options.min_buckets - 1) * bucket_cost(options), reading_count)
-
-  // Each bucket costs at least a point. Past this, the product could overflow.
-  if options.min_buckets - 1 >= reading_count { return reading_count }
-  min(one_bucket + (options.min_buckets - 1) * options.mode.points_per_bucket, reading_count)
-}
-
-// Returns the positions to keep from each run.
-fn thin(
-  xs: [F64],
-  ys: [F64],
-  runs: [Span],
-  options: Options,
-  boundaries: [F64],
-) -> List<List<Int>> {
-  require xs.size == ys.size
-  proved require is_axis(xs), is_in_order(boundaries), are_apart(runs, xs.size)
-  proved require every run in runs {
-    every at in run.start..run.end { ys[at].is_finite() }
-  }
-
-  claim result.size == runs.size
-  claim every i, run in runs { rises(result[i], run.start, run.end - 1) }
-  claim if options.mode == :extremes {
-    every i, run in runs {
-      every at in run.start..run.end { is_enclosed(xs, ys, boundaries, result[i], at) }
-    }
-  }
-
-  claim if options.mode == :extremes {
-    every i, run in runs {
-      every at in run.start + 1..run.end { is_edge_kept(xs, ys, boundaries, result[i], at) }
-    }
-  }
-
-  claim if options.mode == :triangles {
-    every i, run in runs {
-      every at in run.start + 1..run.end - 1 { has_stand_in(xs, ys, boundaries, result[i], at) }
-    }
-  }
-
-  claim if options.mode == :extremes {
-    every i, run in runs {
-      every at in run.start..run.end {
-        result[i].has(at) == is_extreme(xs, ys, boundaries, run.start, run.end, at)
-      }
-    }
-  }
-
-  claim if options.mode == :triangles and options.grid is not none {
-    every i, run in runs {
-      every at in run.start..run.end {
-        result[i].has(at) == triangles.is_apex(xs, ys, boundaries, run.start, run.end, at)
-      }
-    }
-  }
-
-  claim result.sum(segment => segment.size)
-    <= runs.sum(run => min(run.size(), options.mode.points_per_segment))
-      + options.mode.points_per_bucket * boundaries.size
-
-  claim result.sum(segment => segment.size)
-    <= runs.sum(run => run_cost(xs, run, options.mode, boundaries))
-
-  var segments = List<List<Int>>()
-  for done, run in runs {
-    invariant segments.size == done
-
-    invariant segments.sum(segment => segment.size)
-      <= runs[..done].sum(each => run_cost(xs, each, options.mode, boundaries))
-
-    // The runs so far have only used the boundaries up to their last item.
-    invariant segments.sum(segment => segment.size)
-      <= runs[..done].sum(each => min(each.size(), options.mode.points_per_segment))
-        + options.mode.points_per_bucket
-          * if done == 0 { 0 } else { bucket_of(boundaries, xs[runs[done - 1].end - 1]) }
-
-    segments.push(match options.mode {
-      :extremes => extremes.keep(xs, ys, run, boundaries)
-      :triangles => triangles.keep(xs, ys, run, boundaries, is_on_grid: options.grid is not none)
-    })
-  }
-
-  segments
-}
-
-fn check_options(options: Options) fails Problem {
-  claim succeeds == are_valid(options)
-
-  is_finite = options.from.is_finite() and options.to.is_finite()
-  if not is_finite or options.from > options.to { fail :bad_range }
-  if options.max_gap.is_nan() or options.max_gap < 0.0 { fail :bad_max_gap }
-  if options.min_buckets < 1 { fail :bad_min_buckets }
-  if options.grid is some(grid) and not grids.suits(grid, options.from, options.to) {
-    fail :bad_grid
-  }
-}
-
-// This looks outside the visible range too, since one misplaced item there could mislead the
-// binary search for that range.
-fn check_xs(xs: [F64]) fails Problem {
-  claim succeeds == is_axis(xs)
-
-  for at, x in xs {
-    if not x.is_finite() { fail :x_not_finite(at) }
-    if at > 0 and x < xs[at - 1] { fail :x_out_of_order(at) }
-  }
 }

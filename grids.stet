@@ -1,7 +1,7 @@
 // Divides the visible range at the lines of a caller's grid, which stay put when the range moves.
 
 import ./fewerpoints { Grid }
-import ./rules { grid_line, is_good_grid, is_in_order, grid_lines_inside }
+import ./rules { grid_line, grid_lines_inside, is_good_grid, is_in_order }
 
 part proofs/grid_lines
 

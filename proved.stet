@@ -9,10 +9,10 @@ import ./buckets
 import ./grids
 import ./readings
 import ./rules {
-  longest_list, is_in_order, is_subsequence, bucket_end, bucket_of, bucket_start, drawable_count,
-  is_axis, is_cut, is_extreme, is_joined, is_run, last_of, neighbor_count, stands_out, are_items_at,
-  grid_line, is_drawable, is_visibly_enclosed, at_readings, reading_positions, are_valid,
-  is_good_grid, least_budget, grid_lines_inside, visible_segments,
+  are_items_at, are_valid, at_readings, bucket_end, bucket_of, bucket_start, drawable_count,
+  grid_line, grid_lines_inside, is_axis, is_cut, is_drawable, is_extreme, is_good_grid, is_in_order,
+  is_joined, is_subsequence, is_visibly_enclosed, last_of, least_budget, longest_list,
+  neighbor_count, reading_positions, stands_out, visible_segments,
 }
 import ./triangles
 

@@ -5,7 +5,7 @@
 
 import ./buckets
 import ./rulers { Ruler }
-import ./rules { longest_list, bucket_end, bucket_start, has_stand_in, is_axis, is_in_order, rises }
+import ./rules { bucket_end, bucket_start, has_stand_in, is_axis, is_in_order, longest_list, rises }
 import ./span { Span }
 
 // Returns the positions to keep from one run. Its ends are always kept, and are in no bucket.

@@ -1,14 +1,7 @@
 // Shows that what the runs cost on a grid is what the rules say that their items do.
-part of fewerpoints
+part of budgets
 
-spec fn run_cost(xs: [F64], run: Span, mode: Mode, boundaries: [F64]) -> Int {
-  match mode {
-    :extremes => buckets.leading_count(xs, run.start, run.end, boundaries, 4)
-    :triangles => triangles.points_needed(xs, run, boundaries)
-  }
-}
-
-proof fn runs_cost_what_is_paid_for(
+pub proof fn runs_cost_what_is_paid_for(
   xs: [F64],
   ys: [F64],
   options: Options,
