@@ -4,8 +4,9 @@
 // - needed_is_least, skipping_is_removing and the_middle_holds_still each compare calls of select.
 // - no_grid_line_is_missed shows that the claims' list of grid lines is complete.
 
-import ./fewerpoints { Grid, Mode, Options, Problem, Selection, choose, reduce, select }
+import ./fewerpoints { Grid, Mode, Options, Problem, Selection, reduce, select }
 import ./buckets
+import ./choice { choose }
 import ./grids
 import ./readings
 import ./rules {

@@ -1,8 +1,8 @@
 // Shows that what's right for a series' readings alone is right for the whole series, if its
 // missing readings are skipped.
-part of fewerpoints
+part of choice
 
-spec fn is_sound(
+pub spec fn is_sound(
   xs: [F64],
   ys: [F64],
   options: Options,
@@ -16,7 +16,7 @@ spec fn is_sound(
     and if options.mode == :extremes { keeps_extremes(xs, ys, options, boundaries, segments) }
 }
 
-proof fn choice_is_sound(xs: [F64], ys: [F64], options: Options) {
+pub proof fn choice_is_sound(xs: [F64], ys: [F64], options: Options) {
   require xs.size == ys.size <= longest_list,
     are_valid(options),
     is_axis(xs),
