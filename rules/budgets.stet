@@ -1,0 +1,72 @@
+// What a call costs without a grid and on one, and so the least budget that it needs.
+part of rules
+
+// Whether an item is one of its run's first four, or first three in triangles mode.
+pub spec fn is_early(xs: [F64], ys: [F64], options: Options, at: Int) -> Bool {
+  has_three_before = is_joined(xs, ys, options, at)
+    and is_joined(xs, ys, options, at - 1)
+    and is_joined(xs, ys, options, at - 2)
+  has_four_before = has_three_before and is_joined(xs, ys, options, at - 3)
+  is_drawable(xs, ys, options, at)
+    and not if options.mode == :extremes { has_four_before } else { has_three_before }
+}
+
+// What the items before end cost in one bucket. A run needs a point for each of its early items.
+pub spec fn early_count(xs: [F64], ys: [F64], options: Options, end: Int) -> Int {
+  range_list(0, end).count(at => is_early(xs, ys, options, at))
+}
+
+// What each bucket after the first costs.
+pub spec fn bucket_cost(options: Options) -> Int {
+  if options.mode == :extremes { 4 } else { 1 }
+}
+
+// Whether an item costs a point on a grid. In extremes mode, those are a run's first four in each
+// bucket. In triangles mode, they're its two ends, and the first of its others in each bucket.
+pub spec fn is_paid_for(
+  xs: [F64],
+  ys: [F64],
+  options: Options,
+  boundaries: [F64],
+  at: Int,
+) -> Bool {
+  has_two_before = is_joined(xs, ys, options, at) and is_joined(xs, ys, options, at - 1)
+  is_free = if options.mode == :extremes {
+    has_two_before
+      and is_joined(xs, ys, options, at - 2)
+      and is_joined(xs, ys, options, at - 3)
+      and share_bucket(xs, ys, boundaries, at - 4, at)
+  } else {
+    has_two_before
+      and is_joined(xs, ys, options, at + 1)
+      and share_bucket(xs, ys, boundaries, at - 1, at)
+  }
+
+  is_drawable(xs, ys, options, at) and not is_free
+}
+
+// What the items before end cost on a grid with these boundaries.
+pub spec fn paid_count(xs: [F64], ys: [F64], options: Options, boundaries: [F64], end: Int) -> Int {
+  range_list(0, end).count(at => is_paid_for(xs, ys, options, boundaries, at))
+}
+
+// The least budget that pays for the fewest buckets to accept, or else for every visible reading,
+// and for the neighbors too. On a grid, it pays for the buckets that have data, if the grid has
+// enough buckets.
+pub spec fn least_budget(xs: [F64], ys: [F64], options: Options) -> Int {
+  if options.grid is some(grid) {
+    boundaries = grid_lines_inside(grid, options.from, options.to)
+    return neighbor_count(xs, ys, options)
+      + if boundaries.size + 1 >= options.min_buckets {
+        paid_count(xs, ys, options, boundaries, xs.size)
+      } else {
+        drawable_count(xs, ys, options, xs.size)
+      }
+  }
+
+  more_buckets = (options.min_buckets - 1) * bucket_cost(options)
+  neighbor_count(xs, ys, options) + min(
+    early_count(xs, ys, options, xs.size) + more_buckets,
+    drawable_count(xs, ys, options, xs.size),
+  )
+}

@@ -1,0 +1,108 @@
+// Which items have readings, where the line goes on between them, and the runs and neighbors that
+// follow from that.
+part of rules
+
+// The positions of the items that have readings, in order.
+pub spec fn reading_positions(ys: [F64]) -> [Int] {
+  opaque
+
+  claim result.size <= ys.size
+  claim every at in result { 0 <= at < ys.size and ys[at].is_finite() }
+  claim every at in 0..ys.size {
+    if ys[at].is_finite() { result.has(at) }
+  }
+
+  claim every j in 0..result.size {
+    every i in 0..j { result[i] < result[j] }
+  }
+
+  range_list(0, ys.size).filter(at => ys[at].is_finite())
+}
+
+// A series' xs or ys, with the missing readings' items removed.
+pub spec fn at_readings(values: [F64], ys: [F64]) -> [F64] {
+  claim if values.size == ys.size and is_axis(values) { is_axis(result) }
+
+  reading_positions(ys).map(at => values.get(at) else 0.0)
+}
+
+// Whether there's an item at this position that's visible and has a reading.
+pub spec fn is_drawable(xs: [F64], ys: [F64], options: Options, at: Int) -> Bool {
+  0 <= at < min(xs.size, ys.size) and options.from <= xs[at] <= options.to and ys[at].is_finite()
+}
+
+// How many of the items before end are visible and have a reading.
+pub spec fn drawable_count(xs: [F64], ys: [F64], options: Options, end: Int) -> Int {
+  range_list(0, end).count(at => is_drawable(xs, ys, options, at))
+}
+
+// Some segments with only their visible readings, leaving out any segment that has none.
+pub spec fn visible_segments(
+  xs: [F64],
+  ys: [F64],
+  options: Options,
+  segments: [List<Int>],
+) -> [[Int]] {
+  segments
+    .map(segment => segment.filter(at => is_drawable(xs, ys, options, at)))
+    .filter(points => points.size > 0)
+}
+
+// Whether the items at a and b have readings, and none between them does.
+pub spec fn are_consecutive_readings(ys: [F64], a: Int, b: Int) -> Bool {
+  0 <= a < b < ys.size
+    and ys[a].is_finite()
+    and ys[b].is_finite()
+    and every at in a + 1..b { not ys[at].is_finite() }
+}
+
+// Whether a line can go from one reading to the next.
+pub spec fn may_be_joined(xs: [F64], options: Options, a: Int, b: Int) -> Bool {
+  0 <= a < b < xs.size and (options.skip_missing or b == a + 1) and xs[b] - xs[a] <= options.max_gap
+}
+
+// Whether this item and the one before it both have readings, and no long gap between them.
+pub spec fn is_linked(xs: [F64], ys: [F64], options: Options, at: Int) -> Bool {
+  1 <= at < min(xs.size, ys.size)
+    and ys[at - 1].is_finite()
+    and ys[at].is_finite()
+    and xs[at] - xs[at - 1] <= options.max_gap
+}
+
+// Whether the line goes on from the item before this one.
+pub spec fn is_joined(xs: [F64], ys: [F64], options: Options, at: Int) -> Bool {
+  is_drawable(xs, ys, options, at - 1)
+    and is_drawable(xs, ys, options, at)
+    and xs[at] - xs[at - 1] <= options.max_gap
+}
+
+// Whether the items in first..=last make one whole run, with no break in it and one at each end.
+pub spec fn is_run(xs: [F64], ys: [F64], options: Options, first: Int, last: Int) -> Bool {
+  first <= last
+    and is_drawable(xs, ys, options, first)
+    and (every at in first + 1..last + 1 { is_joined(xs, ys, options, at) })
+    and not is_joined(xs, ys, options, first)
+    and not is_joined(xs, ys, options, last + 1)
+}
+
+// Whether neighbors are wanted, and a line crosses the left edge just after this item.
+pub spec fn is_left_neighbor(xs: [F64], ys: [F64], options: Options, at: Int) -> Bool {
+  options.keep_neighbors
+    and is_linked(xs, ys, options, at + 1)
+    and xs[at] < options.from < xs[at + 1]
+}
+
+// Whether neighbors are wanted, and a line crosses the right edge just before this item.
+pub spec fn is_right_neighbor(xs: [F64], ys: [F64], options: Options, at: Int) -> Bool {
+  options.keep_neighbors and is_linked(xs, ys, options, at) and xs[at - 1] < options.to < xs[at]
+}
+
+pub spec fn is_neighbor(xs: [F64], ys: [F64], options: Options, at: Int) -> Bool {
+  is_left_neighbor(xs, ys, options, at) or is_right_neighbor(xs, ys, options, at)
+}
+
+pub spec fn neighbor_count(xs: [F64], ys: [F64], options: Options) -> Int {
+  has_left = any at in 0..xs.size { is_left_neighbor(xs, ys, options, at) }
+  has_right = any at in 0..xs.size { is_right_neighbor(xs, ys, options, at) }
+  (if has_left { 1 } else { 0 }) + if has_right { 1 } else { 0 }
+}
