@@ -2,7 +2,7 @@
 // each be drawn unbroken.
 
 import ./fewerpoints { Options }
-import ./rules { drawable_count, early_count, is_drawable, is_in_order, is_joined, is_run }
+import ./rules { continues_run, drawable_count, early_count, is_drawable, is_in_order, is_run }
 import ./span { Span, are_apart }
 
 // Splits the visible items at each long gap, and at each missing reading, which is left out.
@@ -28,7 +28,7 @@ pub fn find_runs(xs: [F64], ys: [F64], options: Options) -> List<Span> {
   var runs = List<Span>(), start = visible.start
   while start < visible.end {
     invariant visible.start <= start <= visible.end
-    invariant not is_joined(xs, ys, options, start)
+    invariant not continues_run(xs, ys, options, start)
     invariant every run in runs {
       run.end <= start and is_run(xs, ys, options, run.start, run.end - 1)
     }
@@ -53,7 +53,7 @@ pub fn find_runs(xs: [F64], ys: [F64], options: Options) -> List<Span> {
     var end = start + 1
     while end < visible.end and ys[end].is_finite() and xs[end] - xs[end - 1] <= options.max_gap {
       invariant start < end <= visible.end and ys[end - 1].is_finite()
-      invariant every at in start + 1..end { is_joined(xs, ys, options, at) }
+      invariant every at in start + 1..end { continues_run(xs, ys, options, at) }
       invariant drawable_count(xs, ys, options, end)
         == drawable_count(xs, ys, options, start) + end - start
       invariant early_count(xs, ys, options, end)

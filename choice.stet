@@ -7,12 +7,12 @@ import ./edges
 import ./fewerpoints { Options, Problem, Selection }
 import ./readings
 import ./rules {
-  are_consecutive_readings, are_evenly_spaced, are_items_at, are_valid, at_readings, bucket_cost,
-  crosses_no_break, drawable_count, early_count, grid_lines_inside, has_only_readings, has_stand_in,
-  is_axis, is_drawable, is_edge_kept, is_enclosed, is_extreme, is_in_order, is_joined,
-  is_left_neighbor, is_linked, is_neighbor, is_outermost, is_right_neighbor, is_run, is_subsequence,
-  is_visibly_enclosed, keeps_extremes, last_of, least_budget, longest_list, makes_up_no_break,
-  may_be_joined, neighbor_count, reading_positions, short_bucket_count, spans, visible_segments,
+  are_consecutive_readings, are_evenly_spaced, are_items_at, are_joined, are_valid, at_readings,
+  bucket_cost, continues_run, crosses_no_break, drawable_count, early_count, grid_lines_inside,
+  has_only_readings, has_stand_in, is_axis, is_drawable, is_edge_kept, is_enclosed, is_extreme,
+  is_in_order, is_left_neighbor, is_neighbor, is_outermost, is_right_neighbor, is_run,
+  is_subsequence, is_visibly_enclosed, keeps_extremes, last_of, least_budget, longest_list,
+  makes_up_no_break, neighbor_count, reading_positions, short_bucket_count, spans, visible_segments,
 }
 import ./thinning
 import ./triangles
@@ -56,7 +56,7 @@ pub fn choose(xs: [F64], ys: [F64], options: Options) -> Selection fails Problem
   // No segment crosses a long gap or a missing reading, even to reach a neighbor.
   claim if succeeds {
     every segment in result.segments {
-      every at in segment[0] + 1..last_of(segment) + 1 { is_linked(xs, ys, options, at) }
+      every at in segment[0] + 1..last_of(segment) + 1 { are_joined(xs, ys, options, at - 1, at) }
     }
   }
 

@@ -2,7 +2,7 @@
 
 import ./fewerpoints { Options }
 import ./rules {
-  are_valid, is_axis, is_drawable, is_left_neighbor, is_linked, is_neighbor, is_outermost,
+  are_joined, are_valid, is_axis, is_drawable, is_left_neighbor, is_neighbor, is_outermost,
   is_right_neighbor, is_run, is_subsequence, last_of, neighbor_count, visible_segments,
 }
 
@@ -32,11 +32,11 @@ fn crossing(xs: [F64], ys: [F64], options: Options, edge: F64) -> Size? {
   proved require is_axis(xs), edge.is_finite()
 
   claim if result is some(at) {
-    is_linked(xs, ys, options, at) and xs[at - 1] < edge < xs[at]
+    are_joined(xs, ys, options, at - 1, at) and xs[at - 1] < edge < xs[at]
   }
 
   claim every at in 1..xs.size {
-    if is_linked(xs, ys, options, at) and xs[at - 1] < edge < xs[at] { result == at }
+    if are_joined(xs, ys, options, at - 1, at) and xs[at - 1] < edge < xs[at] { result == at }
   }
 
   after = xs.partition_point(x => x < edge)

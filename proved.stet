@@ -10,10 +10,10 @@ import ./choice { choose }
 import ./grids
 import ./readings
 import ./rules {
-  are_items_at, are_valid, at_readings, bucket_end, bucket_of, bucket_start, drawable_count,
-  grid_line, grid_lines_inside, is_axis, is_cut, is_drawable, is_extreme, is_good_grid, is_in_order,
-  is_joined, is_subsequence, is_visibly_enclosed, last_of, least_budget, longest_list,
-  neighbor_count, reading_positions, stands_out, visible_segments,
+  are_items_at, are_valid, at_readings, bucket_end, bucket_of, bucket_start, continues_run,
+  drawable_count, grid_line, grid_lines_inside, is_axis, is_cut, is_drawable, is_extreme,
+  is_good_grid, is_in_order, is_subsequence, is_visibly_enclosed, last_of, least_budget,
+  longest_list, neighbor_count, reading_positions, stands_out, visible_segments,
 }
 import ./triangles
 

@@ -74,7 +74,7 @@ pub proof fn can_be_attached(
   }
 
   claim every segment in whole {
-    every at in segment[0] + 1..last_of(segment) + 1 { is_linked(xs, ys, options, at) }
+    every at in segment[0] + 1..last_of(segment) + 1 { are_joined(xs, ys, options, at - 1, at) }
   }
 
   claim if neighbors.left is some(at) {

@@ -30,14 +30,14 @@ pub proof fn choice_is_sound(xs: [F64], ys: [F64], options: Options) {
     prove has_only_readings(xs, ys, options, chosen.segments)
     prove every segment in chosen.segments {
       every a in 0..ys.size {
-        if spans(segment, a, a + 1) { is_linked(xs, ys, options, a + 1) }
+        if spans(segment, a, a + 1) { are_joined(xs, ys, options, a, a + 1) }
       }
     }
 
     prove crosses_no_break(xs, ys, options, chosen.segments)
     visible_segments_are_within(xs, ys, options, chosen.segments)
     prove every at in 0..ys.size {
-      if is_joined(xs, ys, options, at + 1) {
+      if continues_run(xs, ys, options, at + 1) {
         any visible in visible_segments(xs, ys, options, chosen.segments) {
           spans(visible, at, at + 1)
         }
@@ -119,8 +119,8 @@ proof fn skipping_is_sound(
     every b in 0..ys.size {
       if are_consecutive_readings(ys, a, b) {
         are_consecutive_readings(own_ys, readings.rank(ys, a), readings.rank(ys, b))
-          and may_be_joined(xs, options, a, b)
-            == may_be_joined(own_xs, plain, readings.rank(ys, a), readings.rank(ys, b))
+          and are_joined(xs, ys, options, a, b)
+            == are_joined(own_xs, own_ys, plain, readings.rank(ys, a), readings.rank(ys, b))
       }
     }
   } by {

@@ -7,19 +7,19 @@ part of proved
 spec fn run_start(xs: [F64], ys: [F64], options: Options, at: Int) -> Int {
   decreases at
 
-  claim min(0, at) <= result <= at and not is_joined(xs, ys, options, result)
-  claim every i in result + 1..at + 1 { is_joined(xs, ys, options, i) }
+  claim min(0, at) <= result <= at and not continues_run(xs, ys, options, result)
+  claim every i in result + 1..at + 1 { continues_run(xs, ys, options, i) }
 
-  if is_joined(xs, ys, options, at) { run_start(xs, ys, options, at - 1) } else { at }
+  if continues_run(xs, ys, options, at) { run_start(xs, ys, options, at - 1) } else { at }
 }
 
 spec fn run_end(xs: [F64], ys: [F64], options: Options, at: Int) -> Int {
   decreases xs.size - at
 
-  claim at < result <= max(xs.size, at + 1) and not is_joined(xs, ys, options, result)
-  claim every i in at + 1..result { is_joined(xs, ys, options, i) }
+  claim at < result <= max(xs.size, at + 1) and not continues_run(xs, ys, options, result)
+  claim every i in at + 1..result { continues_run(xs, ys, options, i) }
 
-  if is_joined(xs, ys, options, at + 1) { run_end(xs, ys, options, at + 1) } else { at + 1 }
+  if continues_run(xs, ys, options, at + 1) { run_end(xs, ys, options, at + 1) } else { at + 1 }
 }
 
 // Whether an item of the run in first..end is kept.
@@ -336,7 +336,7 @@ proof fn window_agrees(
   }
 
   prove every i in start..end + 1 {
-    is_joined(xs, ys, whole, i) == is_joined(own_xs, own_ys, call.options, i - shift)
+    continues_run(xs, ys, whole, i) == continues_run(own_xs, own_ys, call.options, i - shift)
   }
 
   spec first = run_start(xs, ys, whole, at)

@@ -28,7 +28,7 @@ pub spec fn crosses_no_break(
     every a in 0..ys.size {
       every b in 0..ys.size {
         if are_consecutive_readings(ys, a, b) and spans(segment, a, b) {
-          may_be_joined(xs, options, a, b)
+          are_joined(xs, ys, options, a, b)
         }
       }
     }
@@ -45,8 +45,7 @@ pub spec fn makes_up_no_break(
     every b in 0..ys.size {
       if is_drawable(xs, ys, options, a)
           and is_drawable(xs, ys, options, b)
-          and are_consecutive_readings(ys, a, b)
-          and may_be_joined(xs, options, a, b) {
+          and are_joined(xs, ys, options, a, b) {
         any segment in segments { spans(segment, a, b) }
       }
     }

@@ -3,10 +3,10 @@ part of rules
 
 // Whether an item is one of its run's first four, or first three in triangles mode.
 pub spec fn is_early(xs: [F64], ys: [F64], options: Options, at: Int) -> Bool {
-  has_three_before = is_joined(xs, ys, options, at)
-    and is_joined(xs, ys, options, at - 1)
-    and is_joined(xs, ys, options, at - 2)
-  has_four_before = has_three_before and is_joined(xs, ys, options, at - 3)
+  has_three_before = continues_run(xs, ys, options, at)
+    and continues_run(xs, ys, options, at - 1)
+    and continues_run(xs, ys, options, at - 2)
+  has_four_before = has_three_before and continues_run(xs, ys, options, at - 3)
   is_drawable(xs, ys, options, at)
     and not if options.mode == :extremes { has_four_before } else { has_three_before }
 }
@@ -30,15 +30,15 @@ pub spec fn is_paid_for(
   boundaries: [F64],
   at: Int,
 ) -> Bool {
-  has_two_before = is_joined(xs, ys, options, at) and is_joined(xs, ys, options, at - 1)
+  has_two_before = continues_run(xs, ys, options, at) and continues_run(xs, ys, options, at - 1)
   is_free = if options.mode == :extremes {
     has_two_before
-      and is_joined(xs, ys, options, at - 2)
-      and is_joined(xs, ys, options, at - 3)
+      and continues_run(xs, ys, options, at - 2)
+      and continues_run(xs, ys, options, at - 3)
       and share_bucket(xs, ys, boundaries, at - 4, at)
   } else {
     has_two_before
-      and is_joined(xs, ys, options, at + 1)
+      and continues_run(xs, ys, options, at + 1)
       and share_bucket(xs, ys, boundaries, at - 1, at)
   }
 

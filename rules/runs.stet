@@ -56,45 +56,43 @@ pub spec fn are_consecutive_readings(ys: [F64], a: Int, b: Int) -> Bool {
     and every at in a + 1..b { not ys[at].is_finite() }
 }
 
-// Whether a line can go from one reading to the next.
-pub spec fn may_be_joined(xs: [F64], options: Options, a: Int, b: Int) -> Bool {
-  0 <= a < b < xs.size and (options.skip_missing or b == a + 1) and xs[b] - xs[a] <= options.max_gap
+// Whether the line goes straight from the reading at a to the one at b, visible or not. This is the
+// one rule for where it goes on and where it breaks.
+pub spec fn are_joined(xs: [F64], ys: [F64], options: Options, a: Int, b: Int) -> Bool {
+  are_consecutive_readings(ys, a, b)
+    and (options.skip_missing or b == a + 1)
+    and b < xs.size
+    and xs[b] - xs[a] <= options.max_gap
 }
 
-// Whether this item and the one before it both have readings, and no long gap between them.
-pub spec fn is_linked(xs: [F64], ys: [F64], options: Options, at: Int) -> Bool {
-  1 <= at < min(xs.size, ys.size)
-    and ys[at - 1].is_finite()
-    and ys[at].is_finite()
-    and xs[at] - xs[at - 1] <= options.max_gap
-}
-
-// Whether the line goes on from the item before this one.
-pub spec fn is_joined(xs: [F64], ys: [F64], options: Options, at: Int) -> Bool {
+// Whether this item and the one before it are joined, and both visible.
+pub spec fn continues_run(xs: [F64], ys: [F64], options: Options, at: Int) -> Bool {
   is_drawable(xs, ys, options, at - 1)
     and is_drawable(xs, ys, options, at)
-    and xs[at] - xs[at - 1] <= options.max_gap
+    and are_joined(xs, ys, options, at - 1, at)
 }
 
 // Whether the items in first..=last make one whole run, with no break in it and one at each end.
 pub spec fn is_run(xs: [F64], ys: [F64], options: Options, first: Int, last: Int) -> Bool {
   first <= last
     and is_drawable(xs, ys, options, first)
-    and (every at in first + 1..last + 1 { is_joined(xs, ys, options, at) })
-    and not is_joined(xs, ys, options, first)
-    and not is_joined(xs, ys, options, last + 1)
+    and (every at in first + 1..last + 1 { continues_run(xs, ys, options, at) })
+    and not continues_run(xs, ys, options, first)
+    and not continues_run(xs, ys, options, last + 1)
 }
 
 // Whether neighbors are wanted, and a line crosses the left edge just after this item.
 pub spec fn is_left_neighbor(xs: [F64], ys: [F64], options: Options, at: Int) -> Bool {
   options.keep_neighbors
-    and is_linked(xs, ys, options, at + 1)
+    and are_joined(xs, ys, options, at, at + 1)
     and xs[at] < options.from < xs[at + 1]
 }
 
 // Whether neighbors are wanted, and a line crosses the right edge just before this item.
 pub spec fn is_right_neighbor(xs: [F64], ys: [F64], options: Options, at: Int) -> Bool {
-  options.keep_neighbors and is_linked(xs, ys, options, at) and xs[at - 1] < options.to < xs[at]
+  options.keep_neighbors
+    and are_joined(xs, ys, options, at - 1, at)
+    and xs[at - 1] < options.to < xs[at]
 }
 
 pub spec fn is_neighbor(xs: [F64], ys: [F64], options: Options, at: Int) -> Bool {
