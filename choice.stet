@@ -11,8 +11,8 @@ import ./rules {
   bucket_cost, continues_run, crosses_no_break, drawable_count, early_count, grid_lines_inside,
   has_only_readings, has_stand_in, is_axis, is_drawable, is_edge_kept, is_enclosed, is_extreme,
   is_in_order, is_left_neighbor, is_neighbor, is_outermost, is_right_neighbor, is_run,
-  is_subsequence, is_visibly_enclosed, keeps_extremes, last_of, least_budget, longest_list,
-  makes_up_no_break, neighbor_count, reading_positions, short_bucket_count, spans, visible_segments,
+  is_subsequence, keeps_extremes, last_of, least_budget, longest_list, makes_up_no_break,
+  neighbor_count, reading_positions, short_bucket_count, spans, visible_points, visible_segments,
 }
 import ./thinning
 import ./triangles

@@ -3,7 +3,8 @@
 import ./fewerpoints { Options }
 import ./rules {
   are_joined, are_valid, is_axis, is_drawable, is_left_neighbor, is_neighbor, is_outermost,
-  is_right_neighbor, is_run, is_subsequence, last_of, neighbor_count, visible_segments,
+  is_right_neighbor, is_run, is_subsequence, last_of, neighbor_count, visible_points,
+  visible_segments,
 }
 
 part proofs/attaching

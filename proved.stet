@@ -11,9 +11,9 @@ import ./grids
 import ./readings
 import ./rules {
   are_items_at, are_valid, at_readings, bucket_end, bucket_of, bucket_start, continues_run,
-  drawable_count, grid_line, grid_lines_inside, is_axis, is_cut, is_drawable, is_extreme,
-  is_good_grid, is_in_order, is_subsequence, is_visibly_enclosed, last_of, least_budget,
-  longest_list, neighbor_count, reading_positions, stands_out, visible_segments,
+  drawable_count, grid_line, grid_lines_inside, is_axis, is_cut, is_drawable, is_enclosed,
+  is_extreme, is_good_grid, is_in_order, is_subsequence, last_of, least_budget, longest_list,
+  neighbor_count, reading_positions, stands_out, visible_points, visible_segments,
 }
 import ./triangles
 
@@ -239,7 +239,7 @@ proof fn enclosed_is_reached(
     identical(ys, items.map(item => item.y))
   require are_items_at(segments, items, chosen.segments)
   require any kept in chosen.segments {
-    is_visibly_enclosed(xs, ys, options, chosen.boundaries, kept, at)
+    is_enclosed(xs, ys, chosen.boundaries, visible_points(xs, ys, options, kept), at)
   }
 
   claim reaches(segments, options, items[at].y)

@@ -89,12 +89,10 @@ pub proof fn can_be_attached(
 
   adjoin(xs, ys, options, neighbors, visible)
   if visible.is_empty() {
-    prove every segment in whole {
-      segment.filter(at => is_drawable(xs, ys, options, at)).size == 0
-    }
+    prove every segment in whole { visible_points(xs, ys, options, segment).size == 0 }
   } else {
     prove every i in 0..visible.size {
-      whole[i].filter(at => is_drawable(xs, ys, options, at)) == visible[i]
+      visible_points(xs, ys, options, whole[i]) == visible[i]
     } by {
       only_the_middle_is_visible(
         xs,
@@ -106,7 +104,7 @@ pub proof fn can_be_attached(
       )
     }
 
-    prove whole.map(segment => segment.filter(at => is_drawable(xs, ys, options, at))) == visible
+    prove whole.map(segment => visible_points(xs, ys, options, segment)) == visible
     prove visible.filter(segment => segment.size > 0) == visible
   }
 }

@@ -48,7 +48,7 @@ pub proof fn choice_is_sound(xs: [F64], ys: [F64], options: Options) {
     prove every at in 0..xs.size {
       if options.mode == :extremes and is_drawable(xs, ys, options, at) {
         any segment in chosen.segments {
-          is_visibly_enclosed(xs, ys, options, chosen.boundaries, segment, at)
+          is_enclosed(xs, ys, chosen.boundaries, visible_points(xs, ys, options, segment), at)
         }
       }
     } by {
@@ -70,7 +70,7 @@ proof fn visible_segment_encloses(
   }
 
   claim any segment in segments {
-    is_visibly_enclosed(xs, ys, options, boundaries, segment, at)
+    is_enclosed(xs, ys, boundaries, visible_points(xs, ys, options, segment), at)
   }
 }
 
@@ -133,7 +133,7 @@ proof fn skipping_is_sound(
     prove every at in 0..xs.size {
       if is_drawable(xs, ys, options, at) {
         any segment in segments {
-          is_visibly_enclosed(xs, ys, options, chosen.boundaries, segment, at)
+          is_enclosed(xs, ys, chosen.boundaries, visible_points(xs, ys, options, segment), at)
         }
       }
     } by {
@@ -160,13 +160,19 @@ proof fn stays_enclosed(
   require are_items_at(segments, reading_positions(ys), chosen.segments)
 
   claim any segment in segments {
-    is_visibly_enclosed(xs, ys, options, chosen.boundaries, segment, at)
+    is_enclosed(xs, ys, chosen.boundaries, visible_points(xs, ys, options, segment), at)
   }
 
   prove is_drawable(own_xs, own_ys, plain, rank)
   prove every i, kept in chosen.segments {
-    if is_visibly_enclosed(own_xs, own_ys, plain, chosen.boundaries, kept, rank) {
-      is_visibly_enclosed(xs, ys, options, chosen.boundaries, segments[i], at)
+    if is_enclosed(
+      own_xs,
+      own_ys,
+      chosen.boundaries,
+      visible_points(own_xs, own_ys, plain, kept),
+      rank,
+    ) {
+      is_enclosed(xs, ys, chosen.boundaries, visible_points(xs, ys, options, segments[i]), at)
     }
   }
 }

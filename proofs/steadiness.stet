@@ -98,7 +98,7 @@ proof fn visible_segments_are_spans(xs: [F64], ys: [F64], options: Options, segm
   }
 
   prove every segment in segments {
-    is_between_its_ends(segment.filter(at => is_drawable(xs, ys, options, at)))
+    is_between_its_ends(visible_points(xs, ys, options, segment))
   } by {
     visible_points_are_a_span(xs, ys, options, segment)
   }
@@ -112,7 +112,7 @@ proof fn visible_points_are_a_span(xs: [F64], ys: [F64], options: Options, segme
   require every i in 1..segment.size { segment[i - 1] < segment[i] }
   decreases segment.size
 
-  spec visible = segment.filter(at => is_drawable(xs, ys, options, at))
+  spec visible = visible_points(xs, ys, options, segment)
 
   claim is_between_its_ends(visible) and every at in visible { at <= last_of(segment) }
 

@@ -53,6 +53,7 @@ pub spec fn makes_up_no_break(
 }
 
 // Whether each visible reading's bucket keeps one that's at least as low, and one at least as high.
+// A neighbor doesn't count.
 pub spec fn keeps_extremes(
   xs: [F64],
   ys: [F64],
@@ -63,7 +64,7 @@ pub spec fn keeps_extremes(
   every at in 0..xs.size {
     if is_drawable(xs, ys, options, at) {
       any segment in segments {
-        is_visibly_enclosed(xs, ys, options, boundaries, segment, at)
+        is_enclosed(xs, ys, boundaries, visible_points(xs, ys, options, segment), at)
       }
     }
   }

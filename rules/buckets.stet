@@ -103,27 +103,6 @@ pub spec fn is_enclosed(xs: [F64], ys: [F64], boundaries: [F64], kept: [Int], at
     }
 }
 
-// This is like is_enclosed, but a neighbor doesn't count.
-pub spec fn is_visibly_enclosed(
-  xs: [F64],
-  ys: [F64],
-  options: Options,
-  boundaries: [F64],
-  kept: [Int],
-  at: Int,
-) -> Bool {
-  (any low in kept {
-    is_drawable(xs, ys, options, low)
-      and share_bucket(xs, ys, boundaries, low, at)
-      and ys[low] <= ys[at]
-  })
-    and any high in kept {
-      is_drawable(xs, ys, options, high)
-        and share_bucket(xs, ys, boundaries, high, at)
-        and ys[high] >= ys[at]
-    }
-}
-
 // Whether an item and the one before it are in one bucket, or else are both kept.
 pub spec fn is_edge_kept(xs: [F64], ys: [F64], boundaries: [F64], kept: [Int], at: Int) -> Bool {
   share_bucket(xs, ys, boundaries, at - 1, at) or (kept.has(at - 1) and kept.has(at))

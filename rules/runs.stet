@@ -36,6 +36,11 @@ pub spec fn drawable_count(xs: [F64], ys: [F64], options: Options, end: Int) -> 
   range_list(0, end).count(at => is_drawable(xs, ys, options, at))
 }
 
+// A segment without its neighbors.
+pub spec fn visible_points(xs: [F64], ys: [F64], options: Options, segment: [Int]) -> [Int] {
+  segment.filter(at => is_drawable(xs, ys, options, at))
+}
+
 // Some segments with only their visible readings, leaving out any segment that has none.
 pub spec fn visible_segments(
   xs: [F64],
@@ -44,7 +49,7 @@ pub spec fn visible_segments(
   segments: [List<Int>],
 ) -> [[Int]] {
   segments
-    .map(segment => segment.filter(at => is_drawable(xs, ys, options, at)))
+    .map(segment => visible_points(xs, ys, options, segment))
     .filter(points => points.size > 0)
 }
 
