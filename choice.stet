@@ -8,11 +8,12 @@ import ./fewerpoints { Options, Problem, Selection }
 import ./readings
 import ./rules {
   are_consecutive_readings, are_evenly_spaced, are_items_at, are_joined, are_valid, at_readings,
-  bucket_cost, continues_run, crosses_no_break, drawable_count, early_count, grid_lines_inside,
-  has_only_readings, has_stand_in, is_axis, is_drawable, is_edge_kept, is_enclosed, is_extreme,
-  is_in_order, is_left_neighbor, is_neighbor, is_outermost, is_right_neighbor, is_run,
-  is_subsequence, keeps_extremes, last_of, least_budget, longest_list, makes_up_no_break,
-  neighbor_count, reading_positions, short_bucket_count, spans, visible_points, visible_segments,
+  bucket_cost, continues_run, crosses_no_break, drawable_count, early_count, grid_boundaries,
+  grid_bucket_count, has_only_readings, has_stand_in, is_axis, is_drawable, is_edge_kept,
+  is_enclosed, is_extreme, is_grid_too_coarse, is_in_order, is_left_neighbor, is_neighbor,
+  is_outermost, is_right_neighbor, is_run, is_subsequence, keeps_extremes, last_of, least_budget,
+  longest_list, makes_up_no_break, neighbor_count, reading_positions, spans, visible_points,
+  visible_segments,
 }
 import ./thinning
 import ./triangles
@@ -31,8 +32,8 @@ pub fn choose(xs: [F64], ys: [F64], options: Options) -> Selection fails Problem
 
   claim if options.budget >= least {
     succeeds
-  } else if short_bucket_count(options) is some(count) {
-    fails :too_few_buckets(count)
+  } else if is_grid_too_coarse(options) {
+    fails :too_few_buckets(grid_bucket_count(options))
   } else {
     fails :budget_too_small(least)
   }
@@ -112,8 +113,8 @@ pub fn choose(xs: [F64], ys: [F64], options: Options) -> Selection fails Problem
   }
 
   // On a grid, the boundaries are its lines inside the range, whatever the budget.
-  claim if succeeds and not all_fit and options.grid is some(grid) {
-    identical(result.boundaries[..], grid_lines_inside(grid, options.from, options.to))
+  claim if succeeds and not all_fit and options.grid is not none {
+    identical(result.boundaries[..], grid_boundaries(options))
   }
 
   // That's never fewer than were asked for.
@@ -180,13 +181,8 @@ pub fn choose(xs: [F64], ys: [F64], options: Options) -> Selection fails Problem
   runs = breaks.find_runs(xs, ys, options)
   neighbors = edges.find_neighbors(xs, ys, options)
   reading_count = runs.sum(run => run.size())
-  spec grid_lines = if options.grid is some(grid) {
-    grid_lines_inside(grid, options.from, options.to)
-  } else {
-    []
-  }
 
-  proof budgets.runs_cost_what_is_paid_for(xs, ys, options, runs, grid_lines)
+  proof budgets.runs_cost_what_is_paid_for(xs, ys, options, runs, grid_boundaries(options))
   if reading_count + neighbors.count() <= options.budget {
     segments = runs.map(run => run.positions())
 

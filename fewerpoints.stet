@@ -5,9 +5,9 @@ pub module
 import ./checks
 import ./choice { choose, choose_among_readings, items_at }
 import ./rules {
-  are_items_at, are_valid, at_readings, crosses_no_break, grid_lines_inside, has_only_readings,
-  has_valid_range, is_axis, is_first_bad_x, is_subsequence, keeps_extremes, least_budget,
-  makes_up_no_break, reading_positions, short_bucket_count,
+  are_items_at, are_valid, at_readings, crosses_no_break, grid_bucket_count, has_only_readings,
+  has_valid_range, is_axis, is_first_bad_x, is_grid_too_coarse, is_subsequence, keeps_extremes,
+  least_budget, makes_up_no_break, reading_positions,
 }
 
 // Says which items a bucket keeps.
@@ -133,8 +133,8 @@ pub fn select(xs: [F64], ys: [F64], options: Options) -> Selection fails Problem
 
   // The refusal blames a grid that has too few buckets, and otherwise says what budget would do.
   claim if is_valid and options.budget < least {
-    if short_bucket_count(options) is some(count) {
-      fails :too_few_buckets(count)
+    if is_grid_too_coarse(options) {
+      fails :too_few_buckets(grid_bucket_count(options))
     } else {
       fails :budget_too_small(least)
     }
@@ -145,12 +145,7 @@ pub fn select(xs: [F64], ys: [F64], options: Options) -> Selection fails Problem
     is_valid and options.grid is not none and 1 <= count < options.min_buckets
   }
 
-  claim if fails :budget_too_small(_) {
-    is_valid
-      and if options.grid is some(grid) {
-        grid_lines_inside(grid, options.from, options.to).size + 1 >= options.min_buckets
-      }
-  }
+  claim if fails :budget_too_small(_) { is_valid and not is_grid_too_coarse(options) }
 
   // Invalid input is refused for its first fault: the range, then max_gap, then min_buckets, then
   // the grid, then the earliest bad x.

@@ -11,9 +11,9 @@ import ./grids
 import ./readings
 import ./rules {
   are_items_at, are_valid, at_readings, bucket_end, bucket_of, bucket_start, continues_run,
-  drawable_count, grid_line, grid_lines_inside, is_axis, is_cut, is_drawable, is_enclosed,
-  is_extreme, is_good_grid, is_in_order, is_subsequence, last_of, least_budget, longest_list,
-  neighbor_count, reading_positions, stands_out, visible_points, visible_segments,
+  drawable_count, grid_boundaries, grid_line, grid_lines_inside, is_axis, is_cut, is_drawable,
+  is_enclosed, is_extreme, is_good_grid, is_in_order, is_subsequence, last_of, least_budget,
+  longest_list, neighbor_count, reading_positions, stands_out, visible_points, visible_segments,
 }
 import ./triangles
 
@@ -195,10 +195,6 @@ spec fn Call.shows(self, xs: [F64], ys: [F64], at: Int) -> Bool {
 
 spec fn Call.bucket(self, xs: [F64], at: Int) -> Int {
   bucket_of(grid_boundaries(@options), xs.get(at) else 0.0)
-}
-
-spec fn grid_boundaries(options: Options) -> [F64] {
-  if options.grid is some(grid) { grid_lines_inside(grid, options.from, options.to) } else { [] }
 }
 
 // No grid line inside the range is too far from the origin to be a boundary. The prover can't

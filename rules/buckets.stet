@@ -28,11 +28,16 @@ pub spec fn grid_lines_inside(grid: Grid, from: F64, to: F64) -> [F64] {
     .filter(x => from < x < to)
 }
 
-// How many buckets a grid gives the range, counting empty ones, if that's fewer than are accepted.
-pub spec fn short_bucket_count(options: Options) -> Int? {
-  grid = try options.grid
-  count = grid_lines_inside(grid, options.from, options.to).size + 1
-  if count < options.min_buckets { count } else { none }
+// The boundaries that a call's grid gives its range. There are none if it has no grid.
+pub spec fn grid_boundaries(options: Options) -> [F64] {
+  if options.grid is some(grid) { grid_lines_inside(grid, options.from, options.to) } else { [] }
+}
+
+// This counts empty buckets too.
+pub spec fn grid_bucket_count(options: Options) -> Int { grid_boundaries(options).size + 1 }
+
+pub spec fn is_grid_too_coarse(options: Options) -> Bool {
+  options.grid is not none and grid_bucket_count(options) < options.min_buckets
 }
 
 // The number of the bucket that x is in, counting from 0.

@@ -50,23 +50,18 @@ pub spec fn paid_count(xs: [F64], ys: [F64], options: Options, boundaries: [F64]
   range_list(0, end).count(at => is_paid_for(xs, ys, options, boundaries, at))
 }
 
-// The least budget that pays for the fewest buckets to accept, or else for every visible reading,
-// and for the neighbors too. On a grid, it pays for the buckets that have data, if the grid has
-// enough buckets.
+// The least budget that pays for the neighbors, and for either every visible reading or the
+// buckets. Those are the fewest to accept, or on a grid, the ones that have data.
 pub spec fn least_budget(xs: [F64], ys: [F64], options: Options) -> Int {
-  if options.grid is some(grid) {
-    boundaries = grid_lines_inside(grid, options.from, options.to)
-    return neighbor_count(xs, ys, options)
-      + if boundaries.size + 1 >= options.min_buckets {
-        paid_count(xs, ys, options, boundaries, xs.size)
-      } else {
-        drawable_count(xs, ys, options, xs.size)
-      }
+  all = drawable_count(xs, ys, options, xs.size)
+  visible = if is_grid_too_coarse(options) {
+    all
+  } else if options.grid is not none {
+    paid_count(xs, ys, options, grid_boundaries(options), xs.size)
+  } else {
+    more_buckets = (options.min_buckets - 1) * bucket_cost(options)
+    min(early_count(xs, ys, options, xs.size) + more_buckets, all)
   }
 
-  more_buckets = (options.min_buckets - 1) * bucket_cost(options)
-  neighbor_count(xs, ys, options) + min(
-    early_count(xs, ys, options, xs.size) + more_buckets,
-    drawable_count(xs, ys, options, xs.size),
-  )
+  neighbor_count(xs, ys, options) + visible
 }
