@@ -7,13 +7,13 @@ import ./edges
 import ./fewerpoints { Options, Problem, Selection }
 import ./readings
 import ./rules {
-  are_consecutive_readings, are_evenly_spaced, are_items_at, are_joined, are_valid, at_readings,
-  bucket_cost, continues_run, crosses_no_break, drawable_count, early_count, grid_boundaries,
-  grid_bucket_count, has_only_readings, has_stand_in, is_axis, is_drawable, is_edge_kept,
-  is_enclosed, is_extreme, is_grid_too_coarse, is_in_order, is_left_neighbor, is_neighbor,
-  is_outermost, is_right_neighbor, is_run, is_subsequence, keeps_extremes, last_of, least_budget,
-  longest_list, makes_up_no_break, neighbor_count, reading_positions, spans, visible_points,
-  visible_segments,
+  are_consecutive_readings, are_evenly_spaced, are_items_at, are_joined, are_valid, bucket_cost,
+  continues_run, crosses_no_break, drawable_count, early_count, grid_boundaries, grid_bucket_count,
+  has_only_readings, has_stand_in, is_axis, is_drawable, is_edge_kept, is_enclosed, is_extreme,
+  is_grid_too_coarse, is_in_order, is_left_neighbor, is_neighbor, is_outermost, is_right_neighbor,
+  is_run, is_subsequence, keeps_extremes, last_of, least_budget_without_skipping, longest_list,
+  makes_up_no_break, neighbor_count, reading_positions, spans, visible_points, visible_segments,
+  without_skipping, xs_of_readings, ys_of_readings,
 }
 import ./thinning
 import ./triangles
@@ -28,7 +28,7 @@ pub fn choose(xs: [F64], ys: [F64], options: Options) -> Selection fails Problem
   claim never panics
   claim terminates
 
-  spec least = least_budget(xs, ys, options)
+  spec least = least_budget_without_skipping(xs, ys, options)
 
   claim if options.budget >= least {
     succeeds
@@ -213,7 +213,7 @@ pub fn choose_among_readings(xs: [F64], ys: [F64], options: Options) -> Selectio
   require xs.size == ys.size
   proved require are_valid(options), is_axis(xs), options.skip_missing
 
-  spec plain = Options { ..options, skip_missing: false }
+  spec plain = without_skipping(options)
 
   claim never panics
   claim terminates
@@ -225,18 +225,18 @@ pub fn choose_among_readings(xs: [F64], ys: [F64], options: Options) -> Selectio
     result.segments.sum(segment => segment.size) <= options.budget
   }
 
-  claim if choose(at_readings(xs, ys), at_readings(ys, ys), plain) returns chosen {
+  claim if choose(xs_of_readings(xs, ys), ys_of_readings(ys), plain) returns chosen {
     succeeds
       and are_items_at(result.segments, reading_positions(ys), chosen.segments)
       and identical(result.boundaries, chosen.boundaries)
   }
 
-  claim if choose(at_readings(xs, ys), at_readings(ys, ys), plain) fails problem { fails problem }
+  claim if choose(xs_of_readings(xs, ys), ys_of_readings(ys), plain) fails problem { fails problem }
 
   positions = readings.positions(ys)
   (reading_xs, reading_ys) = (positions.map(at => xs[at]), positions.map(at => ys[at]))
-  prove identical(reading_xs[..], at_readings(xs, ys))
-  prove identical(reading_ys[..], at_readings(ys, ys))
+  prove identical(reading_xs[..], xs_of_readings(xs, ys))
+  prove identical(reading_ys[..], ys_of_readings(ys))
   chosen = choose(reading_xs, reading_ys, Options { ..options, skip_missing: false })
   segments = items_at(positions, chosen.segments)
   proof choice_is_sound(reading_xs, reading_ys, plain)

@@ -5,9 +5,9 @@ pub module
 import ./checks
 import ./choice { choose, choose_among_readings, items_at }
 import ./rules {
-  are_items_at, are_valid, at_readings, crosses_no_break, grid_bucket_count, has_only_readings,
-  has_valid_range, is_axis, is_first_bad_x, is_grid_too_coarse, is_subsequence, keeps_extremes,
-  least_budget, makes_up_no_break, reading_positions,
+  are_items_at, are_valid, crosses_no_break, grid_bucket_count, has_only_readings, has_valid_range,
+  is_axis, is_first_bad_x, is_grid_too_coarse, is_subsequence, keeps_extremes, least_budget,
+  makes_up_no_break, reading_positions, without_skipping, xs_of_readings, ys_of_readings,
 }
 
 // Says which items a bucket keeps.
@@ -120,13 +120,7 @@ pub fn select(xs: [F64], ys: [F64], options: Options) -> Selection fails Problem
   claim terminates
 
   // Valid input is refused just when the budget is below the least that would do.
-  spec plain = Options { ..options, skip_missing: false }
-  spec least = if options.skip_missing {
-    least_budget(at_readings(xs, ys), at_readings(ys, ys), plain)
-  } else {
-    least_budget(xs, ys, options)
-  }
-
+  spec least = least_budget(xs, ys, options)
   spec is_valid = are_valid(options) and is_axis(xs)
 
   claim succeeds == (is_valid and options.budget >= least)
@@ -190,7 +184,11 @@ pub fn select(xs: [F64], ys: [F64], options: Options) -> Selection fails Problem
 
   // With skip_missing, that's its answer for the readings alone, at their positions in the input.
   claim if is_valid and options.skip_missing {
-    if choose(at_readings(xs, ys), at_readings(ys, ys), plain) returns chosen {
+    if choose(
+      xs_of_readings(xs, ys),
+      ys_of_readings(ys),
+      without_skipping(options),
+    ) returns chosen {
       succeeds
         and are_items_at(result.segments, reading_positions(ys), chosen.segments)
         and identical(result.boundaries, chosen.boundaries)

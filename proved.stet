@@ -10,10 +10,11 @@ import ./choice { choose }
 import ./grids
 import ./readings
 import ./rules {
-  are_items_at, are_valid, at_readings, bucket_end, bucket_of, bucket_start, continues_run,
-  drawable_count, grid_boundaries, grid_line, grid_lines_inside, is_axis, is_cut, is_drawable,
-  is_enclosed, is_extreme, is_good_grid, is_in_order, is_subsequence, last_of, least_budget,
+  are_items_at, are_valid, bucket_end, bucket_of, bucket_start, continues_run, drawable_count,
+  grid_boundaries, grid_line, grid_lines_inside, is_axis, is_cut, is_drawable, is_enclosed,
+  is_extreme, is_good_grid, is_in_order, is_subsequence, last_of, least_budget_without_skipping,
   longest_list, neighbor_count, reading_positions, stands_out, visible_points, visible_segments,
+  without_skipping, xs_of_readings, ys_of_readings,
 }
 import ./triangles
 
@@ -90,30 +91,27 @@ pub proof fn needed_is_least(xs: [F64], ys: [F64], options: Options, budget: Int
   }
 
   // What a call needs doesn't depend on the budget that it was given.
-  prove least_budget(xs, ys, retry) == least_budget(xs, ys, options)
-  prove least_budget(at_readings(xs, ys), at_readings(ys, ys), Options {
-    ..retry,
-    skip_missing: false,
-  })
-    == least_budget(at_readings(xs, ys), at_readings(ys, ys), Options {
-      ..options,
-      skip_missing: false,
-    })
+  spec own_xs = xs_of_readings(xs, ys)
+  spec own_ys = ys_of_readings(ys)
+  prove least_budget_without_skipping(xs, ys, retry)
+    == least_budget_without_skipping(xs, ys, options)
+  prove least_budget_without_skipping(own_xs, own_ys, without_skipping(retry))
+    == least_budget_without_skipping(own_xs, own_ys, without_skipping(options))
 }
 
 // Skipping missing readings is the same as removing them, so none ever costs a point.
 pub proof fn skipping_is_removing(xs: [F64], ys: [F64], options: Options) {
   require xs.size == ys.size, is_axis(xs), are_valid(options), options.skip_missing
 
-  spec plain = Options { ..options, skip_missing: false }
+  spec plain = without_skipping(options)
 
-  claim if select(at_readings(xs, ys), at_readings(ys, ys), plain) returns removed {
+  claim if select(xs_of_readings(xs, ys), ys_of_readings(ys), plain) returns removed {
     select(xs, ys, options) returns skipped
       and are_items_at(skipped.segments, reading_positions(ys), removed.segments)
       and identical(skipped.boundaries, removed.boundaries)
   }
 
-  claim if select(at_readings(xs, ys), at_readings(ys, ys), plain) fails problem {
+  claim if select(xs_of_readings(xs, ys), ys_of_readings(ys), plain) fails problem {
     select(xs, ys, options) fails problem
   }
 }
@@ -162,10 +160,7 @@ spec fn Call.all_fit(self, xs: [F64], ys: [F64]) -> Bool {
   if @end > min(xs.size, ys.size) { return false }
   (own_xs, own_ys) = (xs[@start..@end], ys[@start..@end])
   if not @options.skip_missing { return fits_whole(own_xs, own_ys, @options) }
-  fits_whole(at_readings(own_xs, own_ys), at_readings(own_ys, own_ys), Options {
-    ..@options,
-    skip_missing: false,
-  })
+  fits_whole(xs_of_readings(own_xs, own_ys), ys_of_readings(own_ys), without_skipping(@options))
 }
 
 spec fn fits_whole(xs: [F64], ys: [F64], options: Options) -> Bool {

@@ -1,6 +1,6 @@
 // Finds the items that have readings, so that a series can be drawn as if the others weren't there.
 
-import ./rules { are_consecutive_readings, at_readings, reading_positions }
+import ./rules { are_consecutive_readings, reading_positions, xs_of_readings, ys_of_readings }
 
 part proofs/ranks
 

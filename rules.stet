@@ -12,4 +12,5 @@
 
 import ./fewerpoints { Grid, Options }
 
-part rules/input, rules/positions, rules/runs, rules/buckets, rules/budgets, rules/answers
+part rules/input, rules/positions, rules/runs, rules/skipping
+part rules/buckets, rules/budgets, rules/answers

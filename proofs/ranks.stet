@@ -16,7 +16,7 @@ pub proof fn ranks_are_consecutive(ys: [F64], a: Int, b: Int) {
   require are_consecutive_readings(ys, a, b)
 
   claim rank(ys, b) == rank(ys, a) + 1
-  claim are_consecutive_readings(at_readings(ys, ys), rank(ys, a), rank(ys, b))
+  claim are_consecutive_readings(ys_of_readings(ys), rank(ys, a), rank(ys, b))
 }
 
 // The readings of a stretch of a series are a stretch of its readings.
@@ -29,8 +29,11 @@ pub proof fn stretch_has_its_readings(xs: [F64], ys: [F64], start: Int, end: Int
 
   claim own.size == stop - first
   claim every i, at in own { start + at == reading_positions(ys)[first + i] }
-  claim identical(at_readings(xs[start..end], ys[start..end]), at_readings(xs, ys)[first..stop])
-  claim identical(at_readings(ys[start..end], ys[start..end]), at_readings(ys, ys)[first..stop])
+  claim identical(
+    xs_of_readings(xs[start..end], ys[start..end]),
+    xs_of_readings(xs, ys)[first..stop],
+  )
+  claim identical(ys_of_readings(ys[start..end]), ys_of_readings(ys)[first..stop])
 
   spec shifted = own.map(at => start + at)
   spec middle = reading_positions(ys)[first..stop]

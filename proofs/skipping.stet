@@ -94,9 +94,9 @@ proof fn skipping_is_sound(
   chosen: Selection,
   segments: [List<Int>],
 ) {
-  spec plain = Options { ..options, skip_missing: false }
-  spec own_xs = at_readings(xs, ys)
-  spec own_ys = at_readings(ys, ys)
+  spec plain = without_skipping(options)
+  spec own_xs = xs_of_readings(xs, ys)
+  spec own_ys = ys_of_readings(ys)
 
   require xs.size == ys.size, options.skip_missing
   require is_sound(own_xs, own_ys, plain, chosen.boundaries, chosen.segments)
@@ -150,9 +150,9 @@ proof fn stays_enclosed(
   segments: [List<Int>],
   at: Int,
 ) {
-  spec plain = Options { ..options, skip_missing: false }
-  spec own_xs = at_readings(xs, ys)
-  spec own_ys = at_readings(ys, ys)
+  spec plain = without_skipping(options)
+  spec own_xs = xs_of_readings(xs, ys)
+  spec own_ys = ys_of_readings(ys)
   spec rank = readings.rank(ys, at)
 
   require xs.size == ys.size, is_drawable(xs, ys, options, at)
@@ -173,6 +173,11 @@ proof fn stays_enclosed(
       rank,
     ) {
       is_enclosed(xs, ys, chosen.boundaries, visible_points(xs, ys, options, segments[i]), at)
+    }
+  } by {
+    // Each visible point of the readings' segment is one of the whole series' segment too.
+    prove every point in visible_points(own_xs, own_ys, plain, kept) {
+      visible_points(xs, ys, options, segments[i]).has(reading_positions(ys)[point])
     }
   }
 }

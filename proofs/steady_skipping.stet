@@ -6,7 +6,7 @@ part of proved
 spec fn Call.on_readings(self, ys: [F64]) -> Call {
   (start, end) = (readings.rank(ys, @start), readings.rank(ys, @end))
   if not (start <= end <= longest_list) { return self }
-  Call { start, end, options: Options { ..@options, skip_missing: false } }
+  Call { start, end, options: without_skipping(@options) }
 }
 
 // What a call that skips should do with a reading, or none if it's outside the call's range.
@@ -14,8 +14,8 @@ spec fn Call.verdict(self, xs: [F64], ys: [F64], at: Int) -> Bool? {
   opaque
   own = @on_readings(ys)
   if own.end > reading_positions(ys).size { return none }
-  own_xs = at_readings(xs, ys)[own.start..own.end]
-  own_ys = at_readings(ys, ys)[own.start..own.end]
+  own_xs = xs_of_readings(xs, ys)[own.start..own.end]
+  own_ys = ys_of_readings(ys)[own.start..own.end]
   rank = readings.rank(ys, at) - own.start
   if is_in_range(own_xs, own.options, rank) {
     should_keep(own_xs, own_ys, own.options, rank)
@@ -42,11 +42,11 @@ proof fn what_skipping_keeps(xs: [F64], ys: [F64], call: Call, at: Int) {
   }
 
   spec own = call.on_readings(ys)
-  spec own_xs = at_readings(seen_xs, seen_ys)
-  spec own_ys = at_readings(seen_ys, seen_ys)
+  spec own_xs = xs_of_readings(seen_xs, seen_ys)
+  spec own_ys = ys_of_readings(seen_ys)
   spec rank = readings.rank(ys, at) - own.start
   readings.stretch_has_its_readings(xs, ys, call.start, call.end)
-  prove identical(own.options, Options { ..call.options, skip_missing: false })
+  prove identical(own.options, without_skipping(call.options))
 
   if select(seen_xs, seen_ys, call.options) returns skipped {
     prove is_axis(seen_xs) and are_valid(own.options)
@@ -78,8 +78,8 @@ proof fn skipping_calls_agree(xs: [F64], ys: [F64], a: Call, b: Call, at: Int) {
   middle_is_the_same(xs, ys, a, at)
   middle_is_the_same(xs, ys, b, at)
   calls_agree(
-    at_readings(xs, ys),
-    at_readings(ys, ys),
+    xs_of_readings(xs, ys),
+    ys_of_readings(ys),
     a.on_readings(ys),
     b.on_readings(ys),
     readings.rank(ys, at),
@@ -107,11 +107,11 @@ proof fn middle_is_the_same(xs: [F64], ys: [F64], call: Call, at: Int) {
   require call.has_in_middle(xs, ys, at)
 
   spec own = call.on_readings(ys)
-  spec own_xs = at_readings(xs, ys)
-  spec own_ys = at_readings(ys, ys)
+  spec own_xs = xs_of_readings(xs, ys)
+  spec own_ys = ys_of_readings(ys)
 
   claim own.end <= own_xs.size
-  claim identical(own.options, Options { ..call.options, skip_missing: false })
+  claim identical(own.options, without_skipping(call.options))
   claim own.has_in_middle(own_xs, own_ys, readings.rank(ys, at))
 
   prove own.bucket(own_xs, readings.rank(ys, at)) == call.bucket(xs, at)

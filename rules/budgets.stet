@@ -52,7 +52,7 @@ pub spec fn paid_count(xs: [F64], ys: [F64], options: Options, boundaries: [F64]
 
 // The least budget that pays for the neighbors, and for either every visible reading or the
 // buckets. Those are the fewest to accept, or on a grid, the ones that have data.
-pub spec fn least_budget(xs: [F64], ys: [F64], options: Options) -> Int {
+pub spec fn least_budget_without_skipping(xs: [F64], ys: [F64], options: Options) -> Int {
   all = drawable_count(xs, ys, options, xs.size)
   visible = if is_grid_too_coarse(options) {
     all
@@ -64,4 +64,13 @@ pub spec fn least_budget(xs: [F64], ys: [F64], options: Options) -> Int {
   }
 
   neighbor_count(xs, ys, options) + visible
+}
+
+pub spec fn least_budget(xs: [F64], ys: [F64], options: Options) -> Int {
+  if not options.skip_missing { return least_budget_without_skipping(xs, ys, options) }
+  least_budget_without_skipping(
+    xs_of_readings(xs, ys),
+    ys_of_readings(ys),
+    without_skipping(options),
+  )
 }

@@ -2,30 +2,6 @@
 // follow from that.
 part of rules
 
-// The positions of the items that have readings, in order.
-pub spec fn reading_positions(ys: [F64]) -> [Int] {
-  opaque
-
-  claim result.size <= ys.size
-  claim every at in result { 0 <= at < ys.size and ys[at].is_finite() }
-  claim every at in 0..ys.size {
-    if ys[at].is_finite() { result.has(at) }
-  }
-
-  claim every j in 0..result.size {
-    every i in 0..j { result[i] < result[j] }
-  }
-
-  range_list(0, ys.size).filter(at => ys[at].is_finite())
-}
-
-// A series' xs or ys, with the missing readings' items removed.
-pub spec fn at_readings(values: [F64], ys: [F64]) -> [F64] {
-  claim if values.size == ys.size and is_axis(values) { is_axis(result) }
-
-  reading_positions(ys).map(at => values.get(at) else 0.0)
-}
-
 // Whether there's an item at this position that's visible and has a reading.
 pub spec fn is_drawable(xs: [F64], ys: [F64], options: Options, at: Int) -> Bool {
   0 <= at < min(xs.size, ys.size) and options.from <= xs[at] <= options.to and ys[at].is_finite()
