@@ -7,16 +7,15 @@ import ./edges
 import ./fewerpoints { Options, Problem, Selection }
 import ./readings
 import ./rules {
-  are_consecutive_readings, are_evenly_spaced, are_items_at, are_joined, are_valid, bucket_cost,
-  continues_run, crosses_no_break, drawable_count, early_count, grid_boundaries, grid_bucket_count,
-  has_only_readings, has_stand_in, is_axis, is_drawable, is_edge_kept, is_enclosed, is_extreme,
-  is_grid_too_coarse, is_in_order, is_left_neighbor, is_neighbor, is_outermost, is_right_neighbor,
-  is_run, is_subsequence, keeps_extremes, last_of, least_budget_without_skipping, longest_list,
-  makes_up_no_break, neighbor_count, reading_positions, spans, visible_points, visible_segments,
+  are_all_runs, are_consecutive_readings, are_items_at, are_joined, are_the_boundaries_due,
+  are_valid, continues_run, crosses_no_break, divide_the_range, fits_whole, grid_boundaries,
+  grid_bucket_count, has_only_neighbors_outside, has_only_readings, is_axis, is_drawable,
+  is_enclosed, is_grid_too_coarse, is_subsequence, keeps_every_reading, keeps_extremes, last_of,
+  least_budget_without_skipping, longest_list, makes_up_no_break, reaches_the_edges,
+  reading_positions, spans, spans_only_joined_items, visible_points, visible_segments,
   without_skipping, xs_of_readings, ys_of_readings,
 }
-import ./thinning
-import ./triangles
+import ./thinning { keeps_enough, keeps_no_more }
 
 part proofs/skipping
 
@@ -43,139 +42,28 @@ pub fn choose(xs: [F64], ys: [F64], options: Options) -> Selection fails Problem
     result.segments.sum(segment => segment.size) <= options.budget
   }
 
-  // Only neighbors are outside the range, and they come first or last.
+  claim if succeeds { has_only_neighbors_outside(xs, ys, options, result.segments) }
+  claim if succeeds { spans_only_joined_items(xs, ys, options, result.segments) }
+  claim if succeeds { reaches_the_edges(xs, ys, options, result.segments) }
+  claim if succeeds { divide_the_range(options, result.boundaries) }
+
+  // The rest is about the segments without their neighbors, so none stands in for a visible item.
   claim if succeeds {
-    every i, segment in result.segments {
-      every j, at in segment {
-        is_drawable(xs, ys, options, at)
-          or (is_neighbor(xs, ys, options, at)
-            and is_outermost(i, result.segments.size, j, segment.size))
+    visible = visible_segments(xs, ys, options, result.segments)
+    are_all_runs(xs, ys, options, visible)
+      and every kept in visible { keeps_enough(xs, ys, options, result.boundaries, kept) }
+  }
+
+  claim if fits_whole(xs, ys, options) {
+    succeeds
+      and result.boundaries.is_empty()
+      and keeps_every_reading(xs, ys, options, visible_segments(xs, ys, options, result.segments))
+  } else if succeeds {
+    are_the_boundaries_due(xs, ys, options, result.boundaries)
+      and result.boundaries.size + 1 >= options.min_buckets
+      and every kept in visible_segments(xs, ys, options, result.segments) {
+        keeps_no_more(xs, ys, options, result.boundaries, kept)
       }
-    }
-  }
-
-  // No segment crosses a long gap or a missing reading, even to reach a neighbor.
-  claim if succeeds {
-    every segment in result.segments {
-      every at in segment[0] + 1..last_of(segment) + 1 { are_joined(xs, ys, options, at - 1, at) }
-    }
-  }
-
-  // The left neighbor begins the first segment and the right one ends the last, and neither is
-  // alone.
-  claim every at in 0..xs.size {
-    if succeeds and is_left_neighbor(xs, ys, options, at) {
-      result.segments.first() is some(first) and first.size >= 2 and first[0] == at
-    }
-  }
-
-  claim every at in 0..xs.size {
-    if succeeds and is_right_neighbor(xs, ys, options, at) {
-      result.segments.last() is some(last) and last.size >= 2 and last_of(last) == at
-    }
-  }
-
-  // The remaining claims are about the segments without their neighbors, and the budget that the
-  // neighbors leave. So a neighbor can't stand in for a visible item.
-  spec budget = options.budget - neighbor_count(xs, ys, options)
-
-  // Each segment goes from one break or edge to the next, and crosses none.
-  claim if succeeds {
-    every segment in visible_segments(xs, ys, options, result.segments) {
-      segment.size > 0 and is_run(xs, ys, options, segment[0], last_of(segment))
-    }
-  }
-
-  // No visible reading is outside every segment.
-  claim every at in 0..xs.size {
-    if succeeds and is_drawable(xs, ys, options, at) {
-      any segment in visible_segments(xs, ys, options, result.segments) {
-        segment[0] <= at <= last_of(segment)
-      }
-    }
-  }
-
-  // If all the visible readings fit that budget, they're all returned.
-  spec all_fit = drawable_count(xs, ys, options, xs.size) <= budget
-
-  claim if all_fit { succeeds and result.boundaries.is_empty() }
-  claim every at in 0..xs.size {
-    if succeeds and all_fit and is_drawable(xs, ys, options, at) {
-      any segment in visible_segments(xs, ys, options, result.segments) { segment.has(at) }
-    }
-  }
-
-  // Otherwise there are as many buckets as the rest of the budget pays for.
-  spec spare = budget - early_count(xs, ys, options, xs.size)
-
-  claim if succeeds and not all_fit and options.grid is none {
-    result.boundaries.size == spare / bucket_cost(options)
-  }
-
-  // On a grid, the boundaries are its lines inside the range, whatever the budget.
-  claim if succeeds and not all_fit and options.grid is not none {
-    identical(result.boundaries[..], grid_boundaries(options))
-  }
-
-  // That's never fewer than were asked for.
-  claim if succeeds and not all_fit { result.boundaries.size + 1 >= options.min_buckets }
-
-  // The buckets divide the visible range, and do so evenly if there's no grid. The prover can't
-  // follow rounding in numbers much larger than 1e40.
-  claim if succeeds { is_in_order(result.boundaries) }
-  claim if succeeds {
-    every boundary in result.boundaries { options.from <= boundary <= options.to }
-  }
-
-  claim if succeeds and options.grid is none and -1e40 <= options.from and options.to <= 1e40 {
-    are_evenly_spaced(result.boundaries, options.from, options.to)
-  }
-
-  // In extremes mode, every bucket's lowest and highest values survive, in each of its segments.
-  claim if succeeds and options.mode == :extremes {
-    every segment in visible_segments(xs, ys, options, result.segments) {
-      every at in segment[0]..last_of(segment) + 1 {
-        is_enclosed(xs, ys, result.boundaries, segment, at)
-      }
-    }
-  }
-
-  // So do its first and last items, which are those at a segment's ends and beside a boundary.
-  claim if succeeds and options.mode == :extremes {
-    every segment in visible_segments(xs, ys, options, result.segments) {
-      every at in segment[0] + 1..last_of(segment) + 1 {
-        is_edge_kept(xs, ys, result.boundaries, segment, at)
-      }
-    }
-  }
-
-  // It keeps nothing else, and the earliest wins a tie.
-  claim if succeeds and not all_fit and options.mode == :extremes {
-    every segment in visible_segments(xs, ys, options, result.segments) {
-      every at in segment[0]..last_of(segment) + 1 {
-        segment.has(at)
-          == is_extreme(xs, ys, result.boundaries, segment[0], last_of(segment) + 1, at)
-      }
-    }
-  }
-
-  // In triangles mode, a segment keeps an item of every bucket that it has any in between its ends.
-  claim if succeeds and options.mode == :triangles {
-    every segment in visible_segments(xs, ys, options, result.segments) {
-      every at in segment[0] + 1..last_of(segment) {
-        has_stand_in(xs, ys, result.boundaries, segment, at)
-      }
-    }
-  }
-
-  // On a grid, which item that is depends only on the bucket and those on either side of it.
-  claim if succeeds and not all_fit and options.mode == :triangles and options.grid is not none {
-    every segment in visible_segments(xs, ys, options, result.segments) {
-      every at in segment[0]..last_of(segment) + 1 {
-        segment.has(at)
-          == triangles.is_apex(xs, ys, result.boundaries, segment[0], last_of(segment) + 1, at)
-      }
-    }
   }
 
   runs = breaks.find_runs(xs, ys, options)

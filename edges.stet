@@ -2,9 +2,9 @@
 
 import ./fewerpoints { Options }
 import ./rules {
-  are_joined, are_valid, is_axis, is_drawable, is_left_neighbor, is_neighbor, is_outermost,
-  is_right_neighbor, is_run, is_subsequence, last_of, neighbor_count, visible_points,
-  visible_segments,
+  are_all_runs, are_joined, are_valid, has_only_neighbors_outside, is_axis, is_drawable,
+  is_left_neighbor, is_right_neighbor, is_subsequence, last_of, neighbor_count, reaches_the_edges,
+  spans_only_joined_items, visible_points, visible_segments,
 }
 
 part proofs/attaching

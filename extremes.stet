@@ -1,7 +1,10 @@
 // Keeps each bucket's first, lowest, highest and last items, which is known as M4.
 
 import ./buckets
-import ./rules { is_axis, is_edge_kept, is_enclosed, is_extreme, is_in_order, rises, stands_out }
+import ./rules {
+  is_axis, is_edge_kept, is_enclosed, is_extreme, is_in_order, keeps_each_extreme,
+  keeps_just_the_extremes, rises, stands_out,
+}
 import ./span { Span }
 
 // Returns the positions to keep from one run.
@@ -13,11 +16,8 @@ pub fn keep(xs: [F64], ys: [F64], run: Span, boundaries: [F64]) -> List<Int> {
   claim rises(result, run.start, run.end - 1)
   claim result.size <= min(run.size(), 4) + 4 * buckets.crossings(xs, run, boundaries)
   claim result.size <= buckets.leading_count(xs, run.start, run.end, boundaries, 4)
-  claim every at in run.start..run.end { is_enclosed(xs, ys, boundaries, result, at) }
-  claim every at in run.start + 1..run.end { is_edge_kept(xs, ys, boundaries, result, at) }
-  claim every at in run.start..run.end {
-    result.has(at) == is_extreme(xs, ys, boundaries, run.start, run.end, at)
-  }
+  claim keeps_each_extreme(xs, ys, boundaries, result)
+  claim keeps_just_the_extremes(xs, ys, boundaries, result)
 
   pieces = buckets.pieces(xs, run, boundaries)
   var kept = List<Int>()

@@ -10,11 +10,11 @@ import ./choice { choose }
 import ./grids
 import ./readings
 import ./rules {
-  are_items_at, are_valid, bucket_end, bucket_of, bucket_start, continues_run, drawable_count,
+  are_items_at, are_valid, bucket_end, bucket_of, bucket_start, continues_run, fits_whole,
   grid_boundaries, grid_line, grid_lines_inside, is_axis, is_cut, is_drawable, is_enclosed,
   is_extreme, is_good_grid, is_in_order, is_subsequence, last_of, least_budget_without_skipping,
-  longest_list, neighbor_count, reading_positions, stands_out, visible_points, visible_segments,
-  without_skipping, xs_of_readings, ys_of_readings,
+  longest_list, reading_positions, stands_out, visible_points, visible_segments, without_skipping,
+  xs_of_readings, ys_of_readings,
 }
 import ./triangles
 
@@ -161,10 +161,6 @@ spec fn Call.all_fit(self, xs: [F64], ys: [F64]) -> Bool {
   (own_xs, own_ys) = (xs[@start..@end], ys[@start..@end])
   if not @options.skip_missing { return fits_whole(own_xs, own_ys, @options) }
   fits_whole(xs_of_readings(own_xs, own_ys), ys_of_readings(own_ys), without_skipping(@options))
-}
-
-spec fn fits_whole(xs: [F64], ys: [F64], options: Options) -> Bool {
-  drawable_count(xs, ys, options, xs.size) + neighbor_count(xs, ys, options) <= options.budget
 }
 
 // Whether an item's bucket has another with visible readings on each side of it, or two in

@@ -13,4 +13,4 @@
 import ./fewerpoints { Grid, Options }
 
 part rules/input, rules/positions, rules/runs, rules/skipping
-part rules/buckets, rules/budgets, rules/answers
+part rules/buckets, rules/budgets, rules/choices, rules/answers

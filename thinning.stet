@@ -4,7 +4,8 @@ import ./budgets { run_cost }
 import ./extremes
 import ./fewerpoints { Options }
 import ./rules {
-  bucket_of, has_stand_in, is_axis, is_edge_kept, is_enclosed, is_extreme, is_in_order, rises,
+  bucket_of, is_axis, is_in_order, keeps_a_stand_in_for_each, keeps_each_extreme,
+  keeps_just_the_extremes, rises,
 }
 import ./span { Span, are_apart }
 import ./triangles
@@ -25,39 +26,8 @@ pub fn thin(
 
   claim result.size == runs.size
   claim every i, run in runs { rises(result[i], run.start, run.end - 1) }
-  claim if options.mode == :extremes {
-    every i, run in runs {
-      every at in run.start..run.end { is_enclosed(xs, ys, boundaries, result[i], at) }
-    }
-  }
-
-  claim if options.mode == :extremes {
-    every i, run in runs {
-      every at in run.start + 1..run.end { is_edge_kept(xs, ys, boundaries, result[i], at) }
-    }
-  }
-
-  claim if options.mode == :triangles {
-    every i, run in runs {
-      every at in run.start + 1..run.end - 1 { has_stand_in(xs, ys, boundaries, result[i], at) }
-    }
-  }
-
-  claim if options.mode == :extremes {
-    every i, run in runs {
-      every at in run.start..run.end {
-        result[i].has(at) == is_extreme(xs, ys, boundaries, run.start, run.end, at)
-      }
-    }
-  }
-
-  claim if options.mode == :triangles and options.grid is not none {
-    every i, run in runs {
-      every at in run.start..run.end {
-        result[i].has(at) == triangles.is_apex(xs, ys, boundaries, run.start, run.end, at)
-      }
-    }
-  }
+  claim every kept in result { keeps_enough(xs, ys, options, boundaries, kept) }
+  claim every kept in result { keeps_no_more(xs, ys, options, boundaries, kept) }
 
   claim result.sum(segment => segment.size)
     <= runs.sum(run => min(run.size(), options.mode.points_per_segment))
@@ -86,4 +56,33 @@ pub fn thin(
   }
 
   segments
+}
+
+// Whether one run keeps what its mode promises of every bucket.
+pub spec fn keeps_enough(
+  xs: [F64],
+  ys: [F64],
+  options: Options,
+  boundaries: [F64],
+  kept: [Int],
+) -> Bool {
+  match options.mode {
+    :extremes => keeps_each_extreme(xs, ys, boundaries, kept)
+    :triangles => keeps_a_stand_in_for_each(xs, ys, boundaries, kept)
+  }
+}
+
+// Whether one run keeps just the items that its mode picks. For triangles, that's only said on a
+// grid, where the pick rests on nothing but the bucket and those on either side of it.
+pub spec fn keeps_no_more(
+  xs: [F64],
+  ys: [F64],
+  options: Options,
+  boundaries: [F64],
+  kept: [Int],
+) -> Bool {
+  match options.mode {
+    :extremes => keeps_just_the_extremes(xs, ys, boundaries, kept)
+    :triangles => options.grid is none or triangles.keeps_just_the_apexes(xs, ys, boundaries, kept)
+  }
 }

@@ -5,7 +5,10 @@
 
 import ./buckets
 import ./rulers { Ruler }
-import ./rules { bucket_end, bucket_start, has_stand_in, is_axis, is_in_order, longest_list, rises }
+import ./rules {
+  bucket_end, bucket_start, has_stand_in, is_axis, is_in_order, keeps_a_stand_in_for_each, last_of,
+  longest_list, rises,
+}
 import ./span { Span }
 
 // Returns the positions to keep from one run. Its ends are always kept, and are in no bucket.
@@ -16,12 +19,8 @@ pub fn keep(xs: [F64], ys: [F64], run: Span, boundaries: [F64], is_on_grid: Bool
   claim rises(result, run.start, run.end - 1)
   claim result.size <= min(run.size(), 3) + buckets.crossings(xs, run, boundaries)
   claim result.size <= points_needed(xs, run, boundaries)
-  claim every at in run.start + 1..run.end - 1 { has_stand_in(xs, ys, boundaries, result, at) }
-  claim every at in run.start..run.end {
-    if is_on_grid {
-      result.has(at) == is_apex(xs, ys, boundaries, run.start, run.end, at)
-    }
-  }
+  claim keeps_a_stand_in_for_each(xs, ys, boundaries, result)
+  claim if is_on_grid { keeps_just_the_apexes(xs, ys, boundaries, result) }
 
   if run.size() <= 2 { return run.positions() }
 
@@ -127,6 +126,13 @@ fn largest_between_means(xs: [F64], ys: [F64], start: Int, end: Int) -> Int {
 
 pub spec fn points_needed(xs: [F64], run: Span, boundaries: [F64]) -> Int {
   min(run.size(), 2) + buckets.leading_count(xs, run.start + 1, run.end - 1, boundaries, 1)
+}
+
+// Whether one run keeps just the items that it should on a grid.
+pub spec fn keeps_just_the_apexes(xs: [F64], ys: [F64], boundaries: [F64], kept: [Int]) -> Bool {
+  kept.size > 0 and every at in kept[0]..last_of(kept) + 1 {
+    kept.has(at) == is_apex(xs, ys, boundaries, kept[0], last_of(kept) + 1, at)
+  }
 }
 
 // Whether an item of the run in first..end is kept on a grid. This says which items the choice

@@ -1,17 +1,6 @@
 // Shows that attaching the neighbors carries the outer segments on, and changes nothing visible.
 part of edges
 
-// Whether some segments are whole runs in order, and leave out no visible reading.
-pub spec fn are_all_runs(xs: [F64], ys: [F64], options: Options, visible: [List<Int>]) -> Bool {
-  is_subsequence(visible, xs.size)
-    and (every segment in visible { is_run(xs, ys, options, segment[0], last_of(segment)) })
-    and every at in 0..xs.size {
-      if is_drawable(xs, ys, options, at) {
-        any segment in visible { segment[0] <= at <= last_of(segment) }
-      }
-    }
-}
-
 // Each neighbor is next to an outer end of the visible segments, or else to the other neighbor.
 proof fn adjoin(
   xs: [F64],
@@ -51,7 +40,7 @@ proof fn are_in_order(segments: [List<Int>], size: Int, i: Int, j: Int) {
   if i < j { are_in_order(segments, size, i, j - 1) }
 }
 
-// The neighbors can go on the visible segments, and the whole is then as select claims.
+// The neighbors can go on the visible segments, and the whole is then as choose claims.
 pub proof fn can_be_attached(
   xs: [F64],
   ys: [F64],
@@ -66,25 +55,9 @@ pub proof fn can_be_attached(
 
   claim if visible.is_empty() { (neighbors.left is none) == (neighbors.right is none) }
   claim is_subsequence(whole, xs.size)
-  claim every i, segment in whole {
-    every j, at in segment {
-      is_drawable(xs, ys, options, at)
-        or (is_neighbor(xs, ys, options, at) and is_outermost(i, whole.size, j, segment.size))
-    }
-  }
-
-  claim every segment in whole {
-    every at in segment[0] + 1..last_of(segment) + 1 { are_joined(xs, ys, options, at - 1, at) }
-  }
-
-  claim if neighbors.left is some(at) {
-    whole.first() is some(first) and first.size >= 2 and first[0] == at
-  }
-
-  claim if neighbors.right is some(at) {
-    whole.last() is some(last) and last.size >= 2 and last_of(last) == at
-  }
-
+  claim has_only_neighbors_outside(xs, ys, options, whole)
+  claim spans_only_joined_items(xs, ys, options, whole)
+  claim reaches_the_edges(xs, ys, options, whole)
   claim visible_segments(xs, ys, options, whole) == visible
 
   adjoin(xs, ys, options, neighbors, visible)

@@ -51,8 +51,7 @@ spec fn is_in_range(xs: [F64], options: Options, at: Int) -> Bool {
 
 proof fn what_is_kept(xs: [F64], ys: [F64], options: Options, at: Int) {
   require xs.size == ys.size, is_axis(xs), are_valid(options), options.grid is not none
-  require drawable_count(xs, ys, options, xs.size) + neighbor_count(xs, ys, options)
-    > options.budget
+  require not fits_whole(xs, ys, options)
 
   claim if choose(xs, ys, options) returns chosen {
     is_in_order(grid_boundaries(options))

@@ -1,4 +1,4 @@
-// What a whole answer promises.
+// What select promises, in terms of the whole input, whether or not missing readings are skipped.
 part of rules
 
 // Whether every point has a reading, and is visible unless it's where a neighbor may be.

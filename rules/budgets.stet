@@ -1,6 +1,11 @@
 // What a call costs without a grid and on one, and so the least budget that it needs.
 part of rules
 
+// Whether the budget has a point for every visible reading, and for the neighbors.
+pub spec fn fits_whole(xs: [F64], ys: [F64], options: Options) -> Bool {
+  drawable_count(xs, ys, options, xs.size) + neighbor_count(xs, ys, options) <= options.budget
+}
+
 // Whether an item is one of its run's first four, or first three in triangles mode.
 pub spec fn is_early(xs: [F64], ys: [F64], options: Options, at: Int) -> Bool {
   has_three_before = continues_run(xs, ys, options, at)
