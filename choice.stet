@@ -10,14 +10,15 @@ import ./rules {
   are_all_runs, are_consecutive_readings, are_items_at, are_joined, are_the_boundaries_due,
   are_valid, continues_run, crosses_no_break, divide_the_range, fits_whole, grid_boundaries,
   grid_bucket_count, has_only_neighbors_outside, has_only_readings, is_axis, is_drawable,
-  is_enclosed, is_grid_too_coarse, is_subsequence, keeps_every_reading, keeps_extremes, last_of,
-  least_budget_without_skipping, longest_list, makes_up_no_break, reaches_the_edges,
+  is_enclosed, is_grid_too_coarse, is_run, is_subsequence, keeps_every_reading, keeps_extremes,
+  last_of, least_budget_without_skipping, longest_list, makes_up_no_break, reaches_the_edges,
   reading_positions, spans, spans_only_joined_items, visible_points, visible_segments,
   without_skipping, xs_of_readings, ys_of_readings,
 }
+import ./span { Span }
 import ./thinning { keeps_enough, keeps_no_more }
 
-part proofs/skipping
+part proofs/fitting, proofs/skipping
 
 // Chooses from a valid series, in which every missing reading breaks the line.
 pub fn choose(xs: [F64], ys: [F64], options: Options) -> Selection fails Problem {
@@ -73,14 +74,7 @@ pub fn choose(xs: [F64], ys: [F64], options: Options) -> Selection fails Problem
   proof budgets.runs_cost_what_is_paid_for(xs, ys, options, runs, grid_boundaries(options))
   if reading_count + neighbors.count() <= options.budget {
     segments = runs.map(run => run.positions())
-
-    // Each item is kept, and so encloses itself.
-    prove every i, run in runs {
-      every at in run.start..run.end {
-        segments[i][at - run.start] == at and is_enclosed(xs, ys, [], segments[i], at)
-      }
-    }
-
+    proof nothing_is_lost(xs, ys, options, runs, segments)
     proof edges.can_be_attached(xs, ys, options, neighbors, segments)
     return Selection { segments: neighbors.attach(segments), boundaries: [] }
   }
@@ -132,6 +126,7 @@ pub fn choose_among_readings(xs: [F64], ys: [F64], options: Options) -> Selectio
   Selection { ..chosen, segments }
 }
 
+// Replaces each position with its item.
 pub fn items_at<T: Copy>(items: [T], positions: [List<Int>]) -> List<List<T>> {
   proved require every segment in positions {
     every at in segment { 0 <= at < items.size }

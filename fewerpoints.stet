@@ -5,9 +5,9 @@ pub module
 import ./checks
 import ./choice { choose, choose_among_readings, items_at }
 import ./rules {
-  are_items_at, are_valid, crosses_no_break, grid_bucket_count, has_only_readings, has_valid_range,
-  is_axis, is_first_bad_x, is_grid_too_coarse, is_subsequence, keeps_extremes, least_budget,
-  makes_up_no_break, reading_positions, without_skipping, xs_of_readings, ys_of_readings,
+  are_items_at, are_valid, crosses_no_break, has_only_readings, is_axis, is_subsequence,
+  is_to_blame, keeps_extremes, least_budget, makes_up_no_break, reading_positions, without_skipping,
+  xs_of_readings, ys_of_readings,
 }
 
 // Says which items a bucket keeps.
@@ -119,51 +119,15 @@ pub fn select(xs: [F64], ys: [F64], options: Options) -> Selection fails Problem
   claim never panics
   claim terminates
 
-  // Valid input is refused just when the budget is below the least that would do.
-  spec least = least_budget(xs, ys, options)
+  // Valid input is refused just when the budget is below the least that would do, and a refusal
+  // names what's at fault.
   spec is_valid = are_valid(options) and is_axis(xs)
 
-  claim succeeds == (is_valid and options.budget >= least)
+  claim succeeds == (is_valid and options.budget >= least_budget(xs, ys, options))
+  claim if fails problem { is_to_blame(problem, xs, ys, options) }
 
-  // The refusal blames a grid that has too few buckets, and otherwise says what budget would do.
-  claim if is_valid and options.budget < least {
-    if is_grid_too_coarse(options) {
-      fails :too_few_buckets(grid_bucket_count(options))
-    } else {
-      fails :budget_too_small(least)
-    }
-  }
-
-  // Neither is blamed for the other's fault.
-  claim if fails :too_few_buckets(count) {
-    is_valid and options.grid is not none and 1 <= count < options.min_buckets
-  }
-
-  claim if fails :budget_too_small(_) { is_valid and not is_grid_too_coarse(options) }
-
-  // Invalid input is refused for its first fault: the range, then max_gap, then min_buckets, then
-  // the grid, then the earliest bad x.
-  claim if not has_valid_range(options) { fails :bad_range }
-  claim if has_valid_range(options) and not are_valid(options) {
-    if not (options.max_gap >= 0.0) {
-      fails :bad_max_gap
-    } else if options.min_buckets < 1 {
-      fails :bad_min_buckets
-    } else {
-      fails :bad_grid
-    }
-  }
-
-  claim every at in 0..xs.size {
-    if are_valid(options) and is_first_bad_x(xs, at) {
-      if xs[at].is_finite() { fails :x_out_of_order(at) } else { fails :x_not_finite(at) }
-    }
-  }
-
-  // The positions are the input's, in its order, and none is repeated.
+  // The positions are the input's, in its order, and the budget covers all the segments together.
   claim if succeeds { is_subsequence(result.segments, xs.size) }
-
-  // The budget covers all the segments together.
   claim if succeeds {
     result.segments.sum(segment => segment.size) <= options.budget
   }

@@ -10,7 +10,7 @@
 // - A segment is the positions that are returned for one run, with any neighbors.
 // - A boundary is the x between two buckets, and a piece is the items of one run in one bucket.
 
-import ./fewerpoints { Grid, Options }
+import ./fewerpoints { Grid, Options, Problem }
 
 part rules/input, rules/positions, rules/runs, rules/skipping
 part rules/buckets, rules/budgets, rules/choices, rules/answers

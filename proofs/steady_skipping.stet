@@ -50,6 +50,8 @@ proof fn what_skipping_keeps(xs: [F64], ys: [F64], call: Call, at: Int) {
 
   if select(seen_xs, seen_ys, call.options) returns skipped {
     prove is_axis(seen_xs) and are_valid(own.options)
+    prove own_xs.size == own_ys.size <= longest_list and is_axis(own_xs)
+    prove own.options.budget >= least_budget_without_skipping(own_xs, own_ys, own.options)
     prove choose(own_xs, own_ys, own.options) returns _
     if choose(own_xs, own_ys, own.options) returns removed {
       prove identical(grid_boundaries(own.options), grid_boundaries(call.options))
