@@ -24,9 +24,19 @@ pub type Ruler {
   pub readonly after: F64,
 }
 
+// Measures from the triangles' first corner, which leaves no total before the candidates.
+pub inline fn Ruler.from_corner(corner: F64, candidates: [F64], after: [F64]) -> Ruler {
+  Ruler(corner, [], candidates, after)
+}
+
+// Measures from a candidate, since one item of a mean can be far from the whole triangle.
+pub inline fn Ruler.between_means(before: [F64], candidates: [F64], after: [F64]) -> Ruler {
+  Ruler(candidates[0], before, candidates, after)
+}
+
 // Chooses a scale at which the areas neither overflow nor vanish. That goes by the totals and not
 // by their items, since items that cancel say nothing about the size of the triangles.
-pub inline fn Ruler.new(origin: F64, before: [F64], candidates: [F64], after: [F64]) -> Ruler {
+inline fn Ruler.new(origin: F64, before: [F64], candidates: [F64], after: [F64]) -> Ruler {
   totals = [total_offset(before, origin), total_offset(after, origin)]
   reach = totals[0].abs() + totals[1].abs() + total_distance(candidates, origin)
   if reach > 1e120 {

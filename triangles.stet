@@ -1,7 +1,7 @@
-// Keeps the item of each bucket that makes the largest triangle with its neighbors, which is known
-// as LTTB. One neighbor is the item that was kept before it, and the other is the mean of the next
-// bucket that has items. On a grid, the first is the mean of the previous bucket instead, so that
-// no choice rests on another.
+// Keeps the item of each bucket that makes the largest triangle, which is known as LTTB. The first
+// corner is the item that was kept before it, and the third is the mean of the next bucket that has
+// items. On a grid, the first is the mean of the previous bucket instead, so that no choice rests
+// on another.
 
 import ./buckets
 import ./rulers { Ruler }
@@ -10,6 +10,14 @@ import ./rules {
   longest_list, rises,
 }
 import ./span { Span }
+
+// Some consecutive items. A search is given no more of the series than these, so nothing further
+// away can change its choice. The proof that a grid's middle holds still rests on that.
+type Stretch { xs: [F64], ys: [F64] } where xs.size == ys.size
+
+inline fn Stretch.new(xs: [F64], ys: [F64], span: Span) -> Stretch {
+  Stretch { xs: xs[span.start..span.end], ys: ys[span.start..span.end] }
+}
 
 // Returns the positions to keep from one run. Its ends are always kept, and are in no bucket.
 pub fn keep(xs: [F64], ys: [F64], run: Span, boundaries: [F64], is_on_grid: Bool) -> List<Int> {
@@ -24,8 +32,9 @@ pub fn keep(xs: [F64], ys: [F64], run: Span, boundaries: [F64], is_on_grid: Bool
 
   if run.size() <= 2 { return run.positions() }
 
+  first = Span { start: run.start, end: run.start + 1 }
   last = Span { start: run.end - 1, end: run.end }
-  pieces = buckets.pieces(xs, Span { start: run.start + 1, end: last.start }, boundaries)
+  pieces = buckets.pieces(xs, Span { start: first.end, end: last.start }, boundaries)
   var kept: List<Int> = [run.start]
   for i, piece in pieces {
     invariant kept.size == i + 1 and rises(kept, run.start, kept[i])
@@ -42,19 +51,29 @@ pub fn keep(xs: [F64], ys: [F64], run: Span, boundaries: [F64], is_on_grid: Bool
       }
     }
 
-    next = pieces.get(i + 1) else last
-    if is_on_grid {
-      start = if i == 0 { run.start } else { pieces[i - 1].start }
-      (near_xs, near_ys) = (xs[start..next.end], ys[start..next.end])
-      kept.push(
-        start + largest_between_means(near_xs, near_ys, piece.start - start, piece.end - start)
-      )
-      prove kept[i + 1] == apex(xs, ys, start, piece.start, piece.end, next.end)
-      prove bucket_start(xs, boundaries, run.start + 1, piece.start - 1) == start
-      prove bucket_end(xs, boundaries, last.start, piece.end) == next.end
+    // A single candidate needs no search, which saves time at large budgets.
+    offset = if piece.size() == 1 {
+      0
     } else {
-      kept.push(largest_triangle(xs, ys, kept[i], piece, next))
+      (candidates, after) = (Stretch(xs, ys, piece), Stretch(xs, ys, pieces.get(i + 1) else last))
+      if is_on_grid {
+        before = Stretch(xs, ys, if i == 0 { first } else { pieces[i - 1] })
+        largest_from_mean(before, candidates, after)
+      } else {
+        largest_from_item(xs[kept[i]], ys[kept[i]], candidates, after)
+      }
     }
+
+    kept.push(piece.start + offset)
+
+    spec start = if i == 0 { run.start } else { pieces[i - 1].start }
+    spec end = (pieces.get(i + 1) else last).end
+    prove if is_on_grid {
+      kept[i + 1] == apex(xs, ys, start, piece.start, piece.end, end)
+    }
+
+    prove bucket_start(xs, boundaries, run.start + 1, piece.start - 1) == start
+    prove bucket_end(xs, boundaries, last.start, piece.end) == end
   }
 
   kept.push(last.start)
@@ -73,52 +92,58 @@ pub fn cost(xs: [F64], run: Span, boundaries: [F64]) -> Size {
   2 + buckets.pieces(xs, Span { start: run.start + 1, end: run.end - 1 }, boundaries).size
 }
 
-fn largest_triangle(xs: [F64], ys: [F64], previous: Int, piece: Span, next: Span) -> Int {
-  require xs.size == ys.size, 0 <= previous < piece.start < piece.end <= next.end <= xs.size
+// Returns which candidate makes the largest triangle with one item and the mean of those after.
+//
+// This isn't largest_from_mean with a mean of one item, for two reasons. Measuring from the item
+// makes that corner zero, which is faster where buckets are small. It also rounds differently, so
+// merging the two would change which of two nearly equal triangles is kept.
+fn largest_from_item(item_x: F64, item_y: F64, candidates: Stretch, after: Stretch) -> Int {
+  require candidates.xs.size > 0
 
-  claim piece.start <= result < piece.end
+  claim 0 <= result < candidates.xs.size
 
-  if piece.size() == 1 { return piece.start }
+  x = Ruler.from_corner(item_x, candidates.xs, after.xs)
+  y = Ruler.from_corner(item_y, candidates.ys, after.ys)
 
-  x = Ruler(xs[previous], [], xs[piece.start..piece.end], xs[next.start..next.end])
-  y = Ruler(ys[previous], [], ys[piece.start..piece.end], ys[next.start..next.end])
-
-  // The totals stand for the next bucket's mean. Dividing them would scale every area alike.
-  var best = piece.start, best_area = 0.0
-  for at in piece.start..piece.end {
-    area = (x.offset(xs[at]) * y.after - y.offset(ys[at]) * x.after).abs()
-    if area > best_area { (best, best_area) = (at, area) }
-  }
-
-  best
+  // The totals stand for the mean. Dividing them would scale every area alike.
+  largest(candidates, x, y, (across, up) => across * y.after - up * x.after)
 }
 
-// Returns the item in start..end that makes the largest triangle with the mean of all the items
-// before those, and the mean of all those after. It's given no more of the series than that, so
-// nothing further away can change its choice.
-fn largest_between_means(xs: [F64], ys: [F64], start: Int, end: Int) -> Int {
-  require xs.size == ys.size, 0 < start < end < xs.size
+// Returns which candidate makes the largest triangle with the means of those before and after.
+fn largest_from_mean(before: Stretch, candidates: Stretch, after: Stretch) -> Int {
+  require candidates.xs.size > 0
 
   claim never panics
-  claim start <= result < end
+  claim 0 <= result < candidates.xs.size
 
-  if end - start == 1 { return start }
-
-  // This measures from a candidate, since one item of a mean can be far from the whole triangle.
-  x = Ruler(xs[start], xs[..start], xs[start..end], xs[end..])
-  y = Ruler(ys[start], ys[..start], ys[start..end], ys[end..])
+  x = Ruler.between_means(before.xs, candidates.xs, after.xs)
+  y = Ruler.between_means(before.ys, candidates.ys, after.ys)
 
   // Dividing the totals would round, and could spoil a tie. Each area is scaled by both counts
   // instead. The base goes from one mean to the other.
-  (previous_count, next_count) = (F64(start), F64(xs.size - end))
-  base_x = previous_count * x.after - next_count * x.before
-  base_y = previous_count * y.after - next_count * y.before
+  (before_count, after_count) = (F64(before.xs.size), F64(after.xs.size))
+  base_x = before_count * x.after - after_count * x.before
+  base_y = before_count * y.after - after_count * y.before
   area_at_origin = x.before * y.after - y.before * x.after
+  largest(candidates, x, y, (across, up) => area_at_origin + up * base_x - across * base_y)
+}
 
-  var best = start, best_area = 0.0
-  for at in start..end {
-    area = (area_at_origin + y.offset(ys[at]) * base_x - x.offset(xs[at]) * base_y).abs()
-    if area > best_area { (best, best_area) = (at, area) }
+// Returns which candidate has the largest area, given its offsets on the two rulers. The earliest
+// wins a tie. It's inline so that each kind of triangle gets a loop with just its own arithmetic.
+inline fn largest(
+  candidates: Stretch,
+  x: Ruler,
+  y: Ruler,
+  signed_area: fn(F64, F64) -> F64,
+) -> Int {
+  require candidates.xs.size > 0
+
+  claim 0 <= result < candidates.xs.size
+
+  var best = 0, best_area = 0.0
+  for i in 0..candidates.xs.size {
+    area = signed_area(x.offset(candidates.xs[i]), y.offset(candidates.ys[i])).abs()
+    if area > best_area { (best, best_area) = (i, area) }
   }
 
   best
@@ -158,6 +183,9 @@ pub spec fn apex(xs: [F64], ys: [F64], before: Int, start: Int, stop: Int, after
   opaque
   fits = 0 <= before < start < stop < after <= min(xs.size, ys.size) and after <= longest_list
   if not fits { return -1 }
-  before
-    + largest_between_means(xs[before..after], ys[before..after], start - before, stop - before)
+  start + largest_from_mean(
+    Stretch { xs: xs[before..start], ys: ys[before..start] },
+    Stretch { xs: xs[start..stop], ys: ys[start..stop] },
+    Stretch { xs: xs[stop..after], ys: ys[stop..after] },
+  )
 }
