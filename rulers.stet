@@ -4,8 +4,23 @@
 
 import math
 
+// An axis's reach is the sum of its offsets' sizes. An area is an x times a y, and on a grid, times
+// a count of items too, which is under 3e14. So a reach between these limits needs no scaling: no
+// area is over 1e256, and the product of two reaches is far above 1e-308, where digits get lost.
+const longest_reach = 1e120
+const shortest_reach = 1e-120
+
+// 2^600 is about 4e180. It brings the longest reach that there can be, about 1e323, and the
+// shortest, 5e-324, to between 1e-143 and 1e143, where areas still fit an F64. A much smaller power
+// wouldn't, and a much larger one would push a reach past the opposite limit.
 const shrink = 1.0.ldexp(-600)
 const stretch = 1.0.ldexp(600)
+
+// An origin between these sizes can safely be multiplied by a count of items. The product is under
+// 1e295, so it can't overflow, and its last digit is over 1e-297, so that can't underflow. Both
+// leave a margin, and any other origin gets the same sum more slowly.
+const largest_factor = 1e280
+const smallest_factor = 1e-280
 
 // A fast sum of this many terms is off by under 2e-14 of the sum of their sizes. If they cancel by
 // no more than this factor, that's 2e-10 of the sum itself. README.md's tolerances rest on both.
@@ -39,7 +54,7 @@ pub inline fn Ruler.between_means(before: [F64], candidates: [F64], after: [F64]
 inline fn Ruler.new(origin: F64, before: [F64], candidates: [F64], after: [F64]) -> Ruler {
   totals = [total_offset(before, origin), total_offset(after, origin)]
   reach = totals[0].abs() + totals[1].abs() + total_distance(candidates, origin)
-  if reach > 1e120 {
+  if reach > longest_reach {
     return Ruler {
       origin,
       scale: shrink,
@@ -48,7 +63,7 @@ inline fn Ruler.new(origin: F64, before: [F64], candidates: [F64], after: [F64])
     }
   }
 
-  scale = if reach < 1e-120 { stretch } else { 1.0 }
+  scale = if reach < shortest_reach { stretch } else { 1.0 }
   Ruler { origin, scale, before: totals[0] * scale, after: totals[1] * scale }
 }
 
@@ -73,8 +88,8 @@ fn exact_total_offset(values: [F64], origin: F64) -> F64 {
   var total = math.ExactSum.new()
   total.add_all(values)
 
-  // A product is much faster than a loop, but isn't exact if it's huge or tiny.
-  if origin == 0.0 or 1e-280 < origin.abs() < 1e280 {
+  // A product is much faster than a loop, but may not be exact if it's huge or tiny.
+  if origin == 0.0 or smallest_factor < origin.abs() < largest_factor {
     total.add_product(-origin, F64(values.size))
   } else {
     for _ in values { total.add(-origin) }
