@@ -73,9 +73,13 @@ pub fn find_runs(xs: [F64], ys: [F64], options: Options) -> List<Span> {
 proof fn hidden_items_add_nothing(xs: [F64], ys: [F64], options: Options, end: Int) {
   require 0 <= end <= xs.size
   require every at in end..xs.size { not is_drawable(xs, ys, options, at) }
+  decreases xs.size - end
 
   claim early_count(xs, ys, options, xs.size) == early_count(xs, ys, options, end)
   claim drawable_count(xs, ys, options, xs.size) == drawable_count(xs, ys, options, end)
+
+  // Without this step it takes a long search, which fails a plain `stet prove` in a user's program.
+  if end < xs.size { hidden_items_add_nothing(xs, ys, options, end + 1) }
 }
 
 // Returns the items whose x is in from..=to.
