@@ -12,7 +12,7 @@ import ./rules {
 
 // Says which items a bucket keeps.
 // - extremes keeps its first, last, lowest and highest items, so no spike is lost.
-// - triangles keeps the one that makes the largest triangle with its neighbors.
+// - triangles keeps the one that makes the largest triangle with the buckets on either side.
 pub table Mode | points_per_bucket: Int | points_per_segment: Int {
   extremes     | 4                      | 4
   triangles    | 1                      | 3
