@@ -48,8 +48,10 @@ fn first_grid_line_where(grid: Grid, start: Int, is_far_enough: fn(F64) -> Bool)
 
   var low = start, high = furthest
   while low < high {
-    // The grid line before low falls short, and the one at high doesn't.
+    // The grid line before low falls short.
     invariant low == start or not is_far_enough(grid_line(grid, low - 1))
+
+    // The one at high doesn't.
     invariant high == furthest or is_far_enough(grid_line(grid, high))
 
     middle = low + (high - low) / 2

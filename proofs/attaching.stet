@@ -25,7 +25,7 @@ proof fn adjoin(
   prove every i in 0..visible.size {
     visible[0][0] <= visible[i][0] and last_of(visible[i]) <= last_of(visible[visible.size - 1])
   } by {
-    are_in_order(visible, xs.size, 0, i)
+    are_in_order(visible, xs.size, 0, i)  // The first is no later than this one.
     are_in_order(visible, xs.size, i, visible.size - 1)
   }
 }

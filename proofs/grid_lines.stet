@@ -63,20 +63,10 @@ pub proof fn far_grid_lines_are_outside(grid: Grid, from: F64, to: F64, number: 
 
   claim if from < grid_line(grid, number) < to { -furthest < number < furthest }
 
-  if grid.width > 1e40 { wide_grid_lines_reach(grid.origin, grid.width) }
-
   if Int.min_value() <= number <= -furthest { grid_lines_rise(grid, number, -furthest) }
 
   // The same goes for those to the right.
   if furthest <= number <= Int.max_value() { grid_lines_rise(grid, furthest, number) }
-}
-
-proof fn wide_grid_lines_reach(origin: F64, width: F64) {
-  require width >= 1e40, origin.abs() <= 1e40
-
-  claim origin + -4e15 * width <= -1e40 and origin + 4e15 * width >= 1e40
-
-  prove 4e15 * width >= 1e50 and -4e15 * width <= -1e50
 }
 
 pub proof fn near_grid_line_is_listed(grid: Grid, from: F64, to: F64, number: Int) {

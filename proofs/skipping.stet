@@ -27,7 +27,6 @@ pub proof fn choice_is_sound(xs: [F64], ys: [F64], options: Options) {
   }
 
   if choose(xs, ys, options) returns chosen {
-    prove has_only_readings(xs, ys, options, chosen.segments)
     prove every segment in chosen.segments {
       every a in 0..ys.size {
         if spans(segment, a, a + 1) { are_joined(xs, ys, options, a, a + 1) }

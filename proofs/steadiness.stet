@@ -298,8 +298,6 @@ proof fn same_reach(xs: [F64], a: Call, b: Call, at: Int) {
   } by {
     cut_carries_over(xs, b.options, a.options, i)
   }
-
-  prove bucket_end(xs, a_boundaries, xs.size, at) == bucket_end(xs, b_boundaries, xs.size, at)
 }
 
 // A call keeps an item just if it would be kept from the whole series, with any options that see
@@ -386,6 +384,8 @@ proof fn choices_agree(
   } else if first < at < stop - 1 {
     spec own_start = bucket_start(xs, boundaries, first + 1, at)
     spec own_end = bucket_end(xs, boundaries, stop - 1, at)
+
+    // The item's own bucket starts at the same place in both series.
     starts_agree(
       xs,
       boundaries,
@@ -397,6 +397,8 @@ proof fn choices_agree(
       other_first + 1,
       at,
     )
+
+    // So does the bucket before it.
     starts_agree(
       xs,
       boundaries,

@@ -54,7 +54,6 @@ proof fn what_skipping_keeps(xs: [F64], ys: [F64], call: Call, at: Int) {
     prove own.options.budget >= least_budget_without_skipping(own_xs, own_ys, own.options)
     prove choose(own_xs, own_ys, own.options) returns _
     if choose(own_xs, own_ys, own.options) returns removed {
-      prove identical(grid_boundaries(own.options), grid_boundaries(call.options))
       what_is_kept(own_xs, own_ys, own.options, rank)
       kept_alike(
         skipped.segments,
