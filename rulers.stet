@@ -63,8 +63,12 @@ inline fn Ruler.new(origin: F64, before: [F64], candidates: [F64], after: [F64])
     }
   }
 
-  scale = if reach < shortest_reach { stretch } else { 1.0 }
-  Ruler { origin, scale, before: totals[0] * scale, after: totals[1] * scale }
+  if reach < shortest_reach {
+    return Ruler { origin, scale: stretch, before: totals[0] * stretch, after: totals[1] * stretch }
+  }
+
+  // Multiplying these by 1 would be slower where buckets are small.
+  Ruler { origin, scale: 1.0, before: totals[0], after: totals[1] }
 }
 
 // Returns how far a candidate is from the origin, to scale.
